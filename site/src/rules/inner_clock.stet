@@ -1,0 +1,99 @@
+// Estimates how fast the player's inner clock ran during each activity.
+import json { Json }
+import ./charge { Charge }
+import ./purse { Activity }
+
+// How many readings each activity needs before any is compared with another.
+pub const several = 3
+
+// A gap between two activities' felt minutes that's smaller than this isn't worth a mention.
+const least_gap_ms = 2000
+
+// No coin lasts a minute, so saved readings that are longer than that are damaged.
+type FeltMs = Int where 0 <= it <= 60_000
+type RealMs = Int where 1 <= it <= 60_000
+
+pub data Reading { activity: Activity, felt_ms: FeltMs, real_ms: RealMs }
+pub Reading is Json
+
+// How long a real minute would have felt at this pace.
+pub fn Reading.minute_ms(self) -> Int { @felt_ms * 60_000 / @real_ms }
+
+pub fn reading_of(charge: Charge) -> Reading? {
+  claim if charge.ending is :voided | :hung_up | :cut_off_unanswered { result is none }
+  claim if charge.ending is :in_time | :cut_off(_) and charge.used_ms > 0 { result is not none }
+  claim if result is some(reading) {
+    reading.activity == charge.turn.activity and reading.real_ms == charge.used_ms
+  }
+
+  Reading {
+    activity: charge.turn.activity,
+    felt_ms: try FeltMs.of(try charge.felt_ms()),
+    real_ms: try RealMs.of(charge.used_ms),
+  }
+}
+
+pub fn count_of(readings: [Reading], activity: Activity) -> Int {
+  readings.count(reading => reading.activity == activity)
+}
+
+// `minutes_ms` has each reading's felt minute, shortest first, and `minute_ms` is their median.
+pub data Estimate { key activity: Activity, minute_ms: Int, minutes_ms: List<Int> }
+
+pub type Evidence = could_be_chance | hint | pattern
+
+pub data Comparison {
+  estimates: List<Estimate>,
+  // The mean of the estimates. Measuring from here cancels out a habit of pressing early to be
+  // safe.
+  usual_ms: Int,
+  longest: Estimate,
+  shortest: Estimate,
+  evidence: Evidence,
+}
+
+pub fn compare(readings: [Reading]) -> Comparison? {
+  claim (result is not none)
+    == every activity: Activity { readings.count(reading => reading.activity == activity) >= 3 }
+
+  if Activity.all.any(activity => count_of(readings, activity) < several) { return none }
+
+  estimates = Activity.all.map(activity => estimate_for(readings, activity))
+  ranked = estimates.sorted_by(estimate => estimate.minute_ms)
+  (shortest, longest) = (ranked[0], ranked[ranked.size - 1])
+  Comparison {
+    usual_ms: estimates.sum(estimate => estimate.minute_ms) / estimates.size,
+    evidence: weigh(longest, shortest),
+    estimates,
+    longest,
+    shortest,
+  }
+}
+
+// How much longer than usual this activity made time feel, to the nearest percent.
+pub fn Comparison.stretch_percent(self, estimate: Estimate) -> Int {
+  if @usual_ms == 0 { return 0 }
+  (200 * estimate.minute_ms + @usual_ms) / (2 * @usual_ms) - 100
+}
+
+// It takes the median, so that one fumbled coin can't swing the estimate.
+fn estimate_for(readings: [Reading], activity: Activity) -> Estimate {
+  own = readings.filter(reading => reading.activity == activity)
+  minutes_ms = own.map(reading => reading.minute_ms()).sorted()
+  minute_ms = (minutes_ms[(own.size - 1) / 2] + minutes_ms[own.size / 2]) / 2
+  Estimate { activity, minute_ms, minutes_ms }
+}
+
+// These two were picked as the extremes of three, so a pattern needs Steel and Dwass's score of
+// 2.34 and not the usual 1.96. Three readings each can't reach that, so one call only ever hints.
+fn weigh(longest: Estimate, shortest: Estimate) -> Evidence {
+  if longest.minute_ms - shortest.minute_ms < least_gap_ms { return :could_be_chance }
+  score = rank_score(longest.minutes_ms, shortest.minutes_ms)
+  if score >= 2.34 { :pattern } else if score >= 1.5 { :hint } else { :could_be_chance }
+}
+
+// Mann and Whitney's z: how consistently `high` beats `low`, when every pair is compared.
+fn rank_score(high: [Int], low: [Int]) -> F64 {
+  lead = high.sum(a => low.count(b => a > b) - low.count(b => a < b))
+  F64(lead) / (F64(high.size * low.size * (high.size + low.size + 1)) / 3.0).sqrt()
+}
