@@ -27,3 +27,9 @@ body {
 
 :focus-visible { outline: 2px solid var(--lamp); outline-offset: 2px }
 [tabindex="-1"]:focus-visible { outline: none }
+
+kbd { border: 1px solid; font: 0.75rem var(--typed); color: inherit; background: none; opacity: 0.75 }
+
+@media (hover: none), (max-width: 46rem) {
+  kbd { display: none }
+}

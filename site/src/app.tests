@@ -1,8 +1,79 @@
-import test_tabs { css, open_tab }
+import test_tabs { css, open_tab, wait }
+import ./player { connected, dialed, seconds_bought }
 
-test "the phone states what each coin buys" with test_tabs {
+with test_tabs
+
+test "the phone states what each coin buys" {
   tab = open_tab("/")
   expect tab.texts(css(".rates text"))[1..]
     == ["COPPER", "10 SEC", "SILVER", "15 SEC", "BRASS", "20 SEC"]
-  expect tab.texts(css(".purse text")) == ["10", "15", "20"]
+}
+
+test "coins leave the shelf in order, and each buys what's stamped on it" {
+  tab = dialed()
+  shelf = tab.texts(css(".purse text"))
+  expect shelf.size == 9 and "{seconds_bought(tab)}" == shelf[0]
+  tab.click("Drop the coin")
+  for i, stamp in shelf {
+    expect "{seconds_bought(tab)}" == stamp and tab.texts(css(".purse text")) == shelf[i + 1..]
+    wait(2s)
+    tab.click(if i < 8 { "Drop the next coin" } else { "Say goodbye" })
+  }
+
+  expect tab.is_visible("Make another call")
+}
+
+test "time starts with the coin, and the line dies when it has run out" {
+  tab = dialed()
+  wait(1m)
+  tab.click("Drop the coin")
+  wait(1s * seconds_bought(tab) - 1ms)
+  expect not tab.is_visible("The line has gone dead.")
+  wait(1ms)
+  expect tab.is_visible("The line has gone dead.")
+}
+
+test "a press that comes too late takes no coin, and doesn't answer the operator" {
+  tab = connected()
+  wait(1s * seconds_bought(tab) + 100ms)
+  tab.press("space")
+  tab.press("enter")
+  expect tab.is_visible("The line has gone dead.") and tab.is_visible("8 coins left")
+  tab.click("2 s")
+  expect tab.is_visible("I’m holding the line.") and tab.is_focused("Drop the coin")
+}
+
+test "a double click or a held key drops one coin" {
+  tab = connected()
+  wait(2s)
+  tab.double_click("Drop the next coin")
+  expect tab.is_visible("7 coins left")
+  for key in ["space", "enter"] {
+    wait(2s)
+    tab.key_down(key)
+    wait(2s)
+    tab.key_repeat(key)
+    tab.key_up(key)
+  }
+
+  expect tab.is_visible("5 coins left")
+}
+
+test "leaving the tab voids the running coin, each time" {
+  tab = dialed()
+  for _ in 0..2 {
+    tab.press("space")
+    wait(3s)
+    expect tab.is_visible("8 coins left") and not tab.is_visible("That coin is void.")
+    tab.hide()
+    wait(1m)
+    tab.show()
+    expect tab.is_visible("9 coins left") and tab.is_visible("That coin is void.")
+  }
+}
+
+test "hanging up before the first coin goes back to the start" {
+  tab = dialed()
+  tab.click("Hang up")
+  expect tab.is_visible("Before the Coins Run Out")
 }

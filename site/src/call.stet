@@ -1,0 +1,51 @@
+// The call that's being made: where the rules meet the real clock and the browser.
+import random
+import ./rules/meter { Meter }
+import ./rules/purse
+
+pub type Stage = welcome | calling | billed
+
+pub var meter = Meter([])
+
+pub live stage: Stage = if @meter.line != :ended {
+  :calling
+} else if @meter.charges.is_empty() {
+  :welcome
+} else {
+  :billed
+}
+
+pub live is_open = @meter.line is :open(_, _)
+
+fn now_ms() -> Size { Clock.monotonic_micros() / 1000 }
+
+pub fn dial() {
+  var rng = random.new(Random.below(1 << 40))
+  @meter = Meter(purse.deal(edit rng))
+}
+
+pub fn press() { @meter.press(now_ms()) }
+
+pub fn tell_operator(seconds_left: Size) { @meter.tell_operator(seconds_left * 1000) }
+
+pub fn hang_up() { @meter.hang_up(now_ms()) }
+
+pub fn put_bill_away() { @meter = Meter([]) }
+
+task run_out {
+  restart on @meter.line
+
+  // A timer can wake a little early, so the meter has the last word.
+  while @meter.line is :open(turn, since) {
+    await sleep(Duration.from_ms(max(since + turn.coin.ms() - now_ms(), 1)))
+    @meter.tick(now_ms())
+  }
+}
+
+// Going to another window counts as leaving too, though the tab may still be in view.
+task void_on_leaving {
+  run while @is_open
+
+  await Window.wait_for(["visibilitychange", "blur", "pagehide"])
+  @meter.leave_tab()
+}

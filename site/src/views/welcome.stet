@@ -1,0 +1,27 @@
+import ../call
+import ../rules/purse { Coin }
+import ./booth { Booth }
+
+pub view Welcome() {
+  <div class="welcome">
+    <div class="picture"><Booth coins={Coin.all.flat_map(coin => [coin, coin, coin])}/></div>
+    <hgroup>
+      <h1>"Before the Coins Run Out"</h1>
+      <p>"Nine coins, one relative, and no clock but the one in your head."</p>
+    </hgroup>
+    <div class="start">
+      <ol>
+        <li><b>"Each coin buys the seconds stamped on it."</b> " The phone has no display."</li>
+        <li>
+          <b>"Drop the next one just before the line dies."</b>
+          " Too early wastes what was left, and too late cuts you off."
+        </li>
+        <li>
+          <b>"Keep talking, and try not to count."</b>
+          " Two minutes later, your bill shows what stretched your time and what shrank it."
+        </li>
+      </ol>
+      <button on.click={call.dial()}>"Call Aunt Dot"</button>
+    </div>
+  </div>
+}
