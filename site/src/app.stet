@@ -3,25 +3,33 @@ import ./call
 import ./views/call_screen { CallScreen }
 import ./views/welcome { Welcome }
 
-type Move = press
+type Move = press | reply(Int)
+
+const commands: List<Command<Move>> = [
+  Command { id: Move.press, label: "Drop a coin", keys: "space" },
+  Command { id: Move.reply(0), label: "Give the first reply", keys: "1" },
+  Command { id: Move.reply(1), label: "Give the second reply", keys: "2" },
+  Command { id: Move.reply(2), label: "Give the third reply", keys: "3" },
+]
 
 view Page() {
   var listener = shortcuts.Listener()
-  live commands: List<Command<Move>> = if call.meter.line is :wants_coin | :open(_, _) {
-    [Command { id: Move.press, label: "Drop a coin", keys: "space" }]
-  } else {
-    []
-  }
 
   fn hear_key(event: KeyEvent) {
+    if call.stage != :calling { return }
+
     // A key that's held down would otherwise pour the whole purse into the slot.
-    if event.repeat and call.stage == :calling and event.key != "Tab" {
+    if event.repeat and event.key != "Tab" {
       event.prevent_default()
       return
     }
 
-    match @listener.press(event, @commands) {
+    // Space is left to the operator's buttons while they show.
+    if call.meter.line is :dead(_) { return }
+
+    match @listener.press(event, commands) {
       some(:press) => call.press()
+      some(:reply(index)) => call.reply(index)
       none => {}
     }
   }

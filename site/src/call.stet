@@ -2,10 +2,14 @@
 import random
 import ./rules/meter { Meter }
 import ./rules/purse
+import ./talk/conversation { Conversation }
+import ./talk/relatives { Relative }
+import ./talk/script { Reply }
 
 pub type Stage = welcome | calling | billed
 
 pub var meter = Meter([])
+pub var talk = Conversation(:dot, 0)
 
 pub live stage: Stage = if @meter.line != :ended {
   :calling
@@ -16,21 +20,46 @@ pub live stage: Stage = if @meter.line != :ended {
 }
 
 pub live is_open = @meter.line is :open(_, _)
+pub live replies: List<Reply> = if @is_open { @talk.replies } else { [] }
 
 fn now_ms() -> Size { Clock.monotonic_micros() / 1000 }
 
-pub fn dial() {
+pub fn dial(relative: Relative) {
   var rng = random.new(Random.below(1 << 40))
   @meter = Meter(purse.deal(edit rng))
+  @talk = Conversation(relative, rng.below(1 << 40))
 }
 
-pub fn press() { @meter.press(now_ms()) }
+pub fn press() {
+  paid_before_ms = @meter.paid_ms
+  @meter.press(now_ms())
+  if @meter.paid_ms > paid_before_ms and @meter.line is :open(turn, _) {
+    @talk.turn_to(turn.activity)
+    keep_talking()
+  }
+}
+
+pub fn reply(index: Int) {
+  if index >= @replies.size { return }
+  @talk.reply(index)
+  keep_talking()
+}
 
 pub fn tell_operator(seconds_left: Size) { @meter.tell_operator(seconds_left * 1000) }
 
 pub fn hang_up() { @meter.hang_up(now_ms()) }
 
 pub fn put_bill_away() { @meter = Meter([]) }
+
+action keep_talking() {
+  restart if running
+
+  loop {
+    await sleep(Duration.from_ms(@talk.pause_ms))
+    if not @is_open { return }
+    @talk.go_on()
+  }
+}
 
 task run_out {
   restart on @meter.line

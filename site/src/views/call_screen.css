@@ -3,7 +3,7 @@
   display: grid;
   grid-template:
     "picture header" auto
-    "picture earpiece" minmax(16rem, 1fr)
+    "picture earpiece" minmax(22rem, 1fr)
     "picture footer" auto / 2fr 3fr;
   gap: 0.8rem 3.5rem;
   max-width: 70rem;
@@ -14,7 +14,8 @@
 
 .picture { grid-area: picture; align-self: center }
 
-header { grid-area: header; display: flex; flex-wrap: wrap; gap: 0.4rem; align-items: center; justify-content: space-between }
+header { grid-area: header; display: flex; gap: 0.7rem; align-items: center }
+hgroup { flex: 1; gap: 0 }
 h1 { font-size: 1.8rem; font-weight: 400; color: var(--lamp) }
 header p { margin: 0; color: var(--mist) }
 header button { border: 1px solid var(--edge); color: var(--mist); background: none }
@@ -51,14 +52,13 @@ footer { grid-area: footer; display: grid; grid-template-columns: 1fr 1.3fr; gap
 
 @media (max-width: 46rem) {
   .call {
-    grid-template:
-      "picture header" auto
-      "earpiece earpiece" minmax(16rem, 1fr)
-      "footer footer" auto / 3rem 1fr;
+    --portrait: 2.6rem;
+    grid-template: "header" auto "earpiece" minmax(22rem, 1fr) "footer" auto / minmax(0, 1fr);
     gap: 0.7rem;
     padding: 0.8rem;
   }
 
+  .picture { display: none }
   h1, .worth strong { font-size: 1.3rem }
   footer { grid-template-columns: 1fr 1fr }
   .worth { gap: 0.4rem; font-size: 0.75rem }

@@ -3,7 +3,9 @@ import ../rules/meter { Meter }
 import ../rules/purse { Coin }
 import ./booth { Booth }
 import ./coin { CoinIcon }
+import ./dialogue { Dialogue }
 import ./operator { Operator }
+import ./portrait { Portrait }
 
 pub view CallScreen() {
   <div class="call">
@@ -15,15 +17,16 @@ pub view CallScreen() {
       />
     </div>
     <header>
+      <Portrait relative={call.talk.relative}/>
       <hgroup>
-        <h1>"Aunt Dot"</h1>
+        <h1>{call.talk.relative.title}</h1>
         <p>"{call.meter.purse.size.with_noun("coin", "coins")} left"</p>
       </hgroup>
       <div class="row">
         <button on.click={call.hang_up()}>"Hang up"</button>
       </div>
     </header>
-    <div class="earpiece"><Operator/></div>
+    <div class="earpiece"><Dialogue><Operator/></Dialogue></div>
     <footer>
       <div role="status"><Stub/></div>
       <button

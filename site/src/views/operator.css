@@ -13,7 +13,7 @@
 }
 
 small { font: 700 0.75rem var(--typed); letter-spacing: 0.2em; text-transform: uppercase; color: var(--box-red) }
-h2 { margin: 0.1rem 0 0.4rem; font-size: 1.5rem }
+h2 { margin: 0.1rem 0 0.4rem; font: 700 1.5rem var(--serif) }
 p { margin: 0; font-size: 1rem; line-height: 1.4 }
 
 .guesses { display: grid; grid-template-columns: repeat(4, 1fr); gap: 0.4rem; margin-top: 0.8rem }

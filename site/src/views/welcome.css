@@ -19,6 +19,29 @@ ol { display: grid; gap: 0.7rem; margin: 0 0 1.8rem; padding-left: 1.4rem; font-
 li::marker { color: var(--lamp); font-weight: 700 }
 b { color: var(--paper) }
 
+.relatives { display: grid; grid-template-columns: repeat(3, 1fr); gap: 0.7rem }
+
+button {
+  --portrait: 5.5rem;
+  flex-direction: column;
+  justify-content: start;
+  gap: 0.6rem;
+  height: auto;
+  padding: 1rem 0.5rem;
+  border: 0;
+  border-radius: 0.6rem;
+  white-space: normal;
+  color: var(--ink);
+  background: var(--paper);
+  transition: translate 150ms, background 150ms;
+}
+
+button:hover { background: var(--lamp); translate: 0 -3px }
+button strong { display: block; font: 700 1.1rem var(--serif) }
+button small { font-weight: 400; color: var(--faded-ink) }
+
 @media (max-width: 46rem) {
+  .relatives { grid-template-columns: 1fr }
+  button { --portrait: 3rem; flex-direction: row; padding: 0.5rem 0.8rem; text-align: start }
   .welcome { grid-template: "picture title" auto "start start" auto / 2fr 3fr; gap: 1.2rem; padding: 1rem }
 }

@@ -1,6 +1,8 @@
 import ../call
 import ../rules/purse { Coin }
+import ../talk/relatives { Relative }
 import ./booth { Booth }
+import ./portrait { Portrait }
 
 pub view Welcome() {
   <div class="welcome">
@@ -21,7 +23,14 @@ pub view Welcome() {
           " Two minutes later, your bill shows what stretched your time and what shrank it."
         </li>
       </ol>
-      <button on.click={call.dial()}>"Call Aunt Dot"</button>
+      <div class="relatives">
+        for relative in Relative.all {
+          <button aria-label="Call {relative.title}" on.click={call.dial(relative)}>
+            <Portrait relative={relative}/>
+            <span><strong>"Call {relative.title}"</strong> <small>{relative.blurb}</small></span>
+          </button>
+        }
+      </div>
     </div>
   </div>
 }

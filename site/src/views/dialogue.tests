@@ -1,0 +1,64 @@
+import test_tabs { BrowserTab, becomes_true, css, open_tab, wait }
+import ../player { connected, seconds_bought }
+
+with test_tabs
+
+fn lines(tab: BrowserTab) -> List<Text> { tab.texts(css(".transcript p")) }
+
+fn wait_for_replies(tab: BrowserTab) -> List<Text> {
+  expect becomes_true(9s, () => tab.count(css(".replies button")) > 0)
+  tab.texts(css(".replies span"))
+}
+
+test "the relative who was called is the one who answers" {
+  tab = open_tab("/")
+  tab.click("Call Grandpa Len")
+  expect tab.texts(css("h1")) == ["Grandpa Len"] and lines(tab).is_empty()
+  tab.click("Drop the coin")
+  expect lines(tab)[0].starts_with("Who’s that?")
+}
+
+test "a reply is said once, by its button or its number" {
+  tab = connected()
+  offered = wait_for_replies(tab)
+  if each(true, false) { tab.click(offered[1]) } else { tab.press("2") }
+  tab.press("2")
+  expect tab.texts(css(".from-caller")) == [offered[1]]
+}
+
+test "space drops a coin, even while a reply has the focus" {
+  tab = connected()
+  wait(1s)
+  tab.press_in(wait_for_replies(tab)[0], "space")
+  expect tab.is_visible("7 coins left") and tab.count(css(".from-caller")) == 0
+}
+
+test "nobody can speak on a dead line" {
+  tab = connected()
+  wait(1s * seconds_bought(tab))
+  before = lines(tab)
+  tab.press("1")
+  wait(1m)
+  expect lines(tab) == before and tab.count(css(".replies button")) == 0
+}
+
+test "while a coin runs, only the conversation changes, and it keeps no beat" {
+  tab = connected()
+  var gaps_seen = 0
+  for _ in 0..9 {
+    surroundings = tab.texts(css("header, footer, .booth"))
+    var shown = lines(tab), changed_at = 0, last_gap = 0
+    for step in 1..5 * seconds_bought(tab) {
+      wait(200ms)
+      expect tab.texts(css("header, footer, .booth")) == surroundings
+      if lines(tab) == shown { continue }
+      expect step - changed_at != last_gap
+      (shown, changed_at, last_gap) = (lines(tab), step, step - changed_at)
+      gaps_seen += 1
+    }
+
+    tab.press("space")
+  }
+
+  expect gaps_seen > 12
+}
