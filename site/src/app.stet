@@ -1,5 +1,6 @@
 import widgets/shortcuts { Command }
 import ./call
+import ./views/bill_screen { BillScreen }
 import ./views/call_screen { CallScreen }
 import ./views/welcome { Welcome }
 
@@ -38,7 +39,7 @@ view Page() {
     match call.stage {
       :welcome => <Welcome/>
       :calling => <CallScreen/>
-      :billed => <button on.click={call.put_bill_away()}>"Make another call"</button>
+      :billed => <BillScreen/>
     }
   </main>
 }

@@ -27,8 +27,6 @@ pub fn Charge.new(turn: Turn, ending: Ending, used_ms: Int) -> Charge {
   Charge { turn, ending, used_ms, wasted_ms: turn.coin.ms() - used_ms }
 }
 
-pub fn Charge.was_cut_off(self) -> Bool { @ending is :cut_off(_) | :cut_off_unanswered }
-
 // How much time the player believed had passed, when `used_ms` really had. To reach for the next
 // coin is to say that this one feels spent.
 pub fn Charge.felt_ms(self) -> Int? {

@@ -1,0 +1,71 @@
+// The lines and the verdict on an itemized bill.
+import fields
+import ./charge { Charge }
+import ./purse { Activity }
+
+// A coin is well timed if no more than this much of it was wasted.
+pub const well_timed_percent = 15
+
+pub table Timing | label: Str {
+  well_timed     | "well timed"
+  early          | "early"
+  cut_off        | "cut off"
+  voided         | "void"
+  hung_up        | "hung up"
+}
+
+fn timing_of(charge: Charge) -> Timing {
+  match charge.ending {
+    :in_time if 100 * charge.wasted_ms <= well_timed_percent * charge.turn.coin.ms() => :well_timed
+    :in_time => :early
+    :cut_off(_) | :cut_off_unanswered => :cut_off
+    :voided => :voided
+    :hung_up => :hung_up
+  }
+}
+
+pub data Item {
+  number: Int,
+  activity: Activity,
+  timing: Timing,
+  paid_ms: Int,
+  used_ms: Int,
+  wasted_ms: Int,
+  felt_ms: Int?,
+}
+
+pub Item is fields.Fields
+
+pub fn itemize(charges: [Charge]) -> List<Item> {
+  List.filled_by(charges.size, i => item_for(charges[i], i + 1))
+}
+
+fn item_for(charge: Charge, number: Int) -> Item {
+  claim result.used_ms + result.wasted_ms == result.paid_ms
+
+  Item {
+    number,
+    activity: charge.turn.activity,
+    timing: timing_of(charge),
+    paid_ms: charge.turn.coin.ms(),
+    used_ms: charge.used_ms,
+    wasted_ms: charge.wasted_ms,
+    felt_ms: charge.felt_ms(),
+  }
+}
+
+pub fn tally(items: [Item], timing: Timing) -> Int { items.count(item => item.timing == timing) }
+
+// What the exchange stamps across the bill.
+pub fn verdict(items: [Item]) -> Text {
+  (good, early, late) = (tally(items, :well_timed), tally(items, :early), tally(items, :cut_off))
+  judged = good + early + late
+  if judged < 3 { return "Wrong number?" }
+  if 2 * good > judged { return "Speaking clock" }
+  if 2 * early > judged { return "Itchy fingers" }
+  if 2 * late > judged { return "Carried away" }
+  "Only human"
+}
+
+// Nothing is rounded, so the printed columns add up exactly.
+pub fn seconds_text(ms: Size) -> Text { "{ms / 1000}.{(ms % 1000).zero_pad(3)}" }

@@ -1,0 +1,97 @@
+// The itemized bill.
+import extra/data_table
+import ../rules/bill { Item, seconds_text }
+import ../rules/inner_clock
+import ../rules/meter { Meter }
+import ../rules/purse { Coin }
+import ../talk/conversation { Conversation }
+
+pub view Receipt(meter: Meter, talk: Conversation) {
+  live items = bill.itemize(meter.charges)
+
+  <article class="receipt">
+    <header>
+      <hgroup>
+        <h1 tabindex="-1" autofocus>"Your bill"</h1>
+        <p>"One call to {talk.relative.title}, in seconds"</p>
+      </hgroup>
+      <strong class="stamp">{bill.verdict(@items)}</strong>
+    </header>
+    <Items items={@items}/>
+    <p class="key" aria-hidden="true">
+      <span class="used">"real time used"</span>
+      <span class="wasted">"wasted"</span>
+      <span class="felt">"felt"</span>
+    </p>
+    <dl>
+      <Total label="Used">"{seconds_text(meter.used_ms())} s"</Total>
+      <Total label="Wasted">"{seconds_text(meter.wasted_ms())} s"</Total>
+      <Total label="Total paid"><b>"{seconds_text(meter.paid_ms)} s"</b></Total>
+    </dl>
+    <dl>
+      readings = meter.charges.filter_map(inner_clock.reading_of)
+      if not readings.is_empty() {
+        <Total label="Felt against real">
+          "{seconds_text(readings.sum(reading => reading.felt_ms))} / "
+          "{seconds_text(readings.sum(reading => reading.real_ms))} s"
+        </Total>
+      }
+      <Total label="Well timed">"{bill.tally(@items, :well_timed)} of {@items.size}"</Total>
+      answers = talk.right_answers + talk.wrong_answers
+      if answers > 0 {
+        <Total label="Right answers">"{talk.right_answers} of {answers}"</Total>
+      }
+    </dl>
+    <footer>
+      "When you moved on from a coin, it felt spent. When you were cut off, its felt time comes from "
+      "what you told the operator. A well timed coin wastes {bill.well_timed_percent}% at most."
+    </footer>
+  </article>
+}
+
+view Total(label: Str, children: view()) {
+  <div><dt>{label}</dt><dd>children()</dd></div>
+}
+
+view Items(items: List<Item>) {
+  live columns = [
+    data_table.column("activity", "Coin", sortable: false),
+    data_table.column("paid_ms", "Paid", sortable: false, numeric: true),
+    data_table.column("wasted_ms", "Wasted", sortable: false, numeric: true),
+    data_table.column("used_ms", "Used", sortable: false, numeric: true),
+    data_table.column("felt_ms", "Felt", sortable: false, numeric: true),
+  ]
+  live table = data_table.table(items, item => "{item.number}", @columns)
+
+  <data_table.Table table={@table} label="Each coin" cards={false} class="items">
+    view cell(item, field) {
+      match field {
+        "paid_ms" => "{seconds_text(item.paid_ms)}"
+        "wasted_ms" => "{seconds_text(item.wasted_ms)}"
+        "used_ms" => "{seconds_text(item.used_ms)}"
+        "felt_ms" => if item.felt_ms is some(ms) { "{seconds_text(ms)}" } else { "–" }
+        else => <Summary item={item}/>
+      }
+    }
+  </data_table.Table>
+
+  // Each voided coin adds a row, so a bill can run to a second page.
+  if @table.page_count > 1 { <data_table.Footer table={@table}/> }
+}
+
+view Summary(item: Item) {
+  <div class="summary">
+    <b>"{item.number}. {item.activity.title} "</b>
+    <small class="timing-{item.timing.name}">{item.timing.label}</small>
+  </div>
+  <svg
+    class="bars"
+    viewBox="0 0 {Coin.brass.ms()} 10"
+    preserveAspectRatio="none"
+    aria-hidden="true"
+  >
+    <rect class="used" width={item.used_ms} height="4.5"/>
+    <rect class="wasted" x={item.used_ms} width={item.wasted_ms} height="4.5"/>
+    if item.felt_ms is some(ms) { <rect class="felt" y="5.5" width={ms} height="4.5"/> }
+  </svg>
+}

@@ -1,0 +1,68 @@
+import test_tabs { BrowserTab, css, wait }
+import ../player { connected, press_with }
+
+with test_tabs
+
+// A test's coins are always dealt in the same order, which begins 15, 20, 10, 20, 15.
+fn call_with_every_ending() -> BrowserTab {
+  tab = connected()
+  press_with(tab, 1007ms)
+  press_with(tab, 6500ms)
+  wait(45s)
+  tab.click("3 s")
+  wait(45s)
+  tab.press("space")
+  wait(4s)
+  tab.hide()
+  tab.show()
+  tab.press("space")
+  wait(2250ms)
+  tab.click("Hang up")
+  tab
+}
+
+test "each coin has its line, and the totals add up to the millisecond" {
+  tab = call_with_every_ending()
+  expect tab.texts(css(".receipt thead tr"))[0].lower_ascii() == "coin paid wasted used felt"
+  expect tab.texts(css(".receipt tbody tr")) == [
+    "1. Gossip well timed 15.000 1.007 13.993 15.000",
+    "2. Questions early 20.000 6.500 13.500 20.000",
+    "3. Silence cut off 10.000 0.000 10.000 7.000",
+    "4. Gossip void 20.000 20.000 0.000 –",
+    "5. Silence hung up 15.000 12.750 2.250 –",
+  ]
+  expect tab.texts(css(".receipt dl div")) == [
+    "Used 39.743 s",
+    "Wasted 40.257 s",
+    "Total paid 80.000 s",
+    "Felt against real 42.000 / 37.493 s",
+    "Well timed 1 of 5",
+  ]
+}
+
+test "the bars are drawn from the same figures" {
+  tab = call_with_every_ending()
+  for (row, bar, width) in [
+    (2, "used", "13500"), (2, "wasted", "6500"), (2, "felt", "20000"), (3, "felt", "7000"),
+  ] {
+    expect tab.attribute(css("tbody tr:nth-child({row}) .{bar}"), "width") == width
+  }
+
+  expect tab.attribute(css("tbody tr:nth-child(2) .wasted"), "x") == "13500"
+  expect tab.count(css(".bars .felt")) == 3
+}
+
+test "a bill with a great many voided coins still accounts for them all" {
+  tab = connected()
+  for _ in 0..27 {
+    tab.hide()
+    tab.show()
+    tab.press("space")
+  }
+
+  tab.click("Hang up")
+  expect tab.texts(css(".receipt dl div"))[..3]
+    == ["Used 0.000 s", "Wasted 420.000 s", "Total paid 420.000 s"]
+  tab.click("Next page")
+  expect tab.texts(css(".receipt tbody tr")).last() == "28. Gossip hung up 15.000 15.000 0.000 –"
+}
