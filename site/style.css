@@ -14,6 +14,7 @@
   --ink: #29231c;
   --faded-ink: #695e4e;
   --box-red: #b5302a;
+  --brass: linear-gradient(#fbdc92, #dca63e);
   --serif: "Iowan Old Style", "Palatino Linotype", Palatino, Georgia, "Liberation Serif", serif;
   --typed: ui-monospace, Menlo, Consolas, "Liberation Mono", monospace;
   --font-heading: var(--serif);
@@ -33,3 +34,7 @@ kbd { border: 1px solid; font: 0.75rem var(--typed); color: inherit; background:
 @media (hover: none), (max-width: 46rem) {
   kbd { display: none }
 }
+
+.during-gossip { --tint: #f59ab5 }
+.during-questions { --tint: #f4c76a }
+.during-silence { --tint: #82cbe8 }

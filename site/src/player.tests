@@ -22,3 +22,15 @@ pub fn press_with(tab: BrowserTab, margin: Duration) {
   wait(1s * seconds_bought(tab) - margin)
   tab.press("space")
 }
+
+// Plays a whole call, moving on from each coin once this percentage of it has gone.
+pub fn play(tab: BrowserTab, percents: [Int]) {
+  for percent in percents {
+    press_with(tab, 10ms * seconds_bought(tab) * (100 - percent))
+  }
+}
+
+// A test's first call always has its activities in the same order. In this one, a minute of gossip
+// feels like 75, 80 and 66.7 seconds, of questions like 62.5, 61.2 and 63.2, and of silence like
+// 100, 120 and 93.8.
+pub const uneven_call = [80, 96, 60, 75, 50, 98, 64, 90, 95]

@@ -19,7 +19,9 @@ pub Reading is Json
 // How long a real minute would have felt at this pace.
 pub fn Reading.minute_ms(self) -> Int { @felt_ms * 60_000 / @real_ms }
 
-pub fn reading_of(charge: Charge) -> Reading? {
+pub fn readings_of(charges: [Charge]) -> List<Reading> { charges.filter_map(reading_of) }
+
+fn reading_of(charge: Charge) -> Reading? {
   claim if charge.ending is :voided | :hung_up | :cut_off_unanswered { result is none }
   claim if charge.ending is :in_time | :cut_off(_) and charge.used_ms > 0 { result is not none }
   claim if result is some(reading) {

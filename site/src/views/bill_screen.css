@@ -7,3 +7,16 @@
   margin: auto;
   padding: 1.8rem clamp(0.7rem, 3vw, 1.5rem);
 }
+
+section { display: grid; gap: 1.1rem; min-width: 0 }
+
+.again {
+  height: 3rem;
+  padding: 0 1.6rem;
+  border: 0;
+  border-radius: 2rem;
+  font-size: 1rem;
+  font-weight: 700;
+  color: var(--ink);
+  background: var(--brass);
+}

@@ -43,7 +43,7 @@ footer { grid-area: footer; display: grid; grid-template-columns: 1fr 1.3fr; gap
   font-size: 1.1rem;
   font-weight: 700;
   color: var(--ink);
-  background: linear-gradient(#fbdc92, #dca63e);
+  background: var(--brass);
   box-shadow: 0 3px 0 #8a6420;
   touch-action: manipulation;
 }

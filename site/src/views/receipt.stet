@@ -29,7 +29,7 @@ pub view Receipt(meter: Meter, talk: Conversation) {
       <Total label="Total paid"><b>"{seconds_text(meter.paid_ms)} s"</b></Total>
     </dl>
     <dl>
-      readings = meter.charges.filter_map(inner_clock.reading_of)
+      readings = inner_clock.readings_of(meter.charges)
       if not readings.is_empty() {
         <Total label="Felt against real">
           "{seconds_text(readings.sum(reading => reading.felt_ms))} / "

@@ -1,0 +1,12 @@
+svg { display: block; width: 100% }
+.mark { stroke: var(--edge); stroke-width: 1.2 }
+
+.stopwatch { max-width: 8.5rem }
+.stopwatch text { font: 24px var(--serif); fill: var(--paper) }
+.face { fill: var(--night); stroke: var(--edge) }
+.lap { fill: none; stroke: var(--tint); stroke-width: 7 }
+
+.spread { font-size: 12.5px; fill: var(--mist) }
+.spread g { fill: var(--tint) }
+.spread circle { opacity: 0.65 }
+.real { stroke: var(--paper); stroke-dasharray: 3 3 }

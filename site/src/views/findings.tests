@@ -1,0 +1,59 @@
+import test_tabs { css, role, wait }
+import ../player { connected, play, uneven_call }
+
+with test_tabs
+
+test "the bill says what stretched time and what shrank it" {
+  tab = connected()
+  play(tab, uneven_call)
+  expect tab.texts(css(".findings h2"))
+    == ["Time dragged most during silence, and flew fastest during tricky questions."]
+  expect tab.has_text(css(".caveat"), "only a hint")
+  expect tab.has_text(css(".method"), "average minute of 79 s")
+  expect tab.texts(css(".findings li"))
+    == ["75 s Gossip shrank 5%", "63 s Questions shrank 21%", "100 s Silence stretched 26%"]
+}
+
+test "the charts draw each coin, and each median" {
+  tab = connected()
+  play(tab, uneven_call)
+  expect tab.attribute(css(".during-silence .lap[r='55']"), "stroke-dasharray") == "40000 60000"
+  expect tab.name_of(css(".spread"))
+    == "Gossip: 67, 75, 80 seconds. Questions: 61, 63, 63 seconds. Silence: 94, 100, 120 seconds."
+
+  // The axis starts at 86, and has 85 units for every 20 seconds.
+  expect tab.texts(css(".tick")) == ["40 s", "60 s", "80 s", "100 s", "120 s"]
+  expect tab.attribute(css(".spread .real"), "d") == "M171 18v80"
+  expect tab.attribute(css(".spread .during-gossip circle:last-of-type"), "cx") == "256"
+  expect tab.attribute(css(".spread .during-silence rect"), "x") == "340"
+}
+
+test "a steady player is told of no effect, despite one fumble" {
+  tab = connected()
+  play(tab, [10, 90, 90, 90, 90, 90, 90, 90, 90])
+  expect tab.is_visible("No kind of talk clearly moved your inner clock.")
+  expect tab.texts(css(".findings li p")) == ["no change", "no change", "no change"]
+  expect tab.texts(css(".tick")).last() == "160+"
+  expect tab.attribute(css(".spread .during-gossip circle:last-of-type"), "cx") == "426"
+  expect tab.texts(css(".stamp"))[0].lower_ascii() == "speaking clock"
+}
+
+test "nothing is compared if the player hangs up on the ninth coin" {
+  tab = connected()
+  play(tab, uneven_call[..8])
+  wait(5s)
+  tab.click("Hang up")
+  expect tab.texts(css(".findings li")) == ["Gossip 3 of 3", "Questions 2 of 3", "Silence 3 of 3"]
+  expect tab.count(css(".findings svg")) == 0
+}
+
+test "a voided coin is left out, and its spare takes its place" {
+  tab = connected()
+  wait(2s)
+  tab.hide()
+  tab.show()
+  tab.press("space")
+  play(tab, uneven_call[1..])
+  play(tab, uneven_call[..1])
+  expect tab.name_of(css(".spread")).starts_with("Gossip: 67, 75, 80 seconds.")
+}
