@@ -1,6 +1,6 @@
 @import "stet/look";
 
-@palette { color: #b5302a; gray: warm }
+@palette { color: #f4c76a; gray: cool }
 
 /* Nothing in these sheets may loop, since anything that repeats on screen would be a clock. */
 :root {
@@ -28,6 +28,8 @@ body {
 
 :focus-visible { outline: 2px solid var(--lamp); outline-offset: 2px }
 [tabindex="-1"]:focus-visible { outline: none }
+
+dialog { background: var(--dusk) }
 
 kbd { border: 1px solid; font: 0.75rem var(--typed); color: inherit; background: none; opacity: 0.75 }
 

@@ -1,3 +1,4 @@
+import widgets/dialog
 import widgets/shortcuts { Command }
 import ./call
 import ./views/bill_screen { BillScreen }
@@ -41,5 +42,6 @@ view Page() {
       :calling => <CallScreen/>
       :billed => <BillScreen/>
     }
+    <dialog.ConfirmDialog/>
   </main>
 }

@@ -1,5 +1,7 @@
 // The call that's being made: where the rules meet the real clock and the browser.
 import random
+import ./account
+import ./rules/inner_clock
 import ./rules/meter { Meter }
 import ./rules/purse
 import ./talk/conversation { Conversation }
@@ -77,4 +79,10 @@ task void_on_leaving {
 
   await Window.wait_for(["visibilitychange", "blur", "pagehide"])
   @meter.leave_tab()
+}
+
+task save_readings {
+  run while @stage == :billed
+
+  account.add_call(inner_clock.readings_of(@meter.charges))
 }

@@ -11,6 +11,7 @@
 section { display: grid; gap: 1.1rem; min-width: 0 }
 
 .again {
+  justify-self: start;
   height: 3rem;
   padding: 0 1.6rem;
   border: 0;

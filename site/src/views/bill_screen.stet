@@ -1,16 +1,40 @@
+import widgets/tabs
 import ../call
 import ../rules/inner_clock
 import ./findings { Findings }
+import ./history { History }
 import ./receipt { Receipt }
 
+table Scope | label: Str {
+  this_call | "This call"
+  all_calls | "All your calls"
+}
+
 pub view BillScreen() {
+  var scope = Scope.this_call
+
   <div class="bill">
     <Receipt meter={call.meter} talk={call.talk}/>
-    <section>
-      <Findings readings={inner_clock.readings_of(call.meter.charges)}/>
-      <div class="row">
-        <button class="again" on.click={call.put_bill_away()}>"Make another call"</button>
-      </div>
+    <section aria-label="Your inner clock">
+      <tabs.Tabs
+        id="scope"
+        aria-label="Calls"
+        items={Scope.all}
+        selected={@scope}
+        on.select={@scope = value}
+      >
+        view label(choice) { {choice.label} }
+      </tabs.Tabs>
+      <tabs.Panel id="scope">
+        match @scope {
+          :this_call => <Findings readings={inner_clock.readings_of(call.meter.charges)}/>
+          :all_calls => <History/>
+        }
+      </tabs.Panel>
+      // The second half of a double click on "Say goodbye" mustn't throw the bill away unread.
+      <button class="again" on.click={if event.click_count < 2 { call.put_bill_away() }}>
+        "Make another call"
+      </button>
     </section>
   </div>
 }

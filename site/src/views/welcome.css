@@ -19,7 +19,7 @@ ol { display: grid; gap: 0.7rem; margin: 0 0 1.8rem; padding-left: 1.4rem; font-
 li::marker { color: var(--lamp); font-weight: 700 }
 b { color: var(--paper) }
 
-.relatives { display: grid; grid-template-columns: repeat(3, 1fr); gap: 0.7rem }
+.relatives { display: grid; grid-template-columns: repeat(3, 1fr); gap: 0.7rem; margin-bottom: 1rem }
 
 button {
   --portrait: 5.5rem;

@@ -2,6 +2,7 @@ import ../call
 import ../rules/purse { Coin }
 import ../talk/relatives { Relative }
 import ./booth { Booth }
+import ./history { HistoryButton }
 import ./portrait { Portrait }
 
 pub view Welcome() {
@@ -31,6 +32,7 @@ pub view Welcome() {
           </button>
         }
       </div>
+      <HistoryButton/>
     </div>
   </div>
 }

@@ -1,0 +1,57 @@
+import test_tabs { BrowserTab, css }
+import ./player { connected, play, uneven_call }
+
+with test_tabs
+
+fn short_call(tab: BrowserTab, percents: [Int]) {
+  tab.click("Make another call")
+  tab.click("Call Uncle Monty")
+  tab.press("space")
+  play(tab, percents)
+  tab.click("Hang up")
+}
+
+test "calls are pooled, while each bill stands alone" {
+  tab = connected()
+  play(tab, uneven_call)
+  short_call(tab, [50, 50, 50])
+  expect tab.count(css(".receipt tbody tr")) == 4 and tab.is_visible("It’s too soon to compare.")
+  tab.click("All your calls")
+  expect tab.is_visible("From 2 calls saved in this browser.")
+  expect tab.texts(css(".stopwatch")) == ["78 s", "63 s", "110 s"]
+}
+
+test "calls outlast a reload, until the player agrees to forget them" {
+  tab = connected()
+  play(tab, uneven_call)
+  tab.reload()
+  tab.click("See your inner clock so far")
+  tab.click("Forget my calls")
+  tab.click("Cancel")
+  expect tab.texts(css(".stopwatch")) == ["75 s", "63 s", "100 s"]
+  tab.click("Forget my calls")
+  tab.click("Forget")
+  expect tab.texts(css(".findings li p")) == ["0 of 3", "0 of 3", "0 of 3"]
+  tab.reload()
+  expect not tab.is_visible("See your inner clock so far")
+}
+
+test "only the last twenty calls that measured something are kept" {
+  tab = connected()
+  play(tab, uneven_call)
+  for _ in 0..20 { short_call(tab, [50, 50, 50]) }
+  short_call(tab, [])
+  tab.click("All your calls")
+  expect tab.is_visible("From 20 calls saved in this browser.")
+  expect tab.count(css(".spread circle")) == 60
+}
+
+test "the bill still comes if the storage is damaged or full" {
+  tab = connected()
+  tab.store(:local, "account", `{"calls":[[{"activity":"gossip","felt_ms":5,"real_ms":0}]]}`)
+  tab.set_storage_full(each(false, true))
+  play(tab, uneven_call)
+  expect tab.texts(css(".stopwatch")) == ["75 s", "63 s", "100 s"]
+  tab.click("All your calls")
+  expect tab.count(css(".spread circle")) == 9
+}
