@@ -77,3 +77,12 @@ test "hanging up before the first coin goes back to the start" {
   tab.click("Hang up")
   expect tab.is_visible("Before the Coins Run Out")
 }
+
+test "the sound can be muted, and stays so" {
+  tab = connected()
+  expect tab.attribute("Mute", "aria-pressed") == "false"
+  tab.click("Mute")
+  tab.reload()
+  tab.click("Call Aunt Dot")
+  expect tab.attribute("Mute", "aria-pressed") == "true"
+}

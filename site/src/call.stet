@@ -4,6 +4,7 @@ import ./account
 import ./rules/inner_clock
 import ./rules/meter { Meter }
 import ./rules/purse
+import ./sound
 import ./talk/conversation { Conversation }
 import ./talk/relatives { Relative }
 import ./talk/script { Reply }
@@ -36,6 +37,7 @@ pub fn press() {
   paid_before_ms = @meter.paid_ms
   @meter.press(now_ms())
   if @meter.paid_ms > paid_before_ms and @meter.line is :open(turn, _) {
+    sound.coin()
     @talk.turn_to(turn.activity)
     keep_talking()
   }
@@ -59,7 +61,9 @@ action keep_talking() {
   loop {
     await sleep(Duration.from_ms(@talk.pause_ms))
     if not @is_open { return }
+    said_before = @talk.transcript.size
     @talk.go_on()
+    if @talk.transcript.get(said_before)?.voice == :relative { sound.murmur(@talk.relative.hertz) }
   }
 }
 
@@ -71,6 +75,12 @@ task run_out {
     await sleep(Duration.from_ms(max(since + turn.coin.ms() - now_ms(), 1)))
     @meter.tick(now_ms())
   }
+}
+
+task sound_dead_line {
+  run while @meter.line is :dead(_)
+
+  sound.dead_line()
 }
 
 // Going to another window counts as leaving too, though the tab may still be in view.

@@ -1,9 +1,9 @@
 // The people who can be called, and how each of them talks.
 
-pub table Relative | title: Str    | blurb: Str {
-  dot              | "Aunt Dot"    | "Isn’t one to gossip"
-  len              | "Grandpa Len" | "Distrusts the telephone"
-  monty            | "Uncle Monty" | "Was once in a play"
+pub table Relative | title: Str    | blurb: Str                | hertz: Int {
+  dot              | "Aunt Dot"    | "Isn’t one to gossip"     | 330
+  len              | "Grandpa Len" | "Distrusts the telephone" | 140
+  monty            | "Uncle Monty" | "Was once in a play"      | 210
 }
 
 // A reason to put the receiver down, what's overheard meanwhile, and what's said on coming back.

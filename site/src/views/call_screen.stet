@@ -1,6 +1,8 @@
+import icons { Icon }
 import ../call
 import ../rules/meter { Meter }
 import ../rules/purse { Coin }
+import ../sound
 import ./booth { Booth }
 import ./coin { CoinIcon }
 import ./dialogue { Dialogue }
@@ -23,6 +25,14 @@ pub view CallScreen() {
         <p>"{call.meter.purse.size.with_noun("coin", "coins")} left"</p>
       </hgroup>
       <div class="row">
+        <button
+          class="icon"
+          aria-label="Mute"
+          aria-pressed={sound.is_muted}
+          on.click={sound.toggle()}
+        >
+          <Icon name={if sound.is_muted { icons.volume_x } else { icons.volume_2 }}/>
+        </button>
         <button on.click={call.hang_up()}>"Hang up"</button>
       </div>
     </header>
