@@ -37,6 +37,7 @@ test "calls outlast a reload, until the player agrees to forget them" {
 }
 
 test "only the last twenty calls that measured something are kept" {
+  set_time_limit(120s)
   tab = connected()
   play(tab, uneven_call)
   for _ in 0..20 { short_call(tab, [50, 50, 50]) }

@@ -79,7 +79,10 @@ test "hanging up before the first coin goes back to the start" {
 }
 
 test "the sound can be muted, and stays so" {
-  tab = connected()
+  tab = open_tab("/")
+  tab.click("Call Aunt Dot")
+  tab.press("space")
+  wait(21s)  // By now each of the sounds has played.
   expect tab.attribute("Mute", "aria-pressed") == "false"
   tab.click("Mute")
   tab.reload()

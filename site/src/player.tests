@@ -4,6 +4,7 @@ import test_tabs { BrowserTab, css, open_tab, wait }
 pub fn dialed() -> BrowserTab {
   tab = open_tab("/")
   tab.click("Call Aunt Dot")
+  tab.click("Mute")  // Sound would move the test to Chromium, which is far slower.
   tab
 }
 

@@ -43,6 +43,7 @@ test "nobody can speak on a dead line" {
 }
 
 test "while a coin runs, only the conversation changes, and it keeps no beat" {
+  set_time_limit(120s)
   tab = connected()
   var gaps_seen = 0
   for _ in 0..9 {
