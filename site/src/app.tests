@@ -89,3 +89,27 @@ test "the sound can be muted, and stays so" {
   tab.click("Call Aunt Dot")
   expect tab.attribute("Mute", "aria-pressed") == "true"
 }
+
+test "every screen fits a small phone, and the coin's button keeps its place" {
+  set_time_limit(120s)
+  tab = open_tab("/")
+  tab.resize(340, 600)
+  expect not tab.overflows_horizontally(css("html"))
+  tab.click("Call Grandpa Len")
+  place = tab.bounding_box(css(".drop"))
+  expect place.y + place.height <= 600.0
+  for _ in 0..9 {
+    tab.press("space")
+    wait(8s)
+    expect tab.bounding_box(css(".drop")) == place
+    expect not tab.overflows_horizontally(css("html, .replies, .replies button"))
+  }
+
+  tab.press("space")
+  expect not tab.overflows_horizontally(css("html, .items"))
+}
+
+test "clicking about at random breaks nothing" {
+  set_time_limit(120s)
+  connected().run_random_steps(60)
+}

@@ -1,5 +1,6 @@
 import test_tabs { BrowserTab, becomes_true, css, open_tab, wait }
 import ../player { connected, seconds_bought }
+import ../talk/relatives { Relative }
 
 with test_tabs
 
@@ -62,4 +63,25 @@ test "while a coin runs, only the conversation changes, and it keeps no beat" {
   }
 
   expect gaps_seen > 12
+}
+
+test "the bill names the kind of talk that each coin really paid for" {
+  tab = connected()
+  manner = Relative.dot.manner()
+  var heard = List<Text>()
+  for number in 1..=9 {
+    words = lines(tab).last() else ""
+    if manner.errands.any(errand => words.ends_with(errand.excuse)) {
+      heard.push("{number}. Silence")
+    } else if manner.question_leads.any(lead => words.ends_with(lead)) {
+      heard.push("{number}. Questions")
+    } else {
+      heard.push("{number}. Gossip")
+    }
+
+    wait(5s)
+    tab.press("space")
+  }
+
+  expect tab.texts(css(".summary b")) == heard
 }

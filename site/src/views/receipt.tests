@@ -1,5 +1,6 @@
 import test_tabs { BrowserTab, css, wait }
-import ../player { connected, press_with }
+import ../player { connected, press_with, seconds_bought }
+import ../talk/relatives { Relative }
 
 with test_tabs
 
@@ -65,4 +66,29 @@ test "a bill with a great many voided coins still accounts for them all" {
     == ["Used 0.000 s", "Wasted 420.000 s", "Total paid 420.000 s"]
   tab.click("Next page")
   expect tab.texts(css(".receipt tbody tr")).last() == "28. Gossip hung up 15.000 15.000 0.000 –"
+}
+
+test "the right answers on the bill are those that were praised" {
+  tab = connected()
+  manner = Relative.dot.manner()
+  var praised = 0, corrected = 0, last_words = ""
+  for _ in 0..9 {
+    for seconds_left in reverse 1..seconds_bought(tab) {
+      if seconds_left > 3 { tab.press("1") }
+      for _ in 0..4 {
+        wait(250ms)
+        words = tab.texts(css(".transcript p")).last() else ""
+        if words == last_words { continue }
+        if manner.praise.has(words) { praised += 1 }
+        if words.contains("You mean") { corrected += 1 }
+        last_words = words
+      }
+    }
+
+    tab.press("space")
+  }
+
+  expect praised > 0 and corrected > 0 and praised != corrected
+  expect tab.texts(css(".receipt dl div")).last()
+    == "Right answers {praised} of {praised + corrected}"
 }
