@@ -46,10 +46,10 @@ fn village_show(cheat: Str, judge: Str, edit rng: Rng) -> Story {
       edit rng,
     ),
     prompt("Then {judge} turns it over. And what’s underneath?", [
-      ("A slug?", "A price tag. Still on."),
-      ("Not a price tag.", "A price tag! And it was reduced."),
+      ("A slug?", "Worse."),
+      ("Just tell me.", "Don’t rush me. I’m savouring it."),
     ]),
-    remark("Won’t give the cup back. Keeps teabags in it."),
+    remark("A supermarket price tag. And it was reduced!"),
   ]
   Story { topic: "the village show", beats }
 }
@@ -89,11 +89,11 @@ fn cruise(boaster: Str, witness: Str, edit rng: Rng) -> Story {
       edit rng,
     ),
     prompt("Well, {witness} goes round to feed the cat, and the loft sneezes.", [
-      ("Burglars?", "{boaster}! Up there with a sun lamp!"),
-      ("Oh no.", "Oh yes. A fortnight up there with a sun lamp."),
+      ("Burglars?", "Burglars would have been less embarrassing."),
+      ("Oh no.", "Oh yes."),
     ]),
     detail(
-      "Living on nothing but tinned ___.",
+      "It’s {boaster}! Up there a fortnight, with a sun lamp and tinned ___.",
       "What was {boaster} eating in the loft?",
       ["peaches", "pilchards", "custard"],
       edit rng,
@@ -109,11 +109,11 @@ fn cruise(boaster: Str, witness: Str, edit rng: Rng) -> Story {
 fn funeral(mourner: Str, rival: Str, edit rng: Rng) -> Story {
   beats: List<Beat> = [
     prompt("{mourner} went to the wrong funeral on Friday.", [
-      ("And slipped out quietly?", "And gave a speech."),
-      ("Easily done.", "Giving a speech isn’t."),
+      ("And slipped out quietly?", "If only."),
+      ("Easily done.", "The next part isn’t."),
     ]),
     detail(
-      "Called him a gifted ___. Never met the man.",
+      "Gave a speech! Called him a gifted ___. Never met the man.",
       "What did {mourner} call the dead man?",
       ["dancer", "plumber", "baritone"],
       edit rng,
