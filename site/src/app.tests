@@ -113,3 +113,9 @@ test "clicking about at random breaks nothing" {
   set_time_limit(120s)
   connected().run_random_steps(60)
 }
+
+test "a coin can be picked straight off the shelf" {
+  tab = dialed()
+  tab.click(css(".purse g:first-child"))
+  expect tab.is_visible("8 coins left")
+}

@@ -9,6 +9,7 @@
 .sign { font: 700 25px var(--serif); letter-spacing: 8px; fill: var(--ink) }
 .scrawl { font: italic 19px var(--serif); fill: #a5847a }
 
+.in-use .purse { cursor: pointer }
 .falling { opacity: 0; animation: fall 450ms ease-in }
 
 @keyframes fall {

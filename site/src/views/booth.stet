@@ -4,9 +4,10 @@ import ./coin { CoinFace, radius_of }
 import ./phone { Phone }
 
 // `falling` is the coin that has just gone into the slot.
-pub view Booth(coins: [Coin], is_off_hook: Bool = false, falling: Coin? = none) {
+pub view Booth(coins: [Coin], is_off_hook: Bool = false, falling: Coin? = none, on.pick_coin) {
   <svg
     class="booth"
+    class.in-use={is_off_hook}
     viewBox="0 0 440 680"
     role="img"
     aria-label="A pay phone with no display, and {coins.size.with_noun("coin", "coins")} on its shelf"
@@ -14,7 +15,7 @@ pub view Booth(coins: [Coin], is_off_hook: Bool = false, falling: Coin? = none) 
     <Street/>
     <Frame/>
     <Phone is_off_hook={is_off_hook}/>
-    <Shelf coins={coins}/>
+    <Shelf coins={coins} on.pick_coin={on.pick_coin()}/>
     if falling is some(coin) {
       <g transform="translate(236 168)" key={coins.size}>
         <g class="falling"><CoinFace coin={coin}/></g>
@@ -76,12 +77,12 @@ view Frame() {
   <path d="M186 108q34 22 68 0z" fill="#fff3cf"/>
 }
 
-view Shelf(coins: [Coin]) {
+view Shelf(coins: [Coin], on.pick_coin) {
   <rect x="38" y="600" width="364" height="60" fill="#2a1414"/>
   <rect x="38" y="590" width="364" height="16" fill="#7b5232"/>
   <rect x="38" y="590" width="364" height="3" fill="#b98652"/>
   <text class="scrawl" x="230" y="642" transform="rotate(-3 230 642)">"ring your nan ♡"</text>
-  <g class="purse">
+  <g class="purse" role="presentation" on.click={on.pick_coin()}>
     for i, coin in coins key i {
       <g transform="translate({62 + 39 * i} {590 - radius_of(coin)})">
         <CoinFace coin={coin}/>

@@ -31,7 +31,7 @@ header button { border: 1px solid var(--edge); color: var(--mist); background: n
 
 footer { grid-area: footer; display: grid; grid-template-columns: 1fr 1.3fr; gap: 0.6rem; align-items: center }
 
-.worth { display: flex; gap: 0.7rem; align-items: center }
+.worth { display: flex; gap: 0.7rem; align-items: center; border-radius: 2rem; animation: glint 700ms ease-out }
 .worth p { margin: 0; line-height: 1.2; color: var(--mist) }
 .worth strong { display: block; font: 1.7rem var(--serif); color: var(--paper) }
 
@@ -49,6 +49,10 @@ footer { grid-area: footer; display: grid; grid-template-columns: 1fr 1.3fr; gap
 }
 
 .drop:active { translate: 0 2px; box-shadow: none }
+
+@keyframes glint {
+  from { background: #f4c76a80 }
+}
 
 @media (max-width: 46rem) {
   .call {

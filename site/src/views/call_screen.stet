@@ -15,6 +15,7 @@ pub view CallScreen() {
       <Booth
         coins={call.meter.purse.map(turn => turn.coin)}
         is_off_hook={true}
+        on.pick_coin={call.press()}
         falling={if call.meter.line is :open(turn, _) { turn.coin } else { none }}
       />
     </div>
@@ -42,7 +43,7 @@ pub view CallScreen() {
     </header>
     <div class="earpiece"><Dialogue><Operator/></Dialogue></div>
     <footer>
-      <div role="status"><Stub/></div>
+      <div role="status"><Stub key={call.meter.paid_ms}/></div>
       <button
         class="drop"
         disabled={call.meter.line is :dead(_)}

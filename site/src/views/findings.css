@@ -16,3 +16,4 @@ p { margin: 0; color: var(--mist) }
 ul { display: grid; grid-template-columns: repeat(3, 1fr); gap: 0.5rem; margin: 0.6rem 0 0; padding: 0; list-style: none }
 li { display: grid; justify-items: center; align-content: start; margin: 0; text-align: center }
 li :is(h3, h4) { margin: 0.2rem 0 0; font: 700 1.15rem var(--serif); color: var(--tint) }
+.counts li { margin: 0.6rem 0; padding: 1.2rem 0; border: 1px dashed var(--edge); border-radius: 0.6rem }

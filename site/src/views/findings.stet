@@ -15,7 +15,7 @@ pub view Findings(readings: [Reading]) {
 view TooFew(readings: [Reading]) {
   <h2>"It’s too soon to compare."</h2>
   <p>"Each kind of talk needs {several} coins that weren’t voided or hung up on."</p>
-  <ul>
+  <ul class="counts">
     for activity in Activity.all {
       <li class="during-{activity.name}">
         <h3>{activity.title}</h3>

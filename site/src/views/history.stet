@@ -34,8 +34,8 @@ pub view HistoryButton() {
 
   if @is_open {
     <dialog.Dialog aria-label="Your inner clock so far" on.close={@is_open = false}>
-      <History/>
-      <footer><button autofocus on.click={@is_open = false}>"Close"</button></footer>
+      <div tabindex="-1" autofocus><History/></div>
+      <footer><button on.click={@is_open = false}>"Close"</button></footer>
     </dialog.Dialog>
   }
 }

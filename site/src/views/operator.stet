@@ -36,7 +36,8 @@ view AskForCoin(last: Charge?) {
       none => {
         <h2>"It’s ringing for you."</h2>
         <p>
-          "Your time starts when the coin drops. Drop the next when this one feels all but spent."
+          "Your time starts when the coin drops. Drop the next when this one feels all but spent, "
+          "and stay on this tab or it will be void."
         </p>
       }
       some(:voided) => {
