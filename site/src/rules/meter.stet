@@ -78,8 +78,15 @@ pub fn Meter.press(edit self, now: Size) {
 
   // A coin that leaves the purse always opens the line, and its time starts then.
   claim if @purse != old @purse {
-    @purse == (old @purse)[1..] and @line == :open((old @purse)[0], now)
+    @purse == (old @purse)[1..]
+      and @line == :open((old @purse)[0], now)
+      and @paid_ms == old @paid_ms + 1000 * (old @purse)[0].coin.seconds
+  } else {
+    @paid_ms == old @paid_ms
   }
+
+  // A phone that wants a coin never refuses one.
+  claim @line != :wants_coin
 
   @tick(now)
   if @line is :open(turn, since) and now - since >= slot_busy_ms {
