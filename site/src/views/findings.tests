@@ -1,5 +1,5 @@
-import test_tabs { css, role, wait }
-import ../player { connected, play, uneven_call }
+import test_tabs { css, wait }
+import ../player { connected, play, seconds_bought, uneven_call }
 
 with test_tabs
 
@@ -57,4 +57,29 @@ test "a voided coin is left out, and its spare takes its place" {
   play(tab, uneven_call[1..])
   play(tab, uneven_call[..1])
   expect tab.name_of(css(".spread")).starts_with("Gossip: 67, 75, 80 seconds.")
+}
+
+test "a player who is always cut off has minutes that fall short of a lap" {
+  tab = connected()
+  for _ in 0..9 {
+    seconds = seconds_bought(tab)
+    wait(1s * seconds)
+    expect tab.texts(css(".guesses button")).last() == (if seconds == 10 { "8 s" } else { "12 s" })
+    tab.click("{seconds / 5} s")
+    tab.press("space")
+  }
+
+  expect tab.texts(css(".stopwatch")) == ["48 s", "48 s", "48 s"]
+  expect tab.attribute(css(".during-gossip .lap"), "stroke-dasharray") == "48000 60000"
+}
+
+test "a double click on the goodbye doesn't throw the bill away" {
+  set_time_limit(120s)
+  tab = connected()
+  tab.resize(1000, 738)  // At this size, the bill's button appears where the goodbye was.
+  play(tab, uneven_call[..8])
+  wait(5s)
+  tab.point_at("Say goodbye", 10.0, 30.0)
+  tab.double_click("Say goodbye")
+  expect tab.count(css(".again:hover")) == 1
 }
