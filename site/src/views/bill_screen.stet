@@ -31,10 +31,7 @@ pub view BillScreen() {
           :all_calls => <History/>
         }
       </tabs.Panel>
-      // The second half of a double click on "Say goodbye" mustn't throw the bill away unread.
-      <button class="again" on.click={if event.click_count < 2 { call.put_bill_away() }}>
-        "Make another call"
-      </button>
+      <button class="again" on.click={call.put_bill_away()}>"Make another call"</button>
     </section>
   </div>
 }
