@@ -4,6 +4,9 @@ import ./call
 import ./views/bill_screen { BillScreen }
 import ./views/call_screen { CallScreen }
 import ./views/welcome { Welcome }
+import ./window_events { BrowserEvents, WindowEvents }
+
+with WindowEvents = BrowserEvents {}
 
 type Move = press | reply(Int)
 

@@ -8,6 +8,7 @@ import ./sound
 import ./talk/conversation { Conversation }
 import ./talk/relatives { Relative }
 import ./talk/script { Reply }
+import ./window_events { WindowEvents }
 
 pub type Stage = welcome | calling | billed
 
@@ -87,8 +88,8 @@ task sound_dead_line {
 task void_on_leaving {
   run while @is_open
 
-  await Window.wait_for(["visibilitychange", "blur", "pagehide"])
-  @meter.leave_tab()
+  outcome = await WindowEvents.wait_for(["visibilitychange", "blur", "pagehide"])
+  if outcome is :heard { @meter.leave_tab() }
 }
 
 task save_readings {
