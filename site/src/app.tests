@@ -119,3 +119,18 @@ test "a coin can be picked straight off the shelf" {
   tab.click(css(".purse g:first-child"))
   expect tab.is_visible("8 coins left")
 }
+
+test "a click on the shelf drops the coin that was clicked, or none" {
+  tab = dialed()
+  for _ in 0..9 {
+    shelf = tab.texts(css(".purse text"))
+    for place in 2..=shelf.size {
+      tab.click(css(".purse g:nth-child({place})"))
+      expect tab.texts(css(".purse text")) == shelf
+    }
+
+    tab.click(css(".purse g:first-child"))
+    expect "{seconds_bought(tab)}" == shelf[0] and tab.texts(css(".purse text")) == shelf[1..]
+    wait(2s)
+  }
+}

@@ -82,9 +82,15 @@ view Shelf(coins: [Coin], on.pick_coin) {
   <rect x="38" y="590" width="364" height="16" fill="#7b5232"/>
   <rect x="38" y="590" width="364" height="3" fill="#b98652"/>
   <text class="scrawl" x="230" y="642" transform="rotate(-3 230 642)">"ring your nan ♡"</text>
-  <g class="purse" role="presentation" on.click={on.pick_coin()}>
+
+  // The coins go in the order that they were dealt, so only the first can be picked.
+  <g class="purse">
     for i, coin in coins key i {
-      <g transform="translate({62 + 39 * i} {590 - radius_of(coin)})">
+      <g
+        transform="translate({62 + 39 * i} {590 - radius_of(coin)})"
+        role="presentation"
+        on.click={if i == 0 { on.pick_coin() }}
+      >
         <CoinFace coin={coin}/>
       </g>
     }
