@@ -23,6 +23,7 @@ pub type Charge {
 
 pub fn Charge.new(turn: Turn, ending: Ending, used_ms: Int) -> Charge {
   proved require 0 <= used_ms <= turn.coin.ms()
+  claim result.turn == turn and result.ending == ending and result.used_ms == used_ms
 
   Charge { turn, ending, used_ms, wasted_ms: turn.coin.ms() - used_ms }
 }

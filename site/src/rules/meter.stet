@@ -41,7 +41,12 @@ pub proof fn the_bill_adds_up(meter: Meter) {
   claim if meter.line == :ended { meter.used_ms() + meter.wasted_ms() == meter.paid_ms }
 }
 
-pub fn Meter.new(purse: [Turn]) -> Meter { Meter { purse, line: resting_line(purse) } }
+pub fn Meter.new(purse: [Turn]) -> Meter {
+  claim result.purse == purse and result.charges.is_empty() and result.paid_ms == 0
+  claim (result.line == :wants_coin) == not purse.is_empty()
+
+  Meter { purse, line: resting_line(purse) }
+}
 
 fn resting_line(purse: [Turn]) -> Line {
   if purse.is_empty() { :ended } else { :wants_coin }
@@ -65,16 +70,18 @@ pub fn Meter.press(edit self, now: Size) {
     if now - since >= turn.coin.ms() {
       // A late press saves nothing and costs nothing, even if it comes before the tick.
       @line == :dead(turn) and @purse == old @purse and @charges == old @charges
-    } else if now - since < slot_busy_ms {
+    } else if now - since < 1000 {
       identical(self, old self)
     } else {
-      @charges.size == old @charges.size + 1
-        and @charges.last() is some(last)
-        and last.turn == turn
-        and last.ending == :in_time
-        and last.used_ms == now - since
+      // A press in time adds one line to the bill, and takes the next coin if there is one.
+      @charges == old @charges + [Charge(turn, :in_time, now - since)]
+        and if old @purse.is_empty() { @line == :ended } else { @purse == (old @purse)[1..] }
     }
   }
+
+  // A wanted coin leaves the purse, and isn't billed yet. No other closed line takes one.
+  claim if old @line == :wants_coin { @purse == (old @purse)[1..] and @charges == old @charges }
+  claim if old @line is :dead(_) | :ended { identical(self, old self) }
 
   // A coin that leaves the purse always opens the line, and its time starts then.
   claim if @purse != old @purse {
@@ -100,7 +107,16 @@ pub fn Meter.press(edit self, now: Size) {
   }
 }
 
+// Bills a dead coin as all used, with the player's answer. The call goes on if any coins are left.
 pub fn Meter.tell_operator(edit self, thought_left_ms: Size) {
+  claim @purse == old @purse and @paid_ms == old @paid_ms
+  claim if old @line is :dead(turn) {
+    @charges == old @charges + [Charge(turn, :cut_off(thought_left_ms), turn.coin.ms())]
+      and @line == if @purse.is_empty() { Line.ended } else { Line.wants_coin }
+  } else {
+    identical(self, old self)
+  }
+
   if @line is :dead(turn) {
     @settle(Charge(turn, :cut_off(thought_left_ms), turn.coin.ms()))
   }
@@ -123,7 +139,16 @@ pub fn Meter.leave_tab(edit self) {
 }
 
 pub fn Meter.hang_up(edit self, now: Size) {
-  claim @line == :ended and @paid_ms == old @paid_ms
+  claim @line == :ended and @paid_ms == old @paid_ms and @purse == old @purse
+
+  // A running coin is billed for the time that has passed, and one that has run out for all of it.
+  claim match old @line {
+    :open(turn, since) if now - since < turn.coin.ms() =>
+      @charges == old @charges + [Charge(turn, :hung_up, max(now - since, 0))]
+    :open(turn, _) | :dead(turn) =>
+      @charges == old @charges + [Charge(turn, :cut_off_unanswered, turn.coin.ms())]
+    :wants_coin | :ended => @charges == old @charges
+  }
 
   @tick(now)
   match @line {

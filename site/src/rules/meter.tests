@@ -51,3 +51,24 @@ test "hanging up says nothing about felt time" {
   expect figures(early) == [(4000, 6000, none)]
   expect figures(late) == [(10_000, 0, none)]
 }
+
+type Move = press | tick | answer(u16) | leave
+
+test "however a call goes, each coin that was dealt is played once" (moves: List<(Move, u16)>) {
+  dealt: List<Turn> = [first, second, Turn { coin: :silver, activity: :questions }]
+  var meter = Meter(dealt), now = 0
+  for (move, delay) in moves {
+    now += delay
+    match move {
+      :press => meter.press(now)
+      :tick => meter.tick(now)
+      :answer(thought_left_ms) => meter.tell_operator(thought_left_ms)
+      :leave => meter.leave_tab()
+    }
+
+    var ended = copy meter
+    ended.hang_up(now)
+    played = ended.charges.filter(it => it.ending != :voided).map(it => it.turn)
+    for turn in dealt { expect (played + ended.purse).count(it => it == turn) == 1 }
+  }
+}
