@@ -15,6 +15,12 @@ pub table Timing | label: Str {
 }
 
 fn timing_of(charge: Charge) -> Timing {
+  claim (result == :well_timed)
+    == (charge.ending == :in_time and charge.used_ms >= 850 * charge.turn.coin.seconds)
+  claim (result == :cut_off) == (charge.ending is :cut_off(_) | :cut_off_unanswered)
+  claim (result == :voided) == (charge.ending == :voided)
+  claim (result == :hung_up) == (charge.ending == :hung_up)
+
   match charge.ending {
     :in_time if 100 * charge.wasted_ms <= well_timed_percent * charge.turn.coin.ms() => :well_timed
     :in_time => :early
@@ -37,6 +43,17 @@ pub data Item {
 pub Item is fields.Fields
 
 pub fn itemize(charges: [Charge]) -> List<Item> {
+  claim result.size == charges.size
+  claim every i, charge in charges {
+    item = result[i]
+    item.number == i + 1
+      and item.activity == charge.turn.activity
+      and item.paid_ms == 1000 * charge.turn.coin.seconds
+      and item.used_ms == charge.used_ms
+      and item.wasted_ms == charge.wasted_ms
+      and item.felt_ms == charge.felt_ms()
+  }
+
   List.filled_by(charges.size, i => item_for(charges[i], i + 1))
 }
 

@@ -20,9 +20,14 @@ pub type Charge {
   // Each millisecond that the coin bought is either used or wasted.
   claim @used_ms >= 0 and @wasted_ms >= 0
   claim @used_ms + @wasted_ms == @turn.coin.ms()
+  // A void coin is all wasted, and one that ran out is all used.
+  claim if @ending == :voided { @used_ms == 0 }
+  claim if @ending is :cut_off(_) | :cut_off_unanswered { @wasted_ms == 0 }
 
 pub fn Charge.new(turn: Turn, ending: Ending, used_ms: Int) -> Charge {
   proved require 0 <= used_ms <= turn.coin.ms()
+  proved require if ending == :voided { used_ms == 0 }
+  proved require if ending is :cut_off(_) | :cut_off_unanswered { used_ms == turn.coin.ms() }
   claim result.turn == turn and result.ending == ending and result.used_ms == used_ms
 
   Charge { turn, ending, used_ms, wasted_ms: turn.coin.ms() - used_ms }
@@ -31,7 +36,13 @@ pub fn Charge.new(turn: Turn, ending: Ending, used_ms: Int) -> Charge {
 // How much time the player believed had passed, when `used_ms` really had. To reach for the next
 // coin is to say that this one feels spent.
 pub fn Charge.felt_ms(self) -> Int? {
-  claim if @ending == :voided { result is none }
+  claim (result is none) == (@ending is :voided | :hung_up | :cut_off_unanswered)
+  claim if @ending == :in_time { result == 1000 * @turn.coin.seconds }
+  claim if @ending is :cut_off(left_ms) { result == max(1000 * @turn.coin.seconds - left_ms, 0) }
+
+  // An early player is never told that time flew, nor a late one that it dragged.
+  claim if result is some(felt_ms) and @ending == :in_time { felt_ms >= @used_ms }
+  claim if result is some(felt_ms) and @ending is :cut_off(_) { 0 <= felt_ms <= @used_ms }
 
   match @ending {
     :in_time => @turn.coin.ms()

@@ -17,15 +17,36 @@ pub data Reading { activity: Activity, felt_ms: FeltMs, real_ms: RealMs }
 pub Reading is Json
 
 // How long a real minute would have felt at this pace.
-pub fn Reading.minute_ms(self) -> Int { @felt_ms * 60_000 / @real_ms }
+pub fn Reading.minute_ms(self) -> Int {
+  claim result * @real_ms <= 60_000 * @felt_ms < (result + 1) * @real_ms
 
-pub fn readings_of(charges: [Charge]) -> List<Reading> { charges.filter_map(reading_of) }
+  @felt_ms * 60_000 / @real_ms
+}
+
+pub fn readings_of(charges: [Charge]) -> List<Reading> {
+  claim every activity: Activity {
+    result.count(it => it.activity == activity)
+      == charges.count(it => it.turn.activity == activity and reading_of(it) is not none)
+  }
+
+  claim every reading in result {
+    any charge in charges { reading_of(charge) == reading }
+  }
+
+  claim every charge in charges {
+    if reading_of(charge) is some(reading) { result.has(reading) }
+  }
+
+  charges.filter_map(reading_of)
+}
 
 fn reading_of(charge: Charge) -> Reading? {
   claim if charge.ending is :voided | :hung_up | :cut_off_unanswered { result is none }
   claim if charge.ending is :in_time | :cut_off(_) and charge.used_ms > 0 { result is not none }
   claim if result is some(reading) {
-    reading.activity == charge.turn.activity and reading.real_ms == charge.used_ms
+    reading.activity == charge.turn.activity
+      and reading.real_ms == charge.used_ms
+      and charge.felt_ms() == some(Int(reading.felt_ms))
   }
 
   Reading {
