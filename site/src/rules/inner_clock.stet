@@ -63,6 +63,21 @@ pub fn count_of(readings: [Reading], activity: Activity) -> Int {
 // `minutes_ms` has each reading's felt minute, shortest first, and `minute_ms` is their median.
 pub data Estimate { key activity: Activity, minute_ms: Int, minutes_ms: List<Int> }
 
+// It has its own activity's readings and no others, and lies midway between the middle ones.
+spec fn Estimate.is_median_of(self, readings: [Reading]) -> Bool {
+  own = readings.filter(it => it.activity == @activity).map(it => it.minute_ms())
+  own.size > 0
+    and @minutes_ms.size == own.size
+    and is_permutation(@minutes_ms, own)
+    and every i in 1..own.size { @minutes_ms[i - 1] <= @minutes_ms[i] }
+    and @minute_ms
+      == if own.size % 2 == 1 {
+        @minutes_ms[own.size / 2]
+      } else {
+        (@minutes_ms[own.size / 2 - 1] + @minutes_ms[own.size / 2]) / 2
+      }
+}
+
 pub type Evidence = could_be_chance | hint | pattern
 
 pub data Comparison {
@@ -78,6 +93,28 @@ pub data Comparison {
 pub fn compare(readings: [Reading]) -> Comparison? {
   claim (result is not none)
     == every activity: Activity { readings.count(reading => reading.activity == activity) >= 3 }
+  claim if result is some(found) {
+    found.estimates.size == 3 and every i, estimate in found.estimates {
+      Int(estimate.activity) == i and estimate.is_median_of(readings)
+    }
+  }
+
+  claim if result is some(found) {
+    found.usual_ms == found.estimates.sum(it => it.minute_ms) / 3
+  }
+
+  // The activities that are named are those that felt longest and shortest, and never the same one.
+  claim if result is some(found) {
+    found.estimates.has(found.shortest)
+      and found.estimates.has(found.longest)
+      and every estimate in found.estimates {
+        found.shortest.minute_ms <= estimate.minute_ms <= found.longest.minute_ms
+      }
+  }
+
+  claim if result is some(found) and found.evidence != :could_be_chance {
+    found.longest.minute_ms >= found.shortest.minute_ms + 2000
+  }
 
   if Activity.all.any(activity => count_of(readings, activity) < several) { return none }
 
@@ -95,6 +132,10 @@ pub fn compare(readings: [Reading]) -> Comparison? {
 
 // How much longer than usual this activity made time feel, to the nearest percent.
 pub fn Comparison.stretch_percent(self, estimate: Estimate) -> Int {
+  claim if @usual_ms > 0 and estimate.minute_ms >= 0 {
+    2 * (result * @usual_ms - 100 * (estimate.minute_ms - @usual_ms)).abs() <= @usual_ms
+  }
+
   if @usual_ms == 0 { return 0 }
   (200 * estimate.minute_ms + @usual_ms) / (2 * @usual_ms) - 100
 }
