@@ -123,7 +123,7 @@ pub fn compare(readings: [Reading]) -> Comparison? {
   (shortest, longest) = (ranked[0], ranked[ranked.size - 1])
   Comparison {
     usual_ms: estimates.sum(estimate => estimate.minute_ms) / estimates.size,
-    evidence: weigh(longest, shortest),
+    evidence: weigh(estimates, longest, shortest),
     estimates,
     longest,
     shortest,
@@ -150,14 +150,29 @@ fn estimate_for(readings: [Reading], activity: Activity) -> Estimate {
 
 // These two were picked as the extremes of three, so a pattern needs Steel and Dwass's score of
 // 2.34 and not the usual 1.96. Three readings each can't reach that, so one call only ever hints.
-fn weigh(longest: Estimate, shortest: Estimate) -> Evidence {
+fn weigh(estimates: [Estimate], longest: Estimate, shortest: Estimate) -> Evidence {
   if longest.minute_ms - shortest.minute_ms < least_gap_ms { return :could_be_chance }
   score = rank_score(longest.minutes_ms, shortest.minutes_ms)
-  if score >= 2.34 { :pattern } else if score >= 1.5 { :hint } else { :could_be_chance }
+  if score >= 2.34 { return :pattern }
+
+  // By chance alone, the extremes reach 1.5 in one call of three, but the three activities together
+  // reach 4.6 in only one of ten.
+  if score >= 1.5 and overall_score(estimates) >= 4.6 { :hint } else { :could_be_chance }
 }
 
-// Mann and Whitney's z: how consistently `high` beats `low`, when every pair is compared.
+// Mann and Whitney's z: how consistently `high` beats `low`.
 fn rank_score(high: [Int], low: [Int]) -> F64 {
-  lead = high.sum(a => low.count(b => a > b) - low.count(b => a < b))
-  F64(lead) / (F64(high.size * low.size * (high.size + low.size + 1)) / 3.0).sqrt()
+  F64(lead(high, low)) / (F64(high.size * low.size * (high.size + low.size + 1)) / 3.0).sqrt()
+}
+
+// Kruskal and Wallis's H: how far apart the activities rank, among all the readings.
+fn overall_score(estimates: [Estimate]) -> F64 {
+  all = estimates.flat_map(estimate => estimate.minutes_ms)
+  squares = estimates.sum(it => F64(lead(it.minutes_ms, all).pow(2)) / F64(it.minutes_ms.size))
+  3.0 * squares / F64(all.size * (all.size + 1))
+}
+
+// The wins less the losses, when each of `ours` is compared with each of `theirs`.
+fn lead(ours: [Int], theirs: [Int]) -> Int {
+  ours.sum(a => theirs.count(b => a > b) - theirs.count(b => a < b))
 }

@@ -1,4 +1,5 @@
-import random
+import random { Rng }
+import ./meter { Meter }
 
 // Readings in which a real minute felt like each of these numbers of seconds.
 fn felt(gossip: [Int], questions: [Int], silence: [Int]) -> List<Reading> {
@@ -56,4 +57,68 @@ test "an estimate has half of its own activity's readings on either side" (extra
     expect 2 * own.count(it => it.minute_ms() >= estimate.minute_ms) >= own.size
     expect found.stretch_percent(estimate) >= -100
   }
+}
+
+// A call by a player who aims at 90% of each coin, with 18% noise on each wait. `waits` is
+// how long they wait in each activity, as a multiple of their usual wait.
+fn noisy_call(waits: [F64], edit rng: Rng) -> List<Reading> {
+  var meter = Meter(purse.deal(edit rng)), now = 0
+  meter.press(now)
+  while meter.line is :open(turn, _) {
+    aim_ms = 0.9 * F64(turn.coin.ms()) * waits[Int(turn.activity)]
+    waited_ms = (aim_ms * (1.0 + 0.18 * rng.normal())).to_int_clamped(1000, 60_000)
+    now += waited_ms
+    meter.press(now)
+    if meter.line is :dead(_) {
+      meter.tell_operator((waited_ms - turn.coin.ms() + 500) / 1000 * 1000)
+      meter.press(now)
+    }
+  }
+
+  readings_of(meter.charges)
+}
+
+// What a thousand such players are told, once they've each made this many calls.
+fn findings_after(calls: Int, waits: [F64]) -> List<Comparison> {
+  var rng = random.new(calls)
+  List.filled_by(1000, _ => {
+    var readings = List<Reading>()
+    for _ in 0..calls { readings.append(noisy_call(waits, edit rng)) }
+    compare(readings) else panic("too few")
+  })
+}
+
+test "about one unaffected player in ten is told of anything, and one in twenty of a pattern" {
+  findings = findings_after(each(1, 2, 5), [1.0, 1.0, 1.0])
+  expect findings.count(it => it.evidence != :could_be_chance) <= 125
+  expect findings.count(it => it.evidence == :pattern) <= 65
+}
+
+test "a player who waits 20% more in questions, and 20% less in silence, is usually told so" {
+  for (calls, evidence, least) in [(1, Evidence.hint, 500), (3, Evidence.pattern, 900)] {
+    told = findings_after(calls, [1.0, 1.2, 0.8]).filter(it => it.evidence == evidence)
+    named = told.map(it => (it.longest.activity, it.shortest.activity))
+    expect told.size >= least
+    expect 10 * named.count(it => it == (:silence, :questions)) >= 8 * told.size
+    expect not named.has((:questions, :silence))
+  }
+}
+
+// For a player whom nothing affects, every order is as likely as any other, whatever their noise.
+// The 168 was worked out apart from this code, by the textbook's formulas.
+test "of all the orders that one call's readings can have, a tenth hint and none is a pattern" {
+  var found = List<Evidence>()
+  for code in 0..3.pow(9) {
+    readings = List.filled_by(9, rank => {
+      Reading {
+        activity: Activity.all[code / 3.pow(rank) % 3],
+        felt_ms: 5000 + 500 * rank,
+        real_ms: 6000,
+      }
+    })
+
+    if compare(readings) is some(comparison) { found.push(comparison.evidence) }
+  }
+
+  expect found.size == 1680 and found.count(it => it == :hint) == 168 and not found.has(:pattern)
 }
