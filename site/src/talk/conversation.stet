@@ -8,9 +8,9 @@ import ./questions
 import ./relatives { Errand, Relative }
 import ./script { Beat, Quiz, Reply, Voice, pick, remark }
 
-// The least time that's allowed for each thing. The rhythm adds as much again, at random.
+// The least time that's allowed for each thing. On average, the rhythm doubles it.
 const breath_ms = 400
-const reading_ms_per_letter = 26
+const reading_ms_per_letter = 20
 const choosing_ms = 1500
 const lull_ms = 4500
 
@@ -50,6 +50,7 @@ pub fn Conversation.turn_to(edit self, activity: Activity) {
   opening = if @transcript.is_empty() { some(@relative.manner().greeting) } else { @apology.take() }
   @activity = activity
   @upcoming.clear()
+  @rhythm.change_pace(edit @rng)
 
   var lead = @lead_in()
   if opening is some(words) { lead.text = "{words} {lead.text}" }

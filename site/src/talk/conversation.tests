@@ -78,3 +78,86 @@ test "an interrupted story picks up where it stopped" (seed: Int) {
   talk.go_on()
   expect last_words(talk) == rest.beats[0].text
 }
+
+// When each line after a coin's lead-in comes. A caller who replies does so at once, which adds no
+// noise of their own.
+fn line_times(edit talk: Conversation, activity: Activity, is_replying: Bool) -> List<Int> {
+  talk.turn_to(activity)
+  var times = List<Int>(), now = 0
+  for _ in 0..14 {
+    if is_replying { talk.reply(0) }
+    now += talk.pause_ms
+    said_before = talk.transcript.size
+    talk.go_on()
+    if talk.transcript.size > said_before { times.push(now) }
+  }
+
+  times
+}
+
+// The line times of 2,000 coins, which either each open a call or all come in one long call.
+fn coins_heard(activity: Activity, is_replying: Bool, is_opening: Bool) -> List<List<Int>> {
+  var talk = Conversation(:dot, 0), coins = List<List<Int>>()
+  for seed in 0..2000 {
+    if is_opening { talk = Conversation(:dot, seed) }
+    coins.push(line_times(edit talk, activity, is_replying))
+  }
+
+  coins
+}
+
+// The standard deviation, as a share of the mean.
+fn spread(times: [Int]) -> F64 {
+  mean = F64(times.sum()) / F64(times.size)
+  (F64(times.sum(ms => ms * ms)) / F64(times.size) - mean * mean).sqrt() / mean
+}
+
+// The largest share of these times that could be well timed, for a coin of any length up to 20 s.
+fn best_hit_rate(times: [Int]) -> F64 {
+  ends = List.filled_by(100, i => 200 * (i + 1))
+  hits = ends.map(end => times.count(ms => 85 * end <= 100 * ms <= 100 * end))
+  F64(hits.max() else 0) / F64(times.size)
+}
+
+// An inner clock with 18% noise times about 35% of its coins well.
+test "counting a coin's lines is no better than an inner clock with 18% noise" {
+  activity = each(Activity.gossip, Activity.questions, Activity.silence)
+  coins = coins_heard(activity, each(false, true), each(false, true))
+  for line in 0..coins[0].size {
+    times = coins.map(it => it[line])
+    if times.all(ms => ms > 20_000) { break }  // No coin lasts that long.
+    expect spread(times) >= 0.18
+    expect best_hit_rate(times) <= 0.35
+  }
+}
+
+test "the pauses keep to no cycle" {
+  var talk = Conversation(:dot, 7), pauses = List<Int>()
+  talk.turn_to(each(Activity.gossip, Activity.questions))
+  is_replying = each(false, true)
+  for _ in 0..500 {
+    if is_replying { talk.reply(0) }
+    pauses.push(talk.pause_ms)
+    talk.go_on()
+  }
+
+  for period in 1..=12 {
+    var repeats = 0
+    for i in period..pauses.size {
+      if 10 * (pauses[i] - pauses[i - period]).abs() <= pauses[i] { repeats += 1 }
+    }
+
+    expect 3 * repeats <= pauses.size
+  }
+}
+
+test "even at the slowest pace, the shortest coin gets past its lead-in" {
+  relative = each(Relative.dot, Relative.len, Relative.monty)
+  activity = each(Activity.gossip, Activity.questions)
+  for seed in 0..500 {
+    var talk = Conversation(relative, seed)
+    if seed % 2 == 0 { talk.turn_to(:silence) }  // The lead-in then starts with an apology.
+    talk.turn_to(activity)
+    expect talk.pause_ms <= 8000
+  }
+}

@@ -74,7 +74,7 @@ test "the right answers on the bill are those that were praised" {
   var praised = 0, corrected = 0, last_words = ""
   for _ in 0..9 {
     for seconds_left in reverse 1..seconds_bought(tab) {
-      if seconds_left > 3 { tab.press("1") }
+      if seconds_left > 3 { tab.press("2") }
       for _ in 0..4 {
         wait(250ms)
         words = tab.texts(css(".transcript p")).last() else ""
