@@ -85,3 +85,26 @@ test "the bill names the kind of talk that each coin really paid for" {
 
   expect tab.texts(css(".summary b")) == heard
 }
+
+// The rhythm's own checks would miss a page that waited by some timer of its own.
+test "the gaps between the lines on screen have many lengths, and none is common" {
+  set_time_limit(120s)
+  tab = connected()
+  var gaps = List<Int>()
+  for _ in 0..9 {
+    var shown = lines(tab), changed_at = 0
+    for step in 1..10 * seconds_bought(tab) {
+      wait(100ms)
+      if lines(tab) == shown { continue }
+      gaps.push(step - changed_at)
+      (shown, changed_at) = (lines(tab), step)
+    }
+
+    tab.press("space")
+  }
+
+  expect Set.of(gaps).size > 12
+  for gap in gaps {
+    expect 4 * gaps.count(other => (other - gap).abs() <= 1) <= gaps.size
+  }
+}
