@@ -1,4 +1,4 @@
-import test_tabs { BrowserTab, css }
+import test_tabs { BrowserTab, css, open_tab }
 import ./player { connected, play, uneven_call }
 
 with test_tabs
@@ -55,4 +55,32 @@ test "the bill still comes if the storage is damaged or full" {
   expect tab.texts(css(".stopwatch")) == ["75 s", "63 s", "100 s"]
   tab.click("All your calls")
   expect tab.count(css(".spread circle")) == 9
+}
+
+test "two tabs that are open together each add their call once" {
+  other = open_tab("/")
+  tab = connected()
+  play(tab, [50, 50, 50])
+  other.click("Call Uncle Monty")
+  other.press("space")
+  play(other, [50, 50, 50])
+  for each_tab in [tab, other] { each_tab.click("Hang up") }
+  for each_tab in [tab, other] {
+    each_tab.click("All your calls")
+    expect each_tab.is_visible("From 2 calls saved in this browser.")
+    expect each_tab.texts(css(".findings li p")) == ["2 of 3", "2 of 3", "2 of 3"]
+  }
+}
+
+test "a hint becomes a pattern when an earlier call agrees with it" {
+  tab = connected()
+  earlier = [("gossip", 8000), ("questions", 9500), ("silence", 6000)].flat_map(((name, ms)) => {
+    List.filled(3, `{"activity":"` + name + `","felt_ms":10000,"real_ms":` + "{ms}}")
+  })
+
+  tab.store(:local, "account", `{"calls":[[` + earlier.join(",") + "]]}")
+  play(tab, uneven_call)
+  expect tab.has_text(css(".caveat"), "only a hint")
+  tab.click("All your calls")
+  expect tab.has_text(css(".caveat"), "unlikely to be chance")
 }

@@ -1,5 +1,6 @@
 import widgets/dialog
 import widgets/shortcuts { Command }
+import ./account
 import ./call
 import ./views/bill_screen { BillScreen }
 import ./views/call_screen { CallScreen }
@@ -7,6 +8,8 @@ import ./views/welcome { Welcome }
 import ./window_events { BrowserEvents, WindowEvents }
 
 with WindowEvents = BrowserEvents {}
+
+claim before account.forget() { dialog.confirm returned true }
 
 type Move = press | reply(Int)
 
