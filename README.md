@@ -9,13 +9,15 @@ what each kind of talk did to your inner clock.
     stet prove --thorough && stet test --thorough --scripts
 
 Choose a relative. **Space** or the brass button drops a coin, and on the last coin it says goodbye.
-**1**, **2** and **3** pick replies. A call takes about two minutes.
+You can also click the first coin on the shelf, while the others wait their turn. **1**, **2** and
+**3** pick replies. A call takes about two minutes.
 
 It's written in Stet, whose pages are experimental. It has been tried only in Chromium.
 
 ## How it measures you
 
 - Each coin pays for one activity, and in a call every activity gets each size of coin once.
+- Each coin's talk has its own pace, chosen at random, so that counting lines doesn't tell the time.
 - Dropping the next coin says that this one felt spent. Its felt time is what it bought, its real
   time is how long you waited, and the rest is wasted. A second press within a second is ignored.
 - If the line dies first, the operator asks how long you thought you had left, and that comes off
@@ -23,8 +25,11 @@ It's written in Stet, whose pages are experimental. It has been tried only in Ch
   every time that time flew.
 - An activity's estimate is the median of its coins, as the felt length of a real minute. It's set
   against the mean of the three, so a habit of pressing early isn't blamed on any of them.
-- A rank test decides whether the bill reports no clear difference, a hint or a pattern. One call
-  can give no more than a hint. This is a toy, and not a clinical test.
+- Rank tests decide whether the bill reports no clear difference, a hint or a pattern. One call can
+  give no more than a hint. If no activity affects you, about one comparison in ten still reports
+  something, and one pooled comparison in twenty reports a pattern. Each look is another chance: in
+  a simulation, 22% of such players saw a pattern at some point in 20 calls. This is a toy, and not
+  a clinical test.
 - Leaving the tab or the window voids the running coin. All of it is billed as wasted, and you get a
   spare. A coin that you hang up on is billed, but not measured.
 - The browser keeps the readings from your last 20 calls, and pools them until you tell it to
@@ -32,21 +37,56 @@ It's written in Stet, whose pages are experimental. It has been tried only in Ch
 
 ## The rules, and how they're checked
 
-| Rule | Proved | Only tested |
-|-|-|-|
-| Paid time is used or wasted, in whole milliseconds | Each coin's used and wasted time add up to what it bought, and so do a finished call's totals. A press in time is billed as the time that passed, and a late one saves nothing and takes no coin. | That the page gives the meter the right times, and prints and draws its figures. |
-| Leaving the tab voids the interval | Once the meter is told, the running coin is void and a spare is given. A void coin never becomes a reading. | That hiding the tab tells the meter. Losing the window's focus was only tried by hand. |
-| Nothing on screen can serve as a clock | Each pause that the rhythm gives differs by at least 400 ms from both of the two before it. | That the conversation keeps to those pauses, and that the text around it stays the same while a coin runs. A script searches the source for long or looping animations. |
-| Activities are compared only after each has appeared several times | There's a comparison exactly when each activity has three readings or more. | That the page shows none otherwise, and the medians, percentages and rank test themselves. |
+**Paid time is used or wasted, in whole milliseconds.**
+- Proved: each coin's used and wasted time add up to what it bought, and so do a finished call's
+  totals. A press in time, or hanging up, is billed as the time that passed, and a coin that ran out
+  as all used. Nothing changes an earlier charge. A press in time takes the next coin if there is
+  one, and so does a press when a coin is wanted. A late or a double press takes none. Each line of
+  the bill has its own coin's figures.
+- Only tested: that the page gives the meter the right times and the player's answer, and prints and
+  draws its figures.
 
-Dealing the coins, the conversation, saving and the layout are only tested. The sounds are played in
-a test, but nothing checks what they sound like.
+**Leaving the tab voids the interval.**
+- Proved: once the meter is told, the running coin is void and all wasted, and a spare is given. A
+  void coin never becomes a reading.
+- Only tested: that hiding the tab, `pagehide` and losing the window's focus each tell the meter. A
+  test's browser can't lose the focus, so that test uses a fake window.
+
+**Nothing on screen can serve as a clock.**
+- Proved: each pause that the rhythm gives differs by at least 400 ms from both of the two before
+  it. Each is a fresh random draw plus 0, 800 or 1,600 ms, so the pauses can't be a fixed cycle.
+- Only tested: that the conversation keeps to those pauses, and that the gaps on screen vary. That
+  the time of a coin's first line, its second and so on has a spread of 18% or more, and that
+  pressing on any one of them is well timed for at most 35% of coins. That's with Aunt Dot, and a
+  caller who replies at once or never. That the text around the conversation stays the same.
+- Checked in the source: the compiler lets only call.stet read the time. A script searches for long
+  or looping animations, and for timers outside that file.
+- Not checked: how much a player gains by counting lines and also judging the coin's pace.
+
+**Activities are compared only after each has appeared several times.**
+- Proved: there's a comparison exactly when each activity has three readings or more, and a coin
+  gives at most one reading, for its own activity.
+- Only tested: that the page shows no comparison otherwise.
+
+**The estimates follow from what the player did.**
+- Proved: a coin's felt time is what it bought, less any time that the player told the operator was
+  left, down to zero. Its reading has that felt time and its real time. Each estimate is the median
+  of its own activity's readings, and its change from their mean is rounded to the nearest percent.
+  A hint or a pattern names the longest and the shortest, which are at least 2 s a minute apart.
+- Only tested: the rank tests. Of all 1,680 orders of one call's readings without ties, a tenth give
+  a hint and none a pattern. Simulated players with 18% noise check the rates of false reports after
+  one, two and five calls. If one activity moves such a player 20% one way and another 20% the
+  other, over half get a hint from one call, and nine in ten a pattern from three.
+
+It's also proved that "Forget my calls" goes ahead only after a yes. Dealing the coins, the
+conversation, the bill's stamp, the rest of saving and the layout are only tested. The sounds are
+played in a test, but nothing checks what they sound like.
 
 ## The code
 
 In site/src, rules/ has the meter, the bill, the estimates and the rhythm, and talk/ generates the
-conversation. Neither has vars or views. call.stet joins them to the clock, account.stet saves
-readings, and views/ draws.
+conversation. Neither has vars or views. call.stet joins them to the clock, window_events.stet
+listens to the window, account.stet saves readings, and views/ draws.
 
 The page uses Stet's look, data table, tabs, dialogs, shortcuts and icons. The operator's card isn't
 a `widgets/dialog`, since that's modal: the coin and "Hang up" have to stay in reach, and a late
