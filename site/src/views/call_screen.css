@@ -1,9 +1,10 @@
-/* Only the earpiece gives way, so the coin's button never moves while the player waits on it. */
+/* Only the earpiece gives way, so the coin's button never moves while the player waits on it. The
+   two have to fit the window together, or the page would jump as the focus went between them. */
 .call {
   display: grid;
   grid-template:
     "picture header" auto
-    "picture earpiece" minmax(22rem, 1fr)
+    "picture earpiece" minmax(10rem, 1fr)
     "picture footer" auto / 2fr 3fr;
   gap: 0.8rem 3.5rem;
   max-width: 70rem;
@@ -57,7 +58,7 @@ footer { grid-area: footer; display: grid; grid-template-columns: 1fr 1.3fr; gap
 @media (max-width: 46rem) {
   .call {
     --portrait: 2.6rem;
-    grid-template: "header" auto "earpiece" minmax(22rem, 1fr) "footer" auto / minmax(0, 1fr);
+    grid-template: "header" auto "earpiece" minmax(10rem, 1fr) "footer" auto / minmax(0, 1fr);
     gap: 0.7rem;
     padding: 0.8rem;
   }
@@ -67,4 +68,21 @@ footer { grid-area: footer; display: grid; grid-template-columns: 1fr 1.3fr; gap
   footer { grid-template-columns: 1fr 1fr }
   .worth { gap: 0.4rem; font-size: 0.75rem }
   .drop { padding: 0 0.6rem; font-size: 0.95rem; white-space: normal }
+}
+
+/* On a phone held sideways, the earpiece needs the whole height. */
+@media (max-height: 32rem) and (min-width: 34rem) {
+  .call {
+    grid-template: "earpiece header" 1fr "earpiece footer" auto / minmax(0, 1fr) 11rem;
+    gap: 0.5rem 0.7rem;
+    padding: 0.6rem;
+  }
+
+  .picture { display: none }
+  header { --portrait: 2.2rem; flex-wrap: wrap; align-self: start; gap: 0.4rem }
+  hgroup { flex-basis: 8rem }
+  h1, .worth strong { font-size: 1.2rem }
+  footer { grid-template-columns: 1fr }
+  .worth { gap: 0.4rem; font-size: 0.75rem }
+  .drop { height: 3rem; padding: 0 0.6rem; font-size: 0.95rem; white-space: normal }
 }

@@ -66,11 +66,10 @@ fn press_label(meter: Meter) -> Str {
 // States the seconds that the player has to judge, which is all that they're told.
 view Stub() {
   match call.meter.line {
-    :open(turn, _) if call.meter.purse.is_empty() => <Worth
-      lead="Your last coin bought"
+    :open(turn, _) | :dead(turn) => <Worth
+      lead={if call.meter.purse.is_empty() { "Your last coin bought" } else { "This coin bought" }}
       coin={turn.coin}
     />
-    :open(turn, _) | :dead(turn) => <Worth lead="This coin bought" coin={turn.coin}/>
     :wants_coin | :ended => {
       if call.meter.purse.first() is some(turn) {
         <Worth lead="This coin will buy" coin={turn.coin}/>

@@ -2,8 +2,10 @@
   position: absolute;
   inset: 50% 1rem auto;
   max-width: 27rem;
+  max-height: 100%;
   margin: auto;
   padding: 1.1rem 1.3rem;
+  overflow-y: auto;
   border-top: 0.4rem solid var(--box-red);
   border-radius: 0.3rem;
   color: var(--ink);
@@ -20,3 +22,12 @@ p { margin: 0; font-size: 1rem; line-height: 1.4 }
 button { min-height: 2.6rem; padding: 0; border: 1px solid var(--faded-ink); color: var(--ink); background: #fffaf0 }
 button:hover { background: var(--lamp) }
 button:focus-visible { outline-color: var(--box-red) }
+
+@media (max-height: 38rem) {
+  .operator { inset-inline: 0.5rem; padding: 0.5rem 0.8rem }
+  small { display: none }
+  h2 { margin: 0; font-size: 1.15rem }
+  p { font-size: 0.875rem; line-height: 1.25 }
+  .guesses { margin-top: 0.4rem }
+  button { min-height: 2rem }
+}
