@@ -83,3 +83,11 @@ test "a double click on the goodbye doesn't throw the bill away" {
   tab.double_click("Say goodbye")
   expect tab.count(css(".again:hover")) == 1
 }
+
+test "when two activities felt the same, neither is called the fastest" {
+  tab = connected()
+  play(tab, [90, 90, 60, 90, 60, 90, 60, 90, 90])
+  expect tab.texts(css(".stopwatch")) == ["67 s", "67 s", "100 s"]
+  expect tab.has_text(css(".findings h2"), "silence")
+  expect not tab.has_text(css(".findings h2"), "fastest")
+}
