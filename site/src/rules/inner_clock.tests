@@ -104,6 +104,14 @@ test "a player who waits 20% more in questions, and 20% less in silence, is usua
   }
 }
 
+test "when only one activity affects a player, the pair that's named has that one in it" {
+  affected = each(Activity.gossip, Activity.questions, Activity.silence)
+  waits = Activity.all.map(activity => if activity == affected { 0.75 } else { 1.0 })
+  told = findings_after(3, waits).filter(it => it.evidence != :could_be_chance)
+  expect told.size >= 800
+  expect 100 * told.count(it => it.longest.activity == affected) >= 99 * told.size
+}
+
 // For a player whom nothing affects, every order is as likely as any other, whatever their noise.
 // The 168 was worked out apart from this code, by the textbook's formulas.
 test "of all the orders that one call's readings can have, a tenth hint and none is a pattern" {

@@ -1,4 +1,5 @@
-import test_tabs { css, wait }
+import json
+import test_tabs { css, open_tab, wait }
 import ../player { connected, play, seconds_bought, uneven_call }
 
 with test_tabs
@@ -90,4 +91,29 @@ test "when two activities felt the same, neither is called the fastest" {
   expect tab.texts(css(".stopwatch")) == ["67 s", "67 s", "100 s"]
   expect tab.has_text(css(".findings h2"), "silence")
   expect not tab.has_text(css(".findings h2"), "fastest")
+}
+
+// Activities with the same level have readings that interleave, so only chance orders them.
+test "however the activities really rank, the headline states only a difference that's real" {
+  levels = [each(0..3), each(0..3), each(0..3)]
+  readings = List.filled_by(each(9, 18), i => {
+    felt_ms = 8000 + 3000 * levels[i % 3] + 50 * i
+    Reading { activity: Activity.all[i % 3], felt_ms, real_ms: 10_000 }
+  })
+
+  var truths = List<Text>()
+  for slow in Activity.all {
+    for fast in Activity.all.filter(it => levels[Int(it)] < levels[Int(slow)]) {
+      truths.push("Time passed more slowly during {slow.phrase} than during {fast.phrase}.")
+    }
+  }
+
+  if truths.is_empty() {
+    truths.push("No kind of talk clearly moved your inner clock.")
+  }
+
+  tab = open_tab("/")
+  tab.store(:local, "account", `{"calls":[` + json.encode(readings) + "]}")
+  tab.click("See your inner clock so far")
+  expect truths.has(tab.texts(css(".findings h2"))[0])
 }
