@@ -87,6 +87,7 @@ pub data Comparison {
   usual_ms: Int,
   longest: Estimate,
   shortest: Estimate,
+  // How surely `longest` differs from `shortest`. Neither is tested against the one between them.
   evidence: Evidence,
 }
 
@@ -103,7 +104,7 @@ pub fn compare(readings: [Reading]) -> Comparison? {
     found.usual_ms == found.estimates.sum(it => it.minute_ms) / 3
   }
 
-  // The activities that are named are those that felt longest and shortest, and never the same one.
+  // The activities that are named are those that felt longest and shortest.
   claim if result is some(found) {
     found.estimates.has(found.shortest)
       and found.estimates.has(found.longest)
@@ -112,6 +113,7 @@ pub fn compare(readings: [Reading]) -> Comparison? {
       }
   }
 
+  // A hint or a pattern never sets an activity against itself, or against one that felt the same.
   claim if result is some(found) and found.evidence != :could_be_chance {
     found.longest.minute_ms >= found.shortest.minute_ms + 2000
   }

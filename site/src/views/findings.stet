@@ -30,9 +30,10 @@ view Compared(comparison: Comparison) {
     if comparison.evidence == :could_be_chance {
       "No kind of talk clearly moved your inner clock."
     } else {
-      "Time dragged most during "
+      // The third activity may be no different from either of these, so neither is called the most.
+      "Time passed more slowly during "
       <Named estimate={comparison.longest}/>
-      ", and flew fastest during "
+      " than during "
       <Named estimate={comparison.shortest}/>
       "."
     }

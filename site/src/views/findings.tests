@@ -8,7 +8,7 @@ test "the bill says what stretched time and what shrank it" {
   tab = connected()
   play(tab, uneven_call)
   expect tab.texts(css(".findings h2"))
-    == ["Time dragged most during silence, and flew fastest during tricky questions."]
+    == ["Time passed more slowly during silence than during tricky questions."]
   expect tab.has_text(css(".caveat"), "only a hint")
   expect tab.has_text(css(".method"), "average minute of 79 s")
   expect tab.texts(css(".findings li"))
