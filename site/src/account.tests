@@ -84,3 +84,11 @@ test "a hint becomes a pattern when an earlier call agrees with it" {
   tab.click("All your calls")
   expect tab.has_text(css(".caveat"), "unlikely to be chance")
 }
+
+test "a reload during the last coin keeps the eight that were measured" {
+  tab = connected()
+  play(tab, uneven_call[..8])
+  tab.reload()
+  tab.click("See your inner clock so far")
+  expect tab.texts(css(".findings li")) == ["Gossip 3 of 3", "Questions 2 of 3", "Silence 3 of 3"]
+}
