@@ -1,5 +1,5 @@
-import test_tabs { BrowserTab, css, open_tab }
-import ./player { connected, play, uneven_call }
+import test_tabs { BrowserTab, css, open_tab, wait }
+import ./player { connected, play, seconds_bought, uneven_call }
 
 with test_tabs
 
@@ -91,4 +91,55 @@ test "a reload during the last coin keeps the eight that were measured" {
   tab.reload()
   tab.click("See your inner clock so far")
   expect tab.texts(css(".findings li")) == ["Gossip 3 of 3", "Questions 2 of 3", "Silence 3 of 3"]
+}
+
+type Move = press(is_later: Bool) | be_cut_off | look_away | hang_up | reload | close
+
+// Each saved call's felt and real times.
+fn saved_times(tab: BrowserTab) -> List<List<(Int, Int)>> {
+  account = json.decode_saved<Account>(tab.stored(:local, "account") else `{}`)
+  account.calls.map(call => call.map(it => (Int(it.felt_ms), Int(it.real_ms))))
+}
+
+test "however calls go and end, each measured coin is saved at once, and only once" (
+  moves: [Move; 8],
+) {
+  set_time_limit(120s)
+  var tab = connected(), calls: List<List<(Int, Int)>> = [[]]
+  for move in moves {
+    paid_ms = 1000 * seconds_bought(tab)
+    match move {
+      :press(is_later) => {
+        real_ms = if is_later { 2000 } else { 1000 }
+        wait(1ms * real_ms)
+        calls[calls.size - 1].push((paid_ms, real_ms))
+      }
+      :be_cut_off => {
+        wait(1ms * paid_ms)
+        tab.click("2 s")
+        calls[calls.size - 1].push((paid_ms - 2000, paid_ms))
+      }
+      :look_away => {
+        tab.hide()
+        tab.show()
+      }
+      :hang_up => {
+        tab.click("Hang up")
+        tab.click("Make another call")
+      }
+      :reload => tab.reload()
+      :close => {
+        tab.close()
+        tab = open_tab("/")
+      }
+    }
+
+    if move is :hang_up | :reload | :close {
+      tab.click("Call Aunt Dot")
+      calls.push([])
+    }
+
+    tab.press("space")
+    expect saved_times(tab) == calls.filter(call => not call.is_empty())
+  }
 }
