@@ -32,8 +32,8 @@ It's written in Stet, whose pages are experimental. It has been tried only in Ch
   a clinical test.
 - Leaving the tab or the window voids the running coin. All of it is billed as wasted, and you get a
   spare. A coin that you hang up on is billed, but not measured.
-- The browser keeps the readings from your last 20 calls, and pools them until you tell it to
-  forget. Reloading during a call loses that call.
+- The browser saves each reading as it's made, and pools those of your last 20 calls until you tell
+  it to forget. Reloading ends a call without a bill, and keeps its readings.
 
 ## The rules, and how they're checked
 

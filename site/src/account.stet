@@ -2,23 +2,21 @@
 import json { Json }
 import storage
 import ./rules/inner_clock { Reading }
-
-const calls_kept = 20
+import ./rules/saved_calls
 
 data Account { calls: List<List<Reading>> = [] }
 Account is Json
 
-live saved = storage.slot("account", Account {})
+// Stet's notice of a failed save would cover the coin's button, so SaveWarning takes its place.
+live saved = storage.slot("account", Account {}, shows_notice: false)
 
+pub live has_failed_to_save = @saved.has_failed
 pub live call_count = @saved.value.calls.size
 pub live readings: List<Reading> = @saved.value.calls.flat_map(call => call)
 
-pub fn add_call(call: List<Reading>) {
+pub fn save_call(call: List<Reading>) {
   if call.is_empty() { return }
-  @saved.change(it => {
-    it.calls.push(call)
-    if it.calls.size > calls_kept { _ = it.calls.remove(0) }
-  })
+  @saved.change(it => saved_calls.record(edit it.calls, call))
 }
 
 pub fn forget() { @saved.set(Account {}) }

@@ -93,7 +93,7 @@ test "a reload during the last coin keeps the eight that were measured" {
   expect tab.texts(css(".findings li")) == ["Gossip 3 of 3", "Questions 2 of 3", "Silence 3 of 3"]
 }
 
-type Move = press(is_later: Bool) | be_cut_off | look_away | hang_up | reload | close
+type Move = press_soon | press_late | be_cut_off | look_away | hang_up | reload | close
 
 // Each saved call's felt and real times.
 fn saved_times(tab: BrowserTab) -> List<List<(Int, Int)>> {
@@ -101,16 +101,15 @@ fn saved_times(tab: BrowserTab) -> List<List<(Int, Int)>> {
   account.calls.map(call => call.map(it => (Int(it.felt_ms), Int(it.real_ms))))
 }
 
-test "however calls go and end, each measured coin is saved at once, and only once" (
-  moves: [Move; 8],
-) {
+test "however calls go and end, each measured coin is saved at once, and only once" {
   set_time_limit(120s)
+  moves: List<Move> = [:press_late, each(Move.all), each(Move.all), :press_soon]
   var tab = connected(), calls: List<List<(Int, Int)>> = [[]]
   for move in moves {
     paid_ms = 1000 * seconds_bought(tab)
     match move {
-      :press(is_later) => {
-        real_ms = if is_later { 2000 } else { 1000 }
+      :press_soon | :press_late => {
+        real_ms = if move == :press_late { 2000 } else { 1000 }
         wait(1ms * real_ms)
         calls[calls.size - 1].push((paid_ms, real_ms))
       }
@@ -142,4 +141,45 @@ test "however calls go and end, each measured coin is saved at once, and only on
     tab.press("space")
     expect saved_times(tab) == calls.filter(call => not call.is_empty())
   }
+}
+
+test "calls in two tabs stay apart when their coins take turns" {
+  tabs = [connected(), open_tab("/")]
+  tabs[1].click("Call Uncle Monty")
+  tabs[1].press("space")
+  var times: List<List<(Int, Int)>> = [[], []]
+  for _ in 0..3 {
+    wait(1s)
+    for i, tab in tabs {
+      times[i].push((1000 * seconds_bought(tab), 1000))
+      tab.press("space")
+    }
+  }
+
+  expect saved_times(tabs[0]) == times
+}
+
+test "full storage doesn't interrupt a call, which is saved whole if room is found" {
+  tab = connected()
+  play(tab, uneven_call[..2])
+  tab.set_storage_full(true)
+  play(tab, uneven_call[2..5])
+  expect not tab.screen().contains("couldn")
+
+  stays_full = each(false, true)
+  tab.set_storage_full(stays_full)
+  play(tab, uneven_call[5..])
+  expect tab.screen().contains("couldn") == stays_full
+  expect saved_times(tab).map(call => call.size) == [if stays_full { 2 } else { 9 }]
+}
+
+test "a player is told if their calls couldn't be forgotten" {
+  tab = connected()
+  play(tab, [50])
+  tab.reload()
+  tab.click("See your inner clock so far")
+  tab.set_storage_full(true)
+  tab.click("Forget my calls")
+  tab.click("Forget")
+  expect saved_times(tab).size == 1 and tab.has_text(css("dialog"), "couldn’t save")
 }

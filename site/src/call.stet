@@ -1,7 +1,7 @@
 // The call that's being made: where the rules meet the real clock and the browser.
 import random
 import ./account
-import ./rules/inner_clock
+import ./rules/inner_clock { Reading }
 import ./rules/meter { Meter }
 import ./rules/purse
 import ./sound
@@ -25,6 +25,7 @@ pub live stage: Stage = if @meter.line != :ended {
 
 pub live is_open = @meter.line is :open(_, _)
 pub live replies: List<Reply> = if @is_open { @talk.replies } else { [] }
+pub live readings: List<Reading> = inner_clock.readings_of(@meter.charges)
 
 fn now_ms() -> Size { Clock.monotonic_micros() / 1000 }
 
@@ -92,8 +93,9 @@ task void_on_leaving {
   if outcome is :heard { @meter.leave_tab() }
 }
 
+// The page may be closed before the bill comes, so each reading is saved as it's made.
 task save_readings {
-  run while @stage == :billed
+  restart on @readings.size
 
-  account.add_call(inner_clock.readings_of(@meter.charges))
+  account.save_call(@readings)
 }

@@ -1,8 +1,7 @@
 import widgets/tabs
 import ../call
-import ../rules/inner_clock
 import ./findings { Findings }
-import ./history { History }
+import ./history { History, SaveWarning }
 import ./receipt { Receipt }
 
 table Scope | label: Str {
@@ -27,10 +26,11 @@ pub view BillScreen() {
       </tabs.Tabs>
       <tabs.Panel id="scope">
         match @scope {
-          :this_call => <Findings readings={inner_clock.readings_of(call.meter.charges)}/>
+          :this_call => <Findings readings={call.readings}/>
           :all_calls => <History/>
         }
       </tabs.Panel>
+      <SaveWarning/>
       <button class="again" on.click={call.put_bill_away()}>"Make another call"</button>
     </section>
   </div>

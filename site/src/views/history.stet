@@ -15,6 +15,12 @@ pub view History() {
   </div>
 }
 
+pub view SaveWarning() {
+  if account.has_failed_to_save {
+    <p role="alert">"This browser couldn’t save the latest change to your calls."</p>
+  }
+}
+
 fn ask_to_forget() {
   is_sure = await dialog.confirm(
     "Forget all your calls?",
@@ -35,6 +41,7 @@ pub view HistoryButton() {
   if @is_open {
     <dialog.Dialog aria-label="Your inner clock so far" on.close={@is_open = false}>
       <div tabindex="-1" autofocus><History/></div>
+      <SaveWarning/>
       <footer><button on.click={@is_open = false}>"Close"</button></footer>
     </dialog.Dialog>
   }
