@@ -7,6 +7,8 @@ clocks="$clocks|animation:[^;}]* [0-9.]+ *([ ,;}]|\$)|(animation|transition)[^;}
 
 # Only call.stet keeps time. A timer elsewhere could move a shape, which no test of text would see.
 timers='sleep\(|set_timeout|set_interval|animation_frame|\.animate\('
+# An animation can restart itself as it ends, and any event has the time.
+timers="$timers|animationend|transitionend|time_stamp"
 
 # A declaration may go over several lines, so each is also put on a line of its own.
 find_clocks() {

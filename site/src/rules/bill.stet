@@ -48,6 +48,7 @@ pub fn itemize(charges: [Charge]) -> List<Item> {
     item = result[i]
     item.number == i + 1
       and item.activity == charge.turn.activity
+      and item.timing == timing_of(charge)
       and item.paid_ms == 1000 * charge.turn.coin.seconds
       and item.used_ms == charge.used_ms
       and item.wasted_ms == charge.wasted_ms

@@ -39,6 +39,7 @@ pub fn Meter.wasted_ms(self) -> Int { @charges.sum(charge => charge.wasted_ms) }
 
 pub proof fn the_bill_adds_up(meter: Meter) {
   claim if meter.line == :ended { meter.used_ms() + meter.wasted_ms() == meter.paid_ms }
+  claim meter.used_ms() == meter.charges.sum(charge => charge.used_ms)
 }
 
 pub fn Meter.new(purse: [Turn]) -> Meter {

@@ -96,10 +96,15 @@ fn line_times(edit talk: Conversation, activity: Activity, is_replying: Bool) ->
 }
 
 // The line times of 2,000 coins, which either each open a call or all come in one long call.
-fn coins_heard(activity: Activity, is_replying: Bool, is_opening: Bool) -> List<List<Int>> {
-  var talk = Conversation(:dot, 0), coins = List<List<Int>>()
+fn coins_heard(
+  relative: Relative,
+  activity: Activity,
+  is_replying: Bool,
+  is_opening: Bool,
+) -> List<List<Int>> {
+  var talk = Conversation(relative, 0), coins = List<List<Int>>()
   for seed in 0..2000 {
-    if is_opening { talk = Conversation(:dot, seed) }
+    if is_opening { talk = Conversation(relative, seed) }
     coins.push(line_times(edit talk, activity, is_replying))
   }
 
@@ -122,7 +127,8 @@ fn best_hit_rate(times: [Int]) -> F64 {
 // An inner clock with 18% noise times about 35% of its coins well.
 test "counting a coin's lines is no better than an inner clock with 18% noise" {
   activity = each(Activity.gossip, Activity.questions, Activity.silence)
-  coins = coins_heard(activity, each(false, true), each(false, true))
+  relative = each(Relative.dot, Relative.len, Relative.monty)
+  coins = coins_heard(relative, activity, each(false, true), each(false, true))
   for line in 0..coins[0].size {
     times = coins.map(it => it[line])
     if times.all(ms => ms > 20_000) { break }  // No coin lasts that long.
