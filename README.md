@@ -14,6 +14,22 @@ You can also click the first coin on the shelf, while the others wait their turn
 
 It's written in Stet, whose pages are experimental. It has been tried only in Chromium.
 
+## Questions for the owner
+
+1. **Should a pattern be harder to get?** One unaffected player in five, looking after each of 20
+   calls, is told at some point that a difference is "unlikely to be chance". In a simulation,
+   raising the score that's needed from 2.34 to 2.8 made that 6%. A real effect of 20% each way was
+   then found within three calls 83% of the time, and not 95%.
+2. **Does counting lines still help too much?** A simulated inner clock times 35% of coins well. Also
+   counting the lines gives up to 46%, and so does counting alone while taking a steady 1.5 s over
+   each reply. A wider range of paces should cut that, but would slow the talk, and no person has
+   yet played even the present pace.
+3. **Should Space work "Mute" and "Hang up" when they have the focus?** It drops a coin, and Enter
+   works them. The other way, a press that's meant for a coin could end the call.
+4. **Should "Well timed" leave out void and hung-up coins?** It counts them, so a perfect call with
+   one void reads "9 of 10". The stamp and the estimates leave them out.
+5. **Should a reload resume the call, or bring back its bill?** Only its readings are kept.
+
 ## How it measures you
 
 - Each coin pays for one activity, and in a call every activity gets each size of coin once.
@@ -25,11 +41,10 @@ It's written in Stet, whose pages are experimental. It has been tried only in Ch
   every time that time flew.
 - An activity's estimate is the median of its coins, as the felt length of a real minute. It's set
   against the mean of the three, so a habit of pressing early isn't blamed on any of them.
-- Rank tests decide whether the bill reports no clear difference, a hint or a pattern. One call can
-  give no more than a hint. If no activity affects you, about one comparison in ten still reports
-  something, and one pooled comparison in twenty reports a pattern. Each look is another chance: in
-  a simulation, 22% of such players saw a pattern at some point in 20 calls. This is a toy, and not
-  a clinical test.
+- Rank tests decide whether the bill reports no clear difference, a hint or a pattern. That's about
+  the longest against the shortest, and says nothing of the third. One call can give no more than a
+  hint. If no activity affects you, about one comparison in ten still reports something, and one
+  pooled comparison in twenty reports a pattern. This is a toy, and not a clinical test.
 - Leaving the tab or the window voids the running coin. All of it is billed as wasted, and you get a
   spare. A coin that you hang up on is billed, but not measured.
 - The browser saves each reading as it's made, and pools those of your last 20 calls until you tell
@@ -40,9 +55,9 @@ It's written in Stet, whose pages are experimental. It has been tried only in Ch
 **Paid time is used or wasted, in whole milliseconds.**
 - Proved: each coin's used and wasted time add up to what it bought, and so do a finished call's
   totals. A press in time, or hanging up, is billed as the time that passed, and a coin that ran out
-  as all used. Nothing changes an earlier charge. A press in time takes the next coin if there is
-  one, and so does a press when a coin is wanted. A late or a double press takes none. Each line of
-  the bill has its own coin's figures.
+  as all used, unless it's voided before the meter notices. Nothing changes an earlier charge. A
+  press in time takes the next coin if there is one, and so does a press when a coin is wanted. A
+  late or a double press takes none. Each line of the bill has its own coin's figures and timing.
 - Only tested: that the page gives the meter the right times and the player's answer, and prints and
   draws its figures.
 
@@ -57,11 +72,11 @@ It's written in Stet, whose pages are experimental. It has been tried only in Ch
   it. Each is a fresh random draw plus 0, 800 or 1,600 ms, so the pauses can't be a fixed cycle.
 - Only tested: that the conversation keeps to those pauses, and that the gaps on screen vary. That
   the time of a coin's first line, its second and so on has a spread of 18% or more, and that
-  pressing on any one of them is well timed for at most 35% of coins. That's with Aunt Dot, and a
-  caller who replies at once or never. That the text around the conversation stays the same.
-- Checked in the source: the compiler lets only call.stet read the time. A script searches for long
-  or looping animations, and for timers outside that file.
-- Not checked: how much a player gains by counting lines and also judging the coin's pace.
+  pressing on any one of them is well timed for at most 35% of coins. That's with each relative, and
+  a caller who replies at once or never. That the text around the conversation stays the same.
+- Checked in the source: the compiler lets only call.stet use the clock. A script searches for long
+  or looping animations, and for timers and events' times outside that file.
+- Not ruled out: some gain from counting lines in other ways (question 2).
 
 **Activities are compared only after each has appeared several times.**
 - Proved: there's a comparison exactly when each activity has three readings or more, and a coin
@@ -78,15 +93,21 @@ It's written in Stet, whose pages are experimental. It has been tried only in Ch
   one, two and five calls. If one activity moves such a player 20% one way and another 20% the
   other, over half get a hint from one call, and nine in ten a pattern from three.
 
-It's also proved that "Forget my calls" goes ahead only after a yes. Dealing the coins, the
-conversation, the bill's stamp, the rest of saving and the layout are only tested. The sounds are
-played in a test, but nothing checks what they sound like.
+**The readings of the last 20 calls are kept.**
+- Proved: saving a call either lengthens one saved call that it begins with, or else adds it, and
+  then drops the oldest only if there were 20. "Forget my calls" goes ahead only after a yes.
+- Only tested: that the page saves each reading at once and just once, even with two tabs, and says
+  so if it can't. The browser has no lock, so tabs that save in the same instant could lose one.
+
+Dealing the coins, the conversation, the bill's stamp and headline, and the layout are only tested.
+That includes, from 320 by 260 pixels up, that no control moves or is covered when the line dies.
+The sounds are played in a test, but nothing checks what they sound like.
 
 ## The code
 
-In site/src, rules/ has the meter, the bill, the estimates and the rhythm, and talk/ generates the
-conversation. Neither has vars or views. call.stet joins them to the clock, window_events.stet
-listens to the window, account.stet saves readings, and views/ draws.
+In site/src, rules/ has the meter, the bill, the estimates, the rhythm and the saved calls, and talk/
+generates the conversation. Neither has vars or views. call.stet joins them to the clock,
+window_events.stet listens to the window, account.stet saves readings, and views/ draws.
 
 The page uses Stet's look, data table, tabs, dialogs, shortcuts and icons. The operator's card isn't
 a `widgets/dialog`, since that's modal: the coin and "Hang up" have to stay in reach, and a late
