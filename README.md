@@ -12,23 +12,10 @@ Choose a relative. **Space** or the brass button drops a coin, and on the last c
 You can also click the first coin on the shelf, while the others wait their turn. **1**, **2** and
 **3** pick replies. A call takes about two minutes.
 
+Space drops a coin even when "Mute" or "Hang up" has the focus, and **Enter** works those two. While
+the line is dead no coin can drop, and Space works whichever button has the focus.
+
 It's written in Stet, whose pages are experimental. It has been tried only in Chromium.
-
-## Questions for the owner
-
-1. **Should a pattern be harder to get?** One unaffected player in five, looking after each of 20
-   calls, is told at some point that a difference is "unlikely to be chance". In a simulation,
-   raising the score that's needed from 2.34 to 2.8 made that 6%. A real effect of 20% each way was
-   then found within three calls 83% of the time, and not 95%.
-2. **Does counting lines still help too much?** A simulated inner clock times 35% of coins well. Also
-   counting the lines gives up to 46%, and so does counting alone while taking a steady 1.5 s over
-   each reply. A wider range of paces should cut that, but would slow the talk, and no person has
-   yet played even the present pace.
-3. **Should Space work "Mute" and "Hang up" when they have the focus?** It drops a coin, and Enter
-   works them. The other way, a press that's meant for a coin could end the call.
-4. **Should "Well timed" leave out void and hung-up coins?** It counts them, so a perfect call with
-   one void reads "9 of 10". The stamp and the estimates leave them out.
-5. **Should a reload resume the call, or bring back its bill?** Only its readings are kept.
 
 ## How it measures you
 
@@ -42,11 +29,15 @@ It's written in Stet, whose pages are experimental. It has been tried only in Ch
 - An activity's estimate is the median of its coins, as the felt length of a real minute. It's set
   against the mean of the three, so a habit of pressing early isn't blamed on any of them.
 - Rank tests decide whether the bill reports no clear difference, a hint or a pattern. That's about
-  the longest against the shortest, and says nothing of the third. One call can give no more than a
-  hint. If no activity affects you, about one comparison in ten still reports something, and one
-  pooled comparison in twenty reports a pattern. This is a toy, and not a clinical test.
+  the longest against the shortest, and says nothing of the third. The two have to be at least 2 s a
+  minute apart. A pattern then needs a score (Mann and Whitney's z) of 2.8 or more. Short of that, a
+  hint needs 1.5, and also 4.6 for all three activities together (Kruskal and Wallis's H). One call
+  can give no more than a hint. This is a toy, and not a clinical test.
 - Leaving the tab or the window voids the running coin. All of it is billed as wasted, and you get a
   spare. A coin that you hang up on is billed, but not measured.
+- "Well timed" is out of the coins that were well timed, early or cut off, whether or not you answered
+  the operator, and isn't shown if there are none. It leaves out void and hung-up coins, which still
+  have their lines on the bill and their part in the totals of time.
 - The browser saves each reading as it's made, and pools those of your last 20 calls until you tell
   it to forget. Reloading ends a call without a bill, and keeps its readings.
 
@@ -76,7 +67,9 @@ It's written in Stet, whose pages are experimental. It has been tried only in Ch
   a caller who replies at once or never. That the text around the conversation stays the same.
 - Checked in the source: the compiler lets only call.stet use the clock. A script searches for long
   or looping animations, and for timers and events' times outside that file.
-- Not ruled out: some gain from counting lines in other ways (question 2).
+- An accepted limit: counting lines still helps a little. A simulated inner clock times 35% of coins
+  well. Also counting the lines gives up to 46%, and so does counting alone while taking a steady
+  1.5 s over each reply.
 
 **Activities are compared only after each has appeared several times.**
 - Proved: there's a comparison exactly when each activity has three readings or more, and a coin
