@@ -39,11 +39,11 @@ test "a steady player is told of no effect, despite one fumble" {
   expect tab.texts(css(".stamp"))[0].lower_ascii() == "speaking clock"
 }
 
-test "nothing is compared if the player hangs up on the operator after the ninth coin" {
+test "nothing is compared if the player hangs up with the ninth coin still on the shelf" {
   tab = connected()
-  play(tab, uneven_call[..8])
-  expect tab.is_disabled("Hang up") and tab.is_enabled("Say goodbye")
-  wait(15s)
+  play(tab, uneven_call[..7])
+  wait(1s * seconds_bought(tab))
+  tab.click("None")
   tab.click("Hang up")
   expect tab.texts(css(".findings li")) == ["Gossip 3 of 3", "Questions 2 of 3", "Silence 3 of 3"]
   expect tab.count(css(".findings svg")) == 0

@@ -1,0 +1,31 @@
+import test_tabs { BrowserTab, css, wait }
+import ../player { connected, play, seconds_bought }
+
+with test_tabs
+
+fn expect_no_way_to_hang_up(tab: BrowserTab) {
+  expect tab.is_disabled("Hang up")
+
+  // A test can't aim at a disabled button, so this aims at its place in the header.
+  (header, button) = (tab.bounding_box(css("header")), tab.bounding_box("Hang up"))
+  tab.point_at(css("header"), button.x - header.x + 10.0, button.y - header.y + 10.0)
+  tab.pointer_down()
+  tab.pointer_up()
+  tab.focus("Mute")
+  tab.press("tab")
+  expect tab.is_visible("0 coins left") and not tab.is_focused("Hang up")
+}
+
+test "a last coin that runs out can't be hung up on, and its answer completes the call" {
+  set_time_limit(120s)
+  tab = connected()
+  play(tab, [90; 8])
+  expect tab.is_enabled("Say goodbye")
+  expect_no_way_to_hang_up(tab)
+  wait(1s * seconds_bought(tab))
+  expect tab.is_visible("The line has gone dead.")
+  expect_no_way_to_hang_up(tab)
+  tab.click("None")
+  expect tab.count(css(".receipt tbody tr")) == 9
+  expect tab.texts(css(".stopwatch")) == ["67 s", "67 s", "67 s"]
+}
