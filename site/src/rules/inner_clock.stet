@@ -40,7 +40,7 @@ pub fn readings_of(charges: [Charge]) -> List<Reading> {
   charges.filter_map(reading_of)
 }
 
-fn reading_of(charge: Charge) -> Reading? {
+pub fn reading_of(charge: Charge) -> Reading? {
   claim if charge.ending is :voided | :hung_up | :cut_off_unanswered { result is none }
   claim if charge.ending is :in_time | :cut_off(_) and charge.used_ms > 0 { result is not none }
   claim if result is some(reading) {

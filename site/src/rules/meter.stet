@@ -1,5 +1,6 @@
 // The phone's meter, which the player never sees. `now` is a steady clock's time in milliseconds.
 import ./charge { Charge, Ending }
+import ./inner_clock { reading_of }
 import ./purse { Turn }
 
 // A second press this soon after a coin is a slip of the finger, so the slot ignores it.
@@ -33,6 +34,10 @@ pub type Meter {
       + unbilled_ms(@line)
   // The phone never asks for a coin that the player hasn't got.
   claim if @line == :wants_coin { not @purse.is_empty() }
+  // However a call ends, a player who has dropped every coin gets the last one's reading.
+  claim if @line == :ended and @purse.is_empty() and @charges.last() is some(last) {
+    reading_of(last) is not none
+  }
 
 pub fn Meter.used_ms(self) -> Int { @charges.sum(charge => charge.used_ms) }
 pub fn Meter.wasted_ms(self) -> Int { @charges.sum(charge => charge.wasted_ms) }
@@ -163,6 +168,7 @@ pub fn Meter.hang_up(edit self, now: Size) {
 
 fn Meter.settle(edit self, charge: Charge) {
   proved require charge.turn.coin.ms() == unbilled_ms(@line)
+  proved require if @purse.is_empty() { reading_of(charge) is not none }
 
   @charges.push(charge)
   @line = resting_line(@purse)
