@@ -35,6 +35,8 @@ It's written in Stet, whose pages are experimental. It has been tried only in Ch
   can give no more than a hint. This is a toy, and not a clinical test.
 - Leaving the tab or the window voids the running coin. All of it is billed as wasted, and you get a
   spare. A coin that you hang up on is billed, but not measured.
+- You can't hang up once the last coin has dropped, even while the operator asks about it. Saying
+  goodbye or answering ends the call. If that coin is voided, you can hang up until the spare drops.
 - "Well timed" is out of the coins that were well timed, early or cut off, whether or not you answered
   the operator, and isn't shown if there are none. It leaves out void and hung-up coins, which still
   have their lines on the bill and their part in the totals of time.
@@ -75,6 +77,12 @@ It's written in Stet, whose pages are experimental. It has been tried only in Ch
 - Proved: there's a comparison exactly when each activity has three readings or more, and a coin
   gives at most one reading, for its own activity.
 - Only tested: that the page shows no comparison otherwise.
+
+**Hanging up can't lose the last coin's reading.**
+- Proved: with no coins left to drop, hanging up changes nothing, and otherwise it ends the call. If
+  the meter ends a call with every coin dropped, the last coin on the bill has a reading.
+- Only tested: that "Hang up" is unavailable at just those times, by mouse and by keyboard.
+- A limit: reloading or closing the page loses a coin that isn't yet played out, even the last.
 
 **The estimates follow from what the player did.**
 - Proved: a coin's felt time is what it bought, less any time that the player told the operator was

@@ -144,17 +144,23 @@ pub fn Meter.leave_tab(edit self) {
   }
 }
 
+// The last coin has to be played out, since its reading is the one that completes the set.
+pub fn Meter.can_hang_up(self) -> Bool { not @purse.is_empty() }
+
 pub fn Meter.hang_up(edit self, now: Size) {
-  claim @line == :ended and @paid_ms == old @paid_ms and @purse == old @purse
+  claim if old @purse.is_empty() { identical(self, old self) } else { @line == :ended }
+  claim @paid_ms == old @paid_ms and @purse == old @purse
 
   // A running coin is billed for the time that has passed, and one that has run out for all of it.
-  claim match old @line {
+  claim @purse.is_empty() or match old @line {
     :open(turn, since) if now - since < turn.coin.ms() =>
       @charges == old @charges + [Charge(turn, :hung_up, max(now - since, 0))]
     :open(turn, _) | :dead(turn) =>
       @charges == old @charges + [Charge(turn, :cut_off_unanswered, turn.coin.ms())]
     :wants_coin | :ended => @charges == old @charges
   }
+
+  if not @can_hang_up() { return }
 
   @tick(now)
   match @line {

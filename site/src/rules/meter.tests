@@ -52,6 +52,16 @@ test "hanging up says nothing about felt time" {
   expect figures(late) == [(10_000, 0, none)]
 }
 
+test "hanging up on the last coin does nothing, even if the meter hasn't seen it run out" {
+  var meter = started()
+  meter.press(9500)
+  meter.hang_up(each(9500, 29_499, 29_500))
+  meter.tick(29_500)
+  meter.hang_up(30_000)
+  meter.tell_operator(2000)
+  expect figures(meter) == [(9000, 1000, 10_000), (20_000, 0, 18_000)] and meter.line == :ended
+}
+
 type Move = press | tick | answer(u16) | leave
 
 test "however a call goes, each coin that was dealt is played once" (moves: List<(Move, u16)>) {
@@ -68,6 +78,12 @@ test "however a call goes, each coin that was dealt is played once" (moves: List
 
     var ended = copy meter
     ended.hang_up(now)
+    if ended.purse.is_empty() {
+      ended.tick(now + 20_000)
+      ended.tell_operator(0)
+    }
+
+    expect ended.line == :ended
     played = ended.charges.filter(it => it.ending != :voided).map(it => it.turn)
     for turn in dealt { expect (played + ended.purse).count(it => it == turn) == 1 }
   }

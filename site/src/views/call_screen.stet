@@ -34,11 +34,7 @@ pub view CallScreen() {
         >
           <Icon name={if sound.is_muted { icons.volume_x } else { icons.volume_2 }}/>
         </button>
-        // Hanging up in place of saying goodbye would throw away the reading that completes the
-        // set.
-        <button disabled={call.is_open and call.meter.purse.is_empty()} on.click={call.hang_up()}>
-          "Hang up"
-        </button>
+        <button disabled={not call.meter.can_hang_up()} on.click={call.hang_up()}>"Hang up"</button>
       </div>
     </header>
     <div class="earpiece"><Dialogue><Operator/></Dialogue></div>

@@ -29,3 +29,30 @@ test "a last coin that runs out can't be hung up on, and its answer completes th
   expect tab.count(css(".receipt tbody tr")) == 9
   expect tab.texts(css(".stopwatch")) == ["67 s", "67 s", "67 s"]
 }
+
+test "if the last coin is voided, the player can hang up until its spare drops" {
+  tab = connected()
+  play(tab, [90; 8])
+  wait(3s)
+  tab.hide()
+  tab.show()
+  expect tab.is_enabled("Hang up")
+  tab.click("Drop the coin")
+  expect tab.is_disabled("Hang up")
+  play(tab, [90])
+  expect tab.texts(css(".receipt tbody tr"))[8..] == [
+    "9. Questions void 15.000 15.000 0.000 –",
+    "10. Questions well timed 15.000 1.500 13.500 15.000",
+  ]
+}
+
+test "the ninth coin can be hung up on while a spare is still to come" {
+  tab = connected()
+  tab.hide()
+  tab.show()
+  tab.press("space")
+  play(tab, [90; 7])
+  wait(each(3s, 20s))
+  tab.click("Hang up")
+  expect tab.count(css(".receipt tbody tr")) == 9
+}
