@@ -9,8 +9,8 @@ what each kind of talk did to your inner clock.
     stet prove --thorough && stet test --thorough --scripts
 
 Choose a relative. **Space** or the brass button drops a coin, and on the last coin it says goodbye.
-You can also click the first coin on the shelf, while the others wait their turn. **1**, **2** and
-**3** pick replies. A call takes about two minutes.
+You can also click the first coin on the shelf, while the dimmer ones wait their turn. **1**, **2**
+and **3** pick replies. A call takes about two minutes.
 
 Space drops a coin even when "Mute" or "Hang up" has the focus, and **Enter** works those two. While
 the line is dead no coin can drop, and Space works whichever button has the focus.
@@ -102,6 +102,9 @@ It's written in Stet, whose pages are experimental. It has been tried only in Ch
 
 Dealing the coins, the conversation, the bill's stamp and headline, and the layout are only tested.
 That includes, from 320 by 260 pixels up, that no control moves or is covered when the line dies.
+test/shelf.py, which needs Python 3, reads screenshots of one call's nine shelves at 1280 by 800. It
+checks that the coins are solid, that their numbers have a contrast of 4.5 or more, and that the
+first is at least 1.7 times as bright as any other.
 The sounds are played in a test, but nothing checks what they sound like.
 
 ## The code

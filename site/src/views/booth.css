@@ -10,7 +10,6 @@
 .scrawl { font: italic 19px var(--serif); fill: #a5847a }
 
 .in-use .purse > :first-child { cursor: pointer }
-.in-use .purse > :not(:first-child) { opacity: 0.6 }
 .falling { opacity: 0; animation: fall 450ms ease-in }
 
 @keyframes fall {

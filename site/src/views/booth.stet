@@ -15,7 +15,7 @@ pub view Booth(coins: [Coin], is_off_hook: Bool = false, falling: Coin? = none, 
     <Street/>
     <Frame/>
     <Phone is_off_hook={is_off_hook}/>
-    <Shelf coins={coins} on.pick_coin={on.pick_coin()}/>
+    <Shelf coins={coins} is_off_hook={is_off_hook} on.pick_coin={on.pick_coin()}/>
     if falling is some(coin) {
       <g transform="translate(236 168)" key={coins.size}>
         <g class="falling"><CoinFace coin={coin}/></g>
@@ -77,7 +77,7 @@ view Frame() {
   <path d="M186 108q34 22 68 0z" fill="#fff3cf"/>
 }
 
-view Shelf(coins: [Coin], on.pick_coin) {
+view Shelf(coins: [Coin], is_off_hook: Bool, on.pick_coin) {
   <rect x="38" y="600" width="364" height="60" fill="#2a1414"/>
   <rect x="38" y="590" width="364" height="16" fill="#7b5232"/>
   <rect x="38" y="590" width="364" height="3" fill="#b98652"/>
@@ -91,7 +91,7 @@ view Shelf(coins: [Coin], on.pick_coin) {
         role="presentation"
         on.click={if i == 0 { on.pick_coin() }}
       >
-        <CoinFace coin={coin}/>
+        <CoinFace coin={coin} is_waiting={is_off_hook and i > 0}/>
       </g>
     }
   </g>
