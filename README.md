@@ -84,6 +84,11 @@ It's written in Stet, whose pages are experimental. It has been tried only in Ch
 - Only tested: that "Hang up" is unavailable at just those times, by mouse and by keyboard.
 - A limit: reloading or closing the page loses a coin that isn't yet played out, even the last.
 
+**A void or hung-up coin changes neither figure of "Well timed".**
+- Proved: the first figure counts the coins that were pressed in time with 85% or more used, and the
+  second all but the void and hung-up ones. Both are the same with those coins taken away.
+- Only tested: that the page prints those figures, and leaves the row out when the second is 0.
+
 **The estimates follow from what the player did.**
 - Proved: a coin's felt time is what it bought, less any time that the player told the operator was
   left, down to zero. Its reading has that felt time and its real time. Each estimate is the median

@@ -74,10 +74,30 @@ fn item_for(charge: Charge, number: Int) -> Item {
 
 pub fn tally(items: [Item], timing: Timing) -> Int { items.count(item => item.timing == timing) }
 
+// The player didn't mistime a void or a hung-up coin, so those aren't judged.
+pub fn judged_count(items: [Item]) -> Int {
+  items.count(item => item.timing is :well_timed | :early | :cut_off)
+}
+
+pub proof fn well_timed_is_out_of_the_coins_played_out(charges: [Charge]) {
+  claim tally(itemize(charges), :well_timed)
+    == charges.count(it => it.ending == :in_time and it.used_ms >= 850 * it.turn.coin.seconds)
+  claim judged_count(itemize(charges)) == charges.count(it => it.ending is not :voided | :hung_up)
+}
+
+pub proof fn void_and_hung_up_coins_change_neither_figure(charges: [Charge], others: [Charge]) {
+  require others == charges.filter(it => it.ending is not :voided | :hung_up)
+  claim tally(itemize(charges), :well_timed) == tally(itemize(others), :well_timed)
+  claim judged_count(itemize(charges)) == judged_count(itemize(others))
+
+  well_timed_is_out_of_the_coins_played_out(charges)
+  well_timed_is_out_of_the_coins_played_out(others)
+}
+
 // What the exchange stamps across the bill.
 pub fn verdict(items: [Item]) -> Text {
   (good, early, late) = (tally(items, :well_timed), tally(items, :early), tally(items, :cut_off))
-  judged = good + early + late
+  judged = judged_count(items)
   if judged < 3 { return "Wrong number?" }
   if 2 * good > judged { return "Speaking clock" }
   if 2 * early > judged { return "Itchy fingers" }

@@ -27,6 +27,7 @@ test "a last coin that runs out can't be hung up on, and its answer completes th
   expect_no_way_to_hang_up(tab)
   tab.click("None")
   expect tab.count(css(".receipt tbody tr")) == 9
+  expect tab.texts(css(".receipt dl div")).has("Well timed 8 of 9")
   expect tab.texts(css(".stopwatch")) == ["67 s", "67 s", "67 s"]
 }
 
@@ -44,6 +45,7 @@ test "if the last coin is voided, the player can hang up until its spare drops" 
     "9. Questions void 15.000 15.000 0.000 –",
     "10. Questions well timed 15.000 1.500 13.500 15.000",
   ]
+  expect tab.texts(css(".receipt dl div")).has("Well timed 9 of 9")
 }
 
 test "the ninth coin can be hung up on while a spare is still to come" {

@@ -55,5 +55,6 @@ header p, footer { font-size: 0.75rem; color: var(--faded-ink) }
 .key span::before { content: ""; display: inline-block; width: 1rem; height: 0.4rem; margin-right: 0.4rem; background: var(--bar) }
 
 dl, footer { display: block; margin: 0; padding: 0.5rem 0; border-top: 1px dashed var(--faded-ink) }
+dl:empty { display: none }
 dl div { display: flex; justify-content: space-between }
 dt, dd { margin: 0; font: inherit; color: inherit }

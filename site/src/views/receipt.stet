@@ -36,7 +36,10 @@ pub view Receipt(meter: Meter, talk: Conversation) {
           "{seconds_text(readings.sum(reading => reading.real_ms))} s"
         </Total>
       }
-      <Total label="Well timed">"{bill.tally(@items, :well_timed)} of {@items.size}"</Total>
+      judged = bill.judged_count(@items)
+      if judged > 0 {
+        <Total label="Well timed">"{bill.tally(@items, :well_timed)} of {judged}"</Total>
+      }
       answers = talk.right_answers + talk.wrong_answers
       if answers > 0 {
         <Total label="Right answers">"{talk.right_answers} of {answers}"</Total>

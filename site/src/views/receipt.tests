@@ -1,5 +1,5 @@
 import test_tabs { BrowserTab, css, wait }
-import ../player { connected, press_with, seconds_bought }
+import ../player { connected, play, press_with, seconds_bought }
 import ../talk/relatives { Relative }
 
 with test_tabs
@@ -37,8 +37,34 @@ test "each coin has its line, and the totals add up to the millisecond" {
     "Wasted 40.257 s",
     "Total paid 80.000 s",
     "Felt against real 42.000 / 37.493 s",
-    "Well timed 1 of 5",
+    "Well timed 1 of 3",
   ]
+}
+
+test "a cut-off coin is judged even if the operator isn't answered, and a hung-up coin never is" {
+  tab = connected()
+  play(tab, [90, 50])
+  wait(1s * seconds_bought(tab))
+  goes_on = each(false, true)
+  if goes_on {
+    tab.click("None")
+    tab.press("space")
+    wait(3s)
+  }
+
+  tab.click("Hang up")
+  expect tab.count(css(".receipt tbody tr")) == (if goes_on { 4 } else { 3 })
+  expect tab.texts(css(".receipt dl div")).has("Well timed 1 of 3")
+}
+
+test "with no coin to judge, the totals don't say how many were well timed" {
+  tab = connected()
+  wait(3s)
+  tab.click("Hang up")
+  expect tab.texts(css(".receipt tbody tr")) == ["1. Gossip hung up 15.000 12.000 3.000 –"]
+  expect tab.texts(css(".receipt dl div"))
+    == ["Used 3.000 s", "Wasted 12.000 s", "Total paid 15.000 s"]
+  expect tab.texts(css(".receipt dl")).size == 1  // No empty section is ruled off.
 }
 
 test "the bars are drawn from the same figures" {
