@@ -32,7 +32,12 @@ It's written in Stet, whose pages are experimental. It has been tried only in Ch
   the longest against the shortest, and says nothing of the third. The two have to be at least 2 s a
   minute apart. A pattern then needs a score (Mann and Whitney's z) of 2.8 or more. Short of that, a
   hint needs 1.5, and also 4.6 for all three activities together (Kruskal and Wallis's H). One call
-  can give no more than a hint. This is a toy, and not a clinical test.
+  can give no more than a hint. Only readings are saved, so earlier calls are judged by this rule too.
+- This is a toy, and not a clinical test. If no activity affects you, about one comparison in ten
+  still reports something, and about one pooled comparison in a hundred reports a pattern. Of 100,000
+  such simulated players who looked after each of 20 calls, 6.6% were ever told of a pattern. If one
+  activity moved them 20% one way and another 20% the other, 38% were told of one within two calls,
+  80% within three and 96% within four.
 - Leaving the tab or the window voids the running coin. All of it is billed as wasted, and you get a
   spare. A coin that you hang up on is billed, but not measured.
 - You can't hang up once the last coin has dropped, even while the operator asks about it. Saying
@@ -96,8 +101,9 @@ It's written in Stet, whose pages are experimental. It has been tried only in Ch
   A hint or a pattern names the longest and the shortest, which are at least 2 s a minute apart.
 - Only tested: the rank tests. Of all 1,680 orders of one call's readings without ties, a tenth give
   a hint and none a pattern. Simulated players with 18% noise check the rates of false reports after
-  one, two and five calls. If one activity moves such a player 20% one way and another 20% the
-  other, over half get a hint from one call, and nine in ten a pattern from three.
+  one, two and five calls, and that fewer than one in ten is ever told of a false pattern in 20. If
+  one activity moves such a player 20% one way and another 20% the other, at least half get a hint
+  from one call, three in four a pattern from three, and nine in ten from four.
 
 **The readings of the last 20 calls are kept.**
 - Proved: saving a call either lengthens one saved call that it begins with, or else adds it, and

@@ -150,12 +150,13 @@ fn estimate_for(readings: [Reading], activity: Activity) -> Estimate {
   Estimate { activity, minute_ms, minutes_ms }
 }
 
-// These two were picked as the extremes of three, so a pattern needs Steel and Dwass's score of
-// 2.34 and not the usual 1.96. Three readings each can't reach that, so one call only ever hints.
+// These two were picked as the extremes of three, and the player looks again after every call, so a
+// pattern needs far more than the usual 1.96. Three readings each can't reach it, so one call only
+// ever hints.
 fn weigh(estimates: [Estimate], longest: Estimate, shortest: Estimate) -> Evidence {
   if longest.minute_ms - shortest.minute_ms < least_gap_ms { return :could_be_chance }
   score = rank_score(longest.minutes_ms, shortest.minutes_ms)
-  if score >= 2.34 { return :pattern }
+  if score >= 2.8 { return :pattern }
 
   // By chance alone, the extremes reach 1.5 in one call of three, but the three activities together
   // reach 4.6 in only one of ten.

@@ -29,6 +29,21 @@ test "one call can give a hint, and it takes a second to show a pattern" {
   expect compare(call + call)?.evidence == :pattern
 }
 
+test "a score of exactly 2.8 is a pattern, and one of 2.79 is a hint" {
+  gossip = [50, 51, 52, 53, 54, 55, 56, 57, 58]
+  questions = [60, 61, 62]
+
+  // Silence leads gossip by 42 of 45 pairs, and then by 58 of 72.
+  expect compare(felt(gossip, questions, [57, 80, 81, 82, 83]))?.evidence == :pattern
+  expect compare(felt(gossip, questions, [52, 58, 80, 81, 82, 83, 84, 85]))?.evidence == :hint
+}
+
+test "a score that just misses a pattern is no hint, unless the three differ overall" {
+  questions = List.filled(10, 30) + List.filled(10, 100)
+  readings = felt([58, 59, 60, 61, 62, 68], questions, [67, 70, 71, 72, 73, 74])
+  expect compare(readings)?.evidence == :could_be_chance  // The score is 2.72.
+}
+
 test "ties, tiny gaps and overlapping readings could be chance" {
   expect compare(felt([60, 60, 60], [60, 60, 60], [60, 60, 60]))?.evidence == :could_be_chance
   expect compare(felt([60, 60, 60], [60, 60, 60], [61, 61, 61]))?.evidence == :could_be_chance
@@ -44,7 +59,7 @@ test "a player whom no activity affects is seldom told of a pattern" {
       if compare(readings)?.evidence == :pattern { patterns += 1 }
     }
 
-    expect patterns <= 50
+    expect patterns <= 20
   }
 }
 
@@ -88,14 +103,35 @@ fn findings_after(calls: Int, waits: [F64]) -> List<Comparison> {
   })
 }
 
-test "about one unaffected player in ten is told of anything, and one in twenty of a pattern" {
+test "about one unaffected player in ten is told of anything, and one in a hundred of a pattern" {
   findings = findings_after(each(1, 2, 5), [1.0, 1.0, 1.0])
   expect findings.count(it => it.evidence != :could_be_chance) <= 125
-  expect findings.count(it => it.evidence == :pattern) <= 65
+  expect findings.count(it => it.evidence == :pattern) <= 20
+}
+
+// Whether such a player is ever told of a pattern, if they look after each of this many calls.
+fn is_ever_told_of_pattern(calls: Int, waits: [F64], edit rng: Rng) -> Bool {
+  var readings = List<Reading>()
+  for _ in 0..calls {
+    readings.append(noisy_call(waits, edit rng))
+    if compare(readings)?.evidence == :pattern { return true }
+  }
+
+  false
+}
+
+test "fewer than one unaffected player in ten is ever told of a pattern in twenty calls" {
+  var rng = random.new(20)
+  told = List.filled_by(1000, _ => is_ever_told_of_pattern(20, [1.0, 1.0, 1.0], edit rng))
+  expect told.count(it => it) < 100
 }
 
 test "a player who waits 20% more in questions, and 20% less in silence, is usually told so" {
-  for (calls, evidence, least) in [(1, Evidence.hint, 500), (3, Evidence.pattern, 900)] {
+  for (calls, evidence, least) in [
+    (1, Evidence.hint, 500),
+    (3, Evidence.pattern, 750),
+    (4, Evidence.pattern, 900),
+  ] {
     told = findings_after(calls, [1.0, 1.2, 0.8]).filter(it => it.evidence == evidence)
     named = told.map(it => (it.longest.activity, it.shortest.activity))
     expect told.size >= least

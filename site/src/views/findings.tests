@@ -15,6 +15,29 @@ test "the bill says what stretched time and what shrank it" {
     == ["75 s Gossip shrank 5%", "63 s Questions shrank 21%", "100 s Silence stretched 26%"]
 }
 
+// Gossip is pressed at 95%, questions at 80% and silence at 60%. For 2.72, the second call's
+// ten-second coins of gossip and silence are pressed at 70% and 75%. The order of a test's second
+// call depends on how its first was played.
+test "two calls show a pattern with a score of 2.88, and only a hint with 2.72" {
+  (second_call, alone, pooled) = each(
+    ([80, 60, 95, 80, 95, 60, 80, 95, 60], "only a hint", "unlikely to be chance"),
+    ([80, 60, 95, 80, 70, 60, 80, 95, 75], "your coins disagree", "only a hint"),
+  )
+  tab = connected()
+  play(tab, [95, 80, 60, 95, 60, 80, 60, 95, 80])
+  tab.click("Make another call")
+  tab.click("Call Aunt Dot")
+  tab.press("space")
+  play(tab, second_call)
+  expect tab.has_text(css(".caveat"), alone)
+
+  tab.click("All your calls")
+  expect tab.texts(css(".stopwatch")) == ["63 s", "75 s", "100 s"]
+  expect tab.texts(css(".findings h2"))
+    == ["Time passed more slowly during silence than during gossip."]
+  expect tab.has_text(css(".caveat"), pooled)
+}
+
 test "the charts draw each coin, and each median" {
   tab = connected()
   play(tab, uneven_call)
