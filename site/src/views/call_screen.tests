@@ -58,3 +58,26 @@ test "the ninth coin can be hung up on while a spare is still to come" {
   tab.click("Hang up")
   expect tab.count(css(".receipt tbody tr")) == 9
 }
+
+test "with the focus on Mute or Hang up, Space drops a coin and Enter works the button" {
+  tab = connected()
+  for button in ["Mute", "Hang up"] {
+    tab.focus(button)
+    play(tab, [90])
+  }
+
+  expect tab.is_visible("6 coins left") and tab.attribute("Mute", "aria-pressed") == "true"
+  tab.press_in("Mute", "enter")
+  expect tab.attribute("Mute", "aria-pressed") == "false"
+  tab.press_in("Hang up", "enter")
+  expect tab.count(css(".receipt tbody tr")) == 3
+}
+
+test "if Hang up has the focus as the last coin drops, Enter does nothing and Space says goodbye" {
+  tab = connected()
+  tab.focus("Hang up")
+  play(tab, [90; 8])
+  tab.press("enter")
+  play(tab, [90])
+  expect tab.texts(css(".receipt dl div")).has("Well timed 9 of 9")
+}
