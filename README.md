@@ -20,7 +20,7 @@ It's written in Stet, whose pages are experimental. It has been tried only in Ch
 ## How it measures you
 
 - Each coin pays for one activity, and in a call every activity gets each size of coin once.
-- Each coin's talk has its own pace, chosen at random, so that counting lines doesn't tell the time.
+- Each coin's talk has its own pace, chosen at random, so that counting lines is a poor clock.
 - Dropping the next coin says that this one felt spent. Its felt time is what it bought, its real
   time is how long you waited, and the rest is wasted. A second press within a second is ignored.
 - If the line dies first, the operator asks how long you thought you had left, and that comes off
@@ -52,10 +52,11 @@ It's written in Stet, whose pages are experimental. It has been tried only in Ch
 
 **Paid time is used or wasted, in whole milliseconds.**
 - Proved: each coin's used and wasted time add up to what it bought, and so do a finished call's
-  totals. A press in time, or hanging up, is billed as the time that passed, and a coin that ran out
-  as all used, unless it's voided before the meter notices. Nothing changes an earlier charge. A
-  press in time takes the next coin if there is one, and so does a press when a coin is wanted. A
-  late or a double press takes none. Each line of the bill has its own coin's figures and timing.
+  totals. A press in time, or hanging up before the last coin, is billed as the time that passed,
+  and a coin that ran out as all used, unless it's voided before the meter notices. Nothing changes
+  an earlier charge. A press in time takes the next coin if there is one, and so does a press when a
+  coin is wanted. A late or a double press takes none. Each line of the bill has its own coin's
+  figures and timing.
 - Only tested: that the page gives the meter the right times and the player's answer, and prints and
   draws its figures.
 
