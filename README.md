@@ -45,8 +45,50 @@ It's written in Stet, whose pages are experimental. It has been tried only in Ch
 - "Well timed" is out of the coins that were well timed, early or cut off, whether or not you answered
   the operator, and isn't shown if there are none. It leaves out void and hung-up coins, which still
   have their lines on the bill and their part in the totals of time.
-- The browser saves each reading as it's made, and pools those of your last 20 calls until you tell
-  it to forget. Reloading ends a call without a bill, and keeps its readings.
+- The browser saves each reading as it's made, and pools those of a caller's last 20 calls until
+  they tell it to forget. Reloading leaves a call unfinished, and keeps its readings.
+
+## Callers
+
+- The first screen says who's calling, and its "Phone book" chooses, adds, renames and removes up to
+  eight callers. Adding one chooses them. The choice outlasts a reload, and is the same in every tab.
+- A new browser has one caller, "Me", who also gets any calls from before there was a phone book.
+- A name has 1 to 20 characters once the spaces at its ends are trimmed, and differs from the others,
+  ignoring case. Characters are counted as they're seen, so an accented letter or an emoji is one. A
+  refusal says why, and changes nothing.
+- "All your calls", "Your bills", the limit of 20 calls and "Forget my calls" are one caller's, whose
+  name is shown. Forgetting clears their readings, their bills and the stories that they've heard.
+- Removing a caller asks first, and deletes all that's theirs. If they were chosen, the earliest
+  remaining caller is. The only caller can't be removed.
+- A call and its bill's screen belong to whoever dialled, whatever another tab chooses or renames. If
+  it removes them, the call still ends in a bill, which says that it wasn't saved. If it forgets
+  their calls, this one is kept whole from its next reading or its bill.
+- The phone book and the bills can't be opened during a call.
+
+## Bills
+
+- "Your bills", on the first screen and beside a new bill, lists the caller's kept calls, newest
+  first. Each opens as its whole bill and its own findings.
+- A call is kept from its first reading, which gives it its date and its place in the list. One with
+  no reading isn't listed.
+- A call that hasn't reached its bill is "Unfinished", even if it's still going in another tab. It
+  has its coins up to its last reading, and the totals and right answers of just those.
+- A call from before there was a phone book is an "Earlier call", with findings and no bill.
+- Once two listed calls have bills, finished or not, a chart shows each one's "Well timed" to the
+  nearest percent, oldest first.
+
+## Gossip
+
+- Each relative has eight stories of their own, of four lines each. Names and details vary, and you're
+  asked only about details that you heard in the same call.
+- A story that was broken off goes on from its next line, when that caller next has gossip from that
+  relative. It starts with a reminder of its topic, and keeps its names and details. A line counts
+  once it has appeared, even on a void coin or in a call that isn't kept.
+- No story begins twice for a caller until that relative has told them all eight. A new round then
+  begins in a fresh order, with new names and details, and never with the story just told.
+- Each relative's card says how many stories the caller has heard to the end, and stays at 8 in later
+  rounds.
+- A limit: one caller's overlapping calls in two tabs may repeat a story.
 
 ## The rules, and how they're checked
 
