@@ -1,6 +1,7 @@
 // The call that's being made: where the rules meet the real clock and the browser.
 import random
 import ./account
+import ./rules/bill { Bill }
 import ./rules/inner_clock { Reading }
 import ./rules/meter { Meter }
 import ./rules/purse
@@ -26,6 +27,7 @@ pub live stage: Stage = if @meter.line != :ended {
 pub live is_open = @meter.line is :open(_, _)
 pub live replies: List<Reply> = if @is_open { @talk.replies } else { [] }
 pub live readings: List<Reading> = inner_clock.readings_of(@meter.charges)
+pub live bill = Bill(@meter, @talk.relative, @talk.right_answers, @talk.wrong_answers)
 
 fn now_ms() -> Size { Clock.monotonic_micros() / 1000 }
 

@@ -1,7 +1,48 @@
-// The lines and the verdict on an itemized bill.
+// An itemized bill, with its lines, its totals and its verdict.
 import fields
+import ../talk/relatives { Relative }
 import ./charge { Charge }
+import ./inner_clock { reading_of }
+import ./meter { Meter }
 import ./purse { Activity }
+
+// All that a bill is drawn from.
+pub data Bill {
+  relative: Relative,
+  charges: List<Charge>,
+  right_answers: Int,
+  wrong_answers: Int,
+  is_finished: Bool,
+}
+
+// A call that hasn't ended is billed up to its last reading.
+pub fn Bill.new(meter: Meter, relative: Relative, right_answers: Int, wrong_answers: Int) -> Bill {
+  claim result.is_finished == (meter.line == :ended) and result.relative == relative
+  claim result.right_answers == right_answers and result.wrong_answers == wrong_answers
+  claim if result.is_finished { result.charges == meter.charges }
+  claim result.charges.is_prefix_of(meter.charges)
+  claim every i in result.charges.size..meter.charges.size { reading_of(meter.charges[i]) is none }
+  claim if not result.is_finished and result.charges.last() is some(last) {
+    reading_of(last) is not none
+  }
+
+  is_finished = meter.line == :ended
+  last_reading = meter.charges.find_last_where(charge => reading_of(charge) is not none)
+  size = if is_finished { meter.charges.size } else { last_reading.map(at => at + 1) else 0 }
+  Bill { relative, charges: meter.charges[..size], right_answers, wrong_answers, is_finished }
+}
+
+pub fn Bill.used_ms(self) -> Int { @charges.sum(charge => charge.used_ms) }
+pub fn Bill.wasted_ms(self) -> Int { @charges.sum(charge => charge.wasted_ms) }
+pub fn Bill.paid_ms(self) -> Int { @charges.sum(charge => charge.turn.coin.ms()) }
+
+pub proof fn the_bill_adds_up(bill: Bill, meter: Meter) {
+  claim bill.used_ms() + bill.wasted_ms() == bill.paid_ms()
+  claim bill.used_ms() == bill.charges.sum(charge => charge.used_ms)
+  claim if meter.line == :ended and bill.charges == meter.charges {
+    bill.paid_ms() == meter.paid_ms
+  }
+}
 
 // A coin is well timed if no more than this much of it was wasted.
 pub const well_timed_percent = 15

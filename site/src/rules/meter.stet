@@ -39,14 +39,6 @@ pub type Meter {
     reading_of(last) is not none
   }
 
-pub fn Meter.used_ms(self) -> Int { @charges.sum(charge => charge.used_ms) }
-pub fn Meter.wasted_ms(self) -> Int { @charges.sum(charge => charge.wasted_ms) }
-
-pub proof fn the_bill_adds_up(meter: Meter) {
-  claim if meter.line == :ended { meter.used_ms() + meter.wasted_ms() == meter.paid_ms }
-  claim meter.used_ms() == meter.charges.sum(charge => charge.used_ms)
-}
-
 pub fn Meter.new(purse: [Turn]) -> Meter {
   claim result.purse == purse and result.charges.is_empty() and result.paid_ms == 0
   claim (result.line == :wants_coin) == not purse.is_empty()

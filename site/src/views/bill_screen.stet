@@ -13,7 +13,7 @@ pub view BillScreen() {
   var scope = Scope.this_call
 
   <div class="bill">
-    <Receipt meter={call.meter} talk={call.talk}/>
+    <Receipt bill={call.bill}/>
     <section aria-label="Your inner clock">
       <tabs.Tabs
         id="scope"

@@ -1,21 +1,21 @@
 // The itemized bill.
 import extra/data_table
-import ../rules/bill { Item, seconds_text }
+import ../rules/bill {
+  Bill, Item, itemize, judged_count, seconds_text, tally, verdict, well_timed_percent,
+}
 import ../rules/inner_clock
-import ../rules/meter { Meter }
 import ../rules/purse { Coin }
-import ../talk/conversation { Conversation }
 
-pub view Receipt(meter: Meter, talk: Conversation) {
-  live items = bill.itemize(meter.charges)
+pub view Receipt(bill: Bill) {
+  live items = itemize(bill.charges)
 
   <article class="receipt">
     <header>
       <hgroup>
         <h1 tabindex="-1" autofocus>"Your bill"</h1>
-        <p>"One call to {talk.relative.title}, in seconds"</p>
+        <p>"One call to {bill.relative.title}, in seconds"</p>
       </hgroup>
-      <strong class="stamp">{bill.verdict(@items)}</strong>
+      <strong class="stamp">{verdict(@items)}</strong>
     </header>
     <Items items={@items}/>
     <p class="key" aria-hidden="true">
@@ -24,30 +24,30 @@ pub view Receipt(meter: Meter, talk: Conversation) {
       <span class="felt">"felt"</span>
     </p>
     <dl>
-      <Total label="Used">"{seconds_text(meter.used_ms())} s"</Total>
-      <Total label="Wasted">"{seconds_text(meter.wasted_ms())} s"</Total>
-      <Total label="Total paid"><b>"{seconds_text(meter.paid_ms)} s"</b></Total>
+      <Total label="Used">"{seconds_text(bill.used_ms())} s"</Total>
+      <Total label="Wasted">"{seconds_text(bill.wasted_ms())} s"</Total>
+      <Total label="Total paid"><b>"{seconds_text(bill.paid_ms())} s"</b></Total>
     </dl>
     <dl>
-      readings = inner_clock.readings_of(meter.charges)
+      readings = inner_clock.readings_of(bill.charges)
       if not readings.is_empty() {
         <Total label="Felt against real">
           "{seconds_text(readings.sum(reading => reading.felt_ms))} / "
           "{seconds_text(readings.sum(reading => reading.real_ms))} s"
         </Total>
       }
-      judged = bill.judged_count(@items)
+      judged = judged_count(@items)
       if judged > 0 {
-        <Total label="Well timed">"{bill.tally(@items, :well_timed)} of {judged}"</Total>
+        <Total label="Well timed">"{tally(@items, :well_timed)} of {judged}"</Total>
       }
-      answers = talk.right_answers + talk.wrong_answers
+      answers = bill.right_answers + bill.wrong_answers
       if answers > 0 {
-        <Total label="Right answers">"{talk.right_answers} of {answers}"</Total>
+        <Total label="Right answers">"{bill.right_answers} of {answers}"</Total>
       }
     </dl>
     <footer>
       "When you moved on from a coin, it felt spent. When you were cut off, its felt time comes from "
-      "what you told the operator. A well timed coin wastes {bill.well_timed_percent}% at most."
+      "what you told the operator. A well timed coin wastes {well_timed_percent}% at most."
     </footer>
   </article>
 }
