@@ -1,22 +1,29 @@
-// The readings from earlier calls, which this browser keeps so that the estimates can firm up.
+// The phone book, which this browser keeps so that each caller's estimates can firm up.
 import json { Json }
 import storage
 import ./rules/inner_clock { Reading }
-import ./rules/saved_calls
+import ./rules/phone_book { CallerId, PhoneBook }
+import ./rules/saved_calls { BilledCall }
 
-data Account { calls: List<List<Reading>> = [] }
-Account is Json
+data Account { book: PhoneBook }
 
-// Stet's notice of a failed save would cover the coin's button, so SaveWarning takes its place.
-live saved = storage.slot("account", Account {}, shows_notice: false)
-
-pub live has_failed_to_save = @saved.has_failed
-pub live call_count = @saved.value.calls.size
-pub live readings: List<Reading> = @saved.value.calls.flat_map(call => call)
-
-pub fn save_call(call: List<Reading>) {
-  if call.is_empty() { return }
-  @saved.change(it => saved_calls.record(edit it.calls, call))
+Account is Json {
+  is_saved = true
+  version = 2
+  fn upgrade(take old: AccountV1) -> Account { Account { book: PhoneBook(old.calls) } }
 }
 
-pub fn forget() { @saved.set(Account {}) }
+// What was saved before there was a phone book.
+data AccountV1 { calls: List<List<Reading>> = [] }
+AccountV1 is Json
+
+// Stet's notice of a failed save would cover the coin's button, so SaveWarning takes its place.
+live saved = storage.slot("account", Account { book: PhoneBook() }, shows_notice: false)
+
+pub live has_failed_to_save = @saved.has_failed
+pub live book: PhoneBook = @saved.value.book
+
+// Each of these changes the newest saved book, so it keeps what other tabs have done.
+pub fn save_call(id: CallerId, call: BilledCall) { @saved.change(it => it.book.record(id, call)) }
+
+pub fn forget(id: CallerId) { @saved.change(it => it.book.forget(id)) }

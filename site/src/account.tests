@@ -98,7 +98,8 @@ type Move = press_soon | press_late | be_cut_off | look_away | hang_up | reload 
 // Each saved call's felt and real times.
 fn saved_times(tab: BrowserTab) -> List<List<(Int, Int)>> {
   account = json.decode_saved<Account>(tab.stored(:local, "account") else `{}`)
-  account.calls.map(call => call.map(it => (Int(it.felt_ms), Int(it.real_ms))))
+  account.book.chosen().calls
+    .map(call => call.readings().map(it => (Int(it.felt_ms), Int(it.real_ms))))
 }
 
 test "however calls go and end, each measured coin is saved at once, and only once" {
@@ -182,4 +183,20 @@ test "a player is told if their calls couldn't be forgotten" {
   tab.click("Forget my calls")
   tab.click("Forget")
   expect saved_times(tab).size == 1 and tab.has_text(css("dialog"), "couldn’t save")
+}
+
+test "a call is saved unfinished up to its last reading, and whole once it has its bill" {
+  tab = connected()
+  play(tab, [90, 50])
+  tab.hide()
+  tab.show()
+  is_finished = each(false, true)
+  if is_finished { tab.click("Hang up") }
+  tab.reload()
+
+  account = json.decode_saved<Account>(tab.stored(:local, "account") else `{}`)
+  [:billed(call)] = account.book.chosen().calls else panic("one call should have been saved")
+  expect account.book.chosen().name == "Me" and call.bill.is_finished == is_finished
+  expect call.bill.charges.map(it => it.used_ms)
+    == if is_finished { [13_500, 10_000, 0] } else { [13_500, 10_000] }
 }

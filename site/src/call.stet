@@ -4,7 +4,9 @@ import ./account
 import ./rules/bill { Bill }
 import ./rules/inner_clock { Reading }
 import ./rules/meter { Meter }
+import ./rules/phone_book { Caller, CallerId }
 import ./rules/purse
+import ./rules/saved_calls { BilledCall }
 import ./sound
 import ./talk/conversation { Conversation }
 import ./talk/relatives { Relative }
@@ -15,6 +17,13 @@ pub type Stage = welcome | calling | billed
 
 pub var meter = Meter([])
 pub var talk = Conversation(:dot, 0)
+
+var caller_id: CallerId = 0
+var call_id = 0
+var first_read_at: Moment? = none
+
+// Whoever dialled, or none if another tab has removed them since.
+pub live caller: Caller? = account.book.find(@caller_id)
 
 pub live stage: Stage = if @meter.line != :ended {
   :calling
@@ -35,6 +44,9 @@ pub fn dial(relative: Relative) {
   var rng = random.new(Random.below(1 << 40))
   @meter = Meter(purse.deal(edit rng))
   @talk = Conversation(relative, rng.below(1 << 40))
+  @caller_id = account.book.chosen_id
+  @call_id = rng.below(1 << 50)
+  @first_read_at = none
 }
 
 pub fn press() {
@@ -96,8 +108,11 @@ task void_on_leaving {
 }
 
 // The page may be closed before the bill comes, so each reading is saved as it's made.
-task save_readings {
-  restart on @readings.size
+task save_call {
+  restart on @readings.size, @stage
 
-  account.save_call(@readings)
+  if @readings.is_empty() { return }
+  at = @first_read_at else Clock.now()
+  @first_read_at = at
+  account.save_call(@caller_id, BilledCall { id: @call_id, at, bill: @bill })
 }

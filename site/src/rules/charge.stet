@@ -1,4 +1,5 @@
 // What became of one coin. Every time here is in whole milliseconds.
+import json { Json }
 import ./purse { Turn }
 
 pub type Ending =
@@ -23,6 +24,8 @@ pub type Charge {
   // A void coin is all wasted, and one that ran out is all used.
   claim if @ending == :voided { @used_ms == 0 }
   claim if @ending is :cut_off(_) | :cut_off_unanswered { @wasted_ms == 0 }
+
+pub Charge is Json
 
 pub fn Charge.new(turn: Turn, ending: Ending, used_ms: Int) -> Charge {
   proved require 0 <= used_ms <= turn.coin.ms()

@@ -1,37 +1,54 @@
-// Which calls are kept, oldest first.
+// Which of a caller's calls are kept, oldest first.
+import json { Json }
+import ./bill { Bill }
 import ./inner_clock { Reading }
 
 const calls_kept = 20
 
-spec fn is_start_of(start: [Reading], call: [Reading]) -> Bool {
-  0 < start.size < call.size and start == call[..start.size]
+// `at` is when the call made its first reading.
+pub data BilledCall { id: Int, at: Moment, bill: Bill }
+
+// Only the readings were saved of an earlier call, from before there was a phone book.
+pub type SavedCall = earlier(List<Reading>) | billed(BilledCall)
+pub SavedCall is Json
+
+pub fn SavedCall.readings(self) -> List<Reading> {
+  match self {
+    :earlier(readings) => readings
+    :billed(call) => inner_clock.readings_of(call.bill.charges)
+  }
 }
 
-// Records a call that has just gained a reading. Its earlier readings identify it, since two calls
-// with the very same readings can stand in for each other.
-pub fn record(edit calls: List<List<Reading>>, call: [Reading]) {
-  // A call that's already there grows in its place, and no other changes. A new one goes last, and
-  // pushes out the oldest only if there were twenty.
-  claim if any start in old calls { is_start_of(start, call) } {
-    calls.size == old calls.size and any at, start in old calls {
-      is_start_of(start, call) and every i, other in old calls {
-        calls[i] == if i == at { call } else { other }
-      }
+fn SavedCall.has_id(self, id: Int) -> Bool { self is :billed(call) and call.id == id }
+
+fn SavedCall.is_finished(self) -> Bool { self is :billed(call) and call.bill.is_finished }
+
+// An unfinished call that's already there is brought up to date in its place, and no other changes.
+// A new one goes last, and pushes out the oldest only if there were twenty.
+pub spec fn is_recorded(call: BilledCall, before: [SavedCall], after: [SavedCall]) -> Bool {
+  match before.find_where(it => it is :billed(other) and other.id == call.id) {
+    some(at) if before[at] is :billed(other) and other.bill.is_finished => after == before
+    some(at) => after == before.with_item_at(at, :billed(call))
+    none => after == before[if before.size < 20 { 0 } else { 1 }..] + [SavedCall.billed(call)]
+  }
+}
+
+// Records a call that has just gained a reading, or reached its bill.
+pub fn record(edit calls: List<SavedCall>, call: BilledCall) {
+  claim is_recorded(call, old calls, calls)
+
+  // A finished bill is never altered or lost, unless it's the oldest of twenty.
+  claim every i, kept in old calls {
+    if kept is :billed(other) and other.bill.is_finished {
+      calls.has(kept) or (i == 0 and old calls.size >= 20)
     }
-  } else {
-    calls == (old calls)[if old calls.size < 20 { 0 } else { 1 }..] + [call]
   }
 
-  // If the storage was full for a while, the saved part is more than one reading short.
-  for size in reverse 1..call.size {
-    invariant every start in calls { not is_start_of(start, call) or start.size < size }
-
-    if calls.find_last_where(other => other == call[..size]) is some(at) {
-      calls[at] = call
-      return
-    }
+  if calls.find_where(other => other.has_id(call.id)) is some(at) {
+    if not calls[at].is_finished() { calls[at] = :billed(call) }
+    return
   }
 
-  calls.push(call)
+  calls.push(:billed(call))
   if calls.size > calls_kept { _ = calls.remove(0) }
 }

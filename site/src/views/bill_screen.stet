@@ -27,7 +27,7 @@ pub view BillScreen() {
       <tabs.Panel id="scope">
         match @scope {
           :this_call => <Findings readings={call.readings}/>
-          :all_calls => <History/>
+          :all_calls => if call.caller is some(caller) { <History caller={caller}/> }
         }
       </tabs.Panel>
       <SaveWarning/>

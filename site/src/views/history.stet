@@ -1,15 +1,16 @@
 import widgets/dialog
 import ../account
+import ../rules/phone_book { Caller }
 import ./findings { Findings }
 
-// The findings from all the saved calls together.
-pub view History() {
+// The findings from all of a caller's saved calls together.
+pub view History(caller: Caller) {
   <div class="stack">
-    <Findings readings={account.readings}/>
+    <Findings readings={caller.readings()}/>
     <div class="row">
-      <span>"From {account.call_count.with_noun("call", "calls")} saved in this browser."</span>
-      if account.call_count > 0 {
-        <button class="link" on.click={await ask_to_forget()}>"Forget my calls"</button>
+      <span>"From {caller.calls.size.with_noun("call", "calls")} saved in this browser."</span>
+      if not caller.calls.is_empty() {
+        <button class="link" on.click={await ask_to_forget(caller)}>"Forget my calls"</button>
       }
     </div>
   </div>
@@ -21,26 +22,26 @@ pub view SaveWarning() {
   }
 }
 
-fn ask_to_forget() {
+fn ask_to_forget(caller: Caller) {
   is_sure = await dialog.confirm(
     "Forget all your calls?",
     detail: "Do this before someone else plays, so that their clock isn’t mixed with yours.",
     accept: "Forget",
     is_destructive: true,
   )
-  if is_sure { account.forget() }
+  if is_sure { account.forget(caller.id) }
 }
 
-pub view HistoryButton() {
+pub view HistoryButton(caller: Caller) {
   var is_open = false
 
-  if account.call_count > 0 {
+  if not caller.calls.is_empty() {
     <button class="link" on.click={@is_open = true}>"See your inner clock so far"</button>
   }
 
   if @is_open {
     <dialog.Dialog aria-label="Your inner clock so far" on.close={@is_open = false}>
-      <div tabindex="-1" autofocus><History/></div>
+      <div tabindex="-1" autofocus><History caller={caller}/></div>
       <SaveWarning/>
       <footer><button on.click={@is_open = false}>"Close"</button></footer>
     </dialog.Dialog>

@@ -1,3 +1,4 @@
+import ../account
 import ../call
 import ../rules/purse { Coin }
 import ../talk/relatives { Relative }
@@ -6,6 +7,8 @@ import ./history { HistoryButton }
 import ./portrait { Portrait }
 
 pub view Welcome() {
+  live caller = account.book.chosen()
+
   <div class="welcome">
     <div class="picture"><Booth coins={Coin.all.flat_map(coin => [coin, coin, coin])}/></div>
     <hgroup>
@@ -32,7 +35,7 @@ pub view Welcome() {
           </button>
         }
       </div>
-      <HistoryButton/>
+      <HistoryButton caller={@caller}/>
     </div>
   </div>
 }
