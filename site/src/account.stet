@@ -27,3 +27,11 @@ pub live book: PhoneBook = @saved.value.book
 pub fn save_call(id: CallerId, call: BilledCall) { @saved.change(it => it.book.record(id, call)) }
 
 pub fn forget(id: CallerId) { @saved.change(it => it.book.forget(id)) }
+
+pub fn add(name: Text) { @saved.change(it => it.book.add(name)) }
+
+pub fn choose(id: CallerId) { @saved.change(it => it.book.choose(id)) }
+
+pub fn rename(id: CallerId, name: Text) { @saved.change(it => it.book.rename(id, name)) }
+
+pub fn remove(id: CallerId) { @saved.change(it => it.book.remove(id)) }

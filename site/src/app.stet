@@ -10,6 +10,7 @@ import ./window_events { BrowserEvents, WindowEvents }
 with WindowEvents = BrowserEvents {}
 
 claim before account.forget(_) { dialog.confirm returned true }
+claim before account.remove(_) { dialog.confirm returned true }
 
 type Move = press | reply(Int)
 

@@ -35,3 +35,31 @@ pub fn play(tab: BrowserTab, percents: [Int]) {
 // feels like 75, 80 and 66.7 seconds, of questions like 62.5, 61.2 and 63.2, and of silence like
 // 100, 120 and 93.8.
 pub const uneven_call = [80, 96, 60, 75, 50, 98, 64, 90, 95]
+
+// Starts another call, from the first screen or a bill.
+pub fn ring(tab: BrowserTab, relative: Str = "Aunt Dot") {
+  if tab.is_visible("Make another call") { tab.click("Make another call") }
+  tab.click("Call {relative}")
+  if tab.attribute("Mute", "aria-pressed") == "false" { tab.click("Mute") }
+  tab.click("Drop the coin")
+}
+
+pub fn in_phone_book(tab: BrowserTab, steps: fn()) {
+  if tab.is_visible("Make another call") { tab.click("Make another call") }
+  tab.click("Phone book")
+  steps()
+  tab.click("Close")
+}
+
+pub fn add_caller(tab: BrowserTab, name: Str) {
+  in_phone_book(tab, () => {
+    tab.type("New caller", name)
+    tab.click("Add")
+  })
+}
+
+pub fn choose_caller(tab: BrowserTab, name: Str) {
+  in_phone_book(tab, () => tab.click("Call as {name}"))
+}
+
+pub fn who_is_calling(tab: BrowserTab) -> Text { tab.texts(css(".calling strong")).join("") }

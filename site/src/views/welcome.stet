@@ -3,6 +3,7 @@ import ../call
 import ../rules/purse { Coin }
 import ../talk/relatives { Relative }
 import ./booth { Booth }
+import ./callers { WhoIsCalling }
 import ./history { HistoryButton }
 import ./portrait { Portrait }
 
@@ -27,6 +28,7 @@ pub view Welcome() {
           " Two minutes later, your bill shows what stretched your time and what shrank it."
         </li>
       </ol>
+      <WhoIsCalling caller={@caller}/>
       <div class="relatives">
         for relative in Relative.all {
           <button aria-label="Call {relative.title}" on.click={call.dial(relative)}>
