@@ -29,7 +29,7 @@ body {
 :focus-visible { outline: 2px solid var(--lamp); outline-offset: 2px }
 [tabindex="-1"]:focus-visible { outline: none }
 
-dialog { background: var(--dusk) }
+dialog { overflow-wrap: break-word; background: var(--dusk) }
 
 kbd { border: 1px solid; font: 0.75rem var(--typed); color: inherit; background: none; opacity: 0.75 }
 

@@ -63,3 +63,12 @@ pub fn choose_caller(tab: BrowserTab, name: Str) {
 }
 
 pub fn who_is_calling(tab: BrowserTab) -> Text { tab.texts(css(".calling strong")).join("") }
+
+// The caller's name, how many calls are pooled and their felt minutes, from the first screen.
+pub fn pooled(tab: BrowserTab) -> List<Text> {
+  if not tab.is_visible("See your inner clock so far") { return [] }
+  tab.click("See your inner clock so far")
+  shown = tab.texts(css(".whose strong, .stopwatch, dialog .row span"))
+  tab.click("Close")
+  shown
+}

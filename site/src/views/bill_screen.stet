@@ -1,5 +1,6 @@
 import widgets/tabs
 import ../call
+import ../rules/phone_book { Caller }
 import ./findings { Findings }
 import ./history { History, SaveWarning }
 import ./receipt { Receipt }
@@ -10,28 +11,36 @@ table Scope | label: Str {
 }
 
 pub view BillScreen() {
-  var scope = Scope.this_call
-
   <div class="bill">
-    <Receipt bill={call.bill}/>
+    <Receipt bill={call.bill} has_lost_its_caller={call.caller is none}/>
     <section aria-label="Your inner clock">
-      <tabs.Tabs
-        id="scope"
-        aria-label="Calls"
-        items={Scope.all}
-        selected={@scope}
-        on.select={@scope = value}
-      >
-        view label(choice) { {choice.label} }
-      </tabs.Tabs>
-      <tabs.Panel id="scope">
-        match @scope {
-          :this_call => <Findings readings={call.readings}/>
-          :all_calls => if call.caller is some(caller) { <History caller={caller}/> }
-        }
-      </tabs.Panel>
+      if call.caller is some(caller) {
+        <Scopes caller={caller}/>
+      } else {
+        <Findings readings={call.readings}/>
+      }
       <SaveWarning/>
       <button class="again" on.click={call.put_bill_away()}>"Make another call"</button>
     </section>
   </div>
+}
+
+view Scopes(caller: Caller) {
+  var scope = Scope.this_call
+
+  <tabs.Tabs
+    id="scope"
+    aria-label="Calls"
+    items={Scope.all}
+    selected={@scope}
+    on.select={@scope = value}
+  >
+    view label(choice) { {choice.label} }
+  </tabs.Tabs>
+  <tabs.Panel id="scope">
+    match @scope {
+      :this_call => <Findings readings={call.readings}/>
+      :all_calls => <History caller={caller}/>
+    }
+  </tabs.Panel>
 }

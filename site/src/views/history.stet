@@ -6,6 +6,7 @@ import ./findings { Findings }
 // The findings from all of a caller's saved calls together.
 pub view History(caller: Caller) {
   <div class="stack">
+    <Whose caller={caller}/>
     <Findings readings={caller.readings()}/>
     <div class="row">
       <span>"From {caller.calls.size.with_noun("call", "calls")} saved in this browser."</span>
@@ -16,6 +17,10 @@ pub view History(caller: Caller) {
   </div>
 }
 
+pub view Whose(caller: Caller) {
+  <p class="whose">"Caller: " <strong>{caller.name}</strong></p>
+}
+
 pub view SaveWarning() {
   if account.has_failed_to_save {
     <p role="alert">"This browser couldn’t save the latest change to the phone book."</p>
@@ -24,8 +29,8 @@ pub view SaveWarning() {
 
 fn ask_to_forget(caller: Caller) {
   is_sure = await dialog.confirm(
-    "Forget all your calls?",
-    detail: "Do this before someone else plays, so that their clock isn’t mixed with yours.",
+    "Forget all the calls made by “{caller.name}”?",
+    detail: "Their bills and the stories they’ve heard go too. Other callers keep theirs.",
     accept: "Forget",
     is_destructive: true,
   )

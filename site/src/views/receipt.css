@@ -26,6 +26,8 @@ header p, footer { font-size: 0.75rem; color: var(--faded-ink) }
   rotate: -6deg;
 }
 
+.notice { margin: 0.8rem 0 0.4rem; font-weight: 700; color: var(--box-red) }
+
 .items { --row-background: var(--paper); border: 0; border-radius: 0; background: none }
 .items :global(table) { font: inherit }
 

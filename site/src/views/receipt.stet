@@ -6,7 +6,7 @@ import ../rules/bill {
 import ../rules/inner_clock
 import ../rules/purse { Coin }
 
-pub view Receipt(bill: Bill) {
+pub view Receipt(bill: Bill, has_lost_its_caller: Bool = false) {
   live items = itemize(bill.charges)
 
   <article class="receipt">
@@ -17,6 +17,11 @@ pub view Receipt(bill: Bill) {
       </hgroup>
       <strong class="stamp">{verdict(@items)}</strong>
     </header>
+    if has_lost_its_caller {
+      <p class="notice" role="status">
+        "This call wasn’t saved, since its caller has been removed from the phone book."
+      </p>
+    }
     <Items items={@items}/>
     <p class="key" aria-hidden="true">
       <span class="used">"real time used"</span>

@@ -1,0 +1,110 @@
+import test_tabs { BrowserTab, css, open_tab, wait }
+import ../player {
+  add_caller, choose_caller, connected, in_phone_book, play, pooled, ring, who_is_calling,
+}
+
+with test_tabs
+
+const one_call = "From 1 call saved in this browser."
+
+test "each caller has their own findings, and forgets only their own" {
+  tab = connected()
+  play(tab, [90; 9])
+  add_caller(tab, " Sam ")
+  tab.reload()
+  ring(tab)
+  play(tab, [60; 9])
+  tab.click("All your calls")
+  expect tab.texts(css(".whose, .stopwatch")) == ["Caller: Sam", "100 s", "100 s", "100 s"]
+  expect tab.is_visible(one_call)
+  tab.click("Forget my calls")
+  tab.click("Forget")
+  tab.click("Make another call")
+  expect who_is_calling(tab) == "Sam" and pooled(tab).is_empty()
+  choose_caller(tab, "Me")
+  expect pooled(tab) == ["Me", "67 s", "67 s", "67 s", one_call]
+}
+
+test "a yes forgets the caller who was asked about, even if another tab chooses someone else" {
+  tab = connected()
+  play(tab, [90; 9])
+  add_caller(tab, "Sam")
+  ring(tab)
+  play(tab, [60])
+  tab.reload()
+  tab.click("See your inner clock so far")
+  tab.click("Forget my calls")
+  other = open_tab("/")
+  choose_caller(other, "Me")
+  expect tab.is_visible("Forget all the calls made by “Sam”?")
+  tab.click("Forget")
+  expect pooled(other) == ["Me", "67 s", "67 s", "67 s", one_call]
+  choose_caller(other, "Sam")
+  expect pooled(other).is_empty()
+}
+
+// Sam leaves during the fourth coin to do something in a second tab, and then plays the call out.
+fn interrupted_call(meanwhile: fn(BrowserTab)) -> (BrowserTab, BrowserTab) {
+  tab = open_tab("/")
+  add_caller(tab, "Sam")
+  ring(tab)
+  play(tab, [90; 3])
+  wait(3s)
+  tab.hide()
+  other = open_tab("/")
+  in_phone_book(other, () => meanwhile(other))
+  tab.show()
+  tab.press("space")
+  play(tab, [90; 6])
+  expect tab.count(css(".receipt tbody tr")) == 10
+  expect tab.texts(css(".receipt dl div")).has("Well timed 9 of 9")
+  (tab, other)
+}
+
+test "a call and its bill's screen stay with whoever dialled" {
+  (tab, other) = interrupted_call(it => {
+    it.click("Rename Sam")
+    it.type("New name for Sam", "Samantha")
+    it.click("Save")
+    it.click("Call as Me")
+  })
+
+  expect not tab.screen().contains("wasn’t saved")
+  tab.click("All your calls")
+  expect tab.texts(css(".whose")) == ["Caller: Samantha"] and tab.is_visible(one_call)
+  expect who_is_calling(other) == "Me" and pooled(other).is_empty()
+}
+
+test "a removed caller's call ends in a bill that isn't saved, even for a namesake" {
+  (tab, other) = interrupted_call(it => {
+    it.click("Remove Sam")
+    it.click("Remove")
+    it.type("New caller", "Sam")
+    it.click("Add")
+  })
+
+  expect tab.has_text(css(".receipt"), "wasn’t saved") and not tab.is_visible("All your calls")
+  expect tab.texts(css(".stopwatch")) == ["67 s", "67 s", "67 s"]
+  for name in ["Sam", "Me"] {
+    choose_caller(other, name)
+    expect pooled(other).is_empty()
+  }
+}
+
+test "two callers whose coins take turns in two tabs each get their own call" {
+  tab = connected()
+  other = open_tab("/")
+  add_caller(other, "Sam")
+  ring(other)
+  for _ in 0..9 {
+    wait(2s)
+    for each_tab in [tab, other] { each_tab.press("space") }
+  }
+
+  for (each_tab, name) in [(tab, "Me"), (other, "Sam")] {
+    own = each_tab.name_of(css(".spread"))
+    each_tab.click("All your calls")
+    expect each_tab.texts(css(".whose strong")) == [name] and each_tab.is_visible(one_call)
+    expect each_tab.name_of(css(".spread")) == own
+  }
+}
