@@ -72,3 +72,11 @@ pub fn pooled(tab: BrowserTab) -> List<Text> {
   tab.click("Close")
   shown
 }
+
+// The rows of "Your bills", from the first screen.
+pub fn bills(tab: BrowserTab) -> List<Text> {
+  tab.click("Your bills")
+  rows = tab.texts(css(".calls tbody tr"))
+  tab.click("Close")
+  rows
+}

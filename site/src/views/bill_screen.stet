@@ -3,11 +3,13 @@ import ../call
 import ../rules/phone_book { Caller }
 import ./findings { Findings }
 import ./history { History, SaveWarning }
+import ./past_bills { PastBills }
 import ./receipt { Receipt }
 
 table Scope | label: Str {
   this_call | "This call"
   all_calls | "All your calls"
+  bills | "Your bills"
 }
 
 pub view BillScreen() {
@@ -41,6 +43,7 @@ view Scopes(caller: Caller) {
     match @scope {
       :this_call => <Findings readings={call.readings}/>
       :all_calls => <History caller={caller}/>
+      :bills => <PastBills caller={caller}/>
     }
   </tabs.Panel>
 }

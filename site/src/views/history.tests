@@ -1,6 +1,6 @@
 import test_tabs { BrowserTab, css, open_tab, wait }
 import ../player {
-  add_caller, choose_caller, connected, in_phone_book, play, pooled, ring, who_is_calling,
+  add_caller, bills, choose_caller, connected, in_phone_book, play, pooled, ring, who_is_calling,
 }
 
 with test_tabs
@@ -20,9 +20,10 @@ test "each caller has their own findings, and forgets only their own" {
   tab.click("Forget my calls")
   tab.click("Forget")
   tab.click("Make another call")
-  expect who_is_calling(tab) == "Sam" and pooled(tab).is_empty()
+  expect who_is_calling(tab) == "Sam" and pooled(tab).is_empty() and bills(tab).is_empty()
   choose_caller(tab, "Me")
   expect pooled(tab) == ["Me", "67 s", "67 s", "67 s", one_call]
+  expect bills(tab) == ["Aunt Dot Mar 1, 2027 Well timed 9 of 9"]
 }
 
 test "a yes forgets the caller who was asked about, even if another tab chooses someone else" {
@@ -72,7 +73,10 @@ test "a call and its bill's screen stay with whoever dialled" {
   expect not tab.screen().contains("wasn’t saved")
   tab.click("All your calls")
   expect tab.texts(css(".whose")) == ["Caller: Samantha"] and tab.is_visible(one_call)
-  expect who_is_calling(other) == "Me" and pooled(other).is_empty()
+  tab.click("Your bills")
+  expect tab.texts(css(".whose, .calls tbody tr"))
+    == ["Caller: Samantha", "Aunt Dot Mar 1, 2027 Well timed 9 of 9"]
+  expect who_is_calling(other) == "Me" and pooled(other).is_empty() and bills(other).is_empty()
 }
 
 test "a removed caller's call ends in a bill that isn't saved, even for a namesake" {
@@ -87,7 +91,7 @@ test "a removed caller's call ends in a bill that isn't saved, even for a namesa
   expect tab.texts(css(".stopwatch")) == ["67 s", "67 s", "67 s"]
   for name in ["Sam", "Me"] {
     choose_caller(other, name)
-    expect pooled(other).is_empty()
+    expect pooled(other).is_empty() and bills(other).is_empty()
   }
 }
 

@@ -17,6 +17,9 @@ pub view Receipt(bill: Bill, has_lost_its_caller: Bool = false) {
       </hgroup>
       <strong class="stamp">{verdict(@items)}</strong>
     </header>
+    if not bill.is_finished {
+      <p class="notice">"Unfinished. These are the coins up to the last one that was measured."</p>
+    }
     if has_lost_its_caller {
       <p class="notice" role="status">
         "This call wasn’t saved, since its caller has been removed from the phone book."

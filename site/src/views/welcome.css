@@ -20,6 +20,7 @@ li::marker { color: var(--lamp); font-weight: 700 }
 b { color: var(--paper) }
 
 .relatives { display: grid; grid-template-columns: repeat(3, 1fr); gap: 0.7rem; margin-bottom: 1rem }
+.records { --gap: 0.6rem 1.5rem }
 
 button {
   --portrait: 5.5rem;

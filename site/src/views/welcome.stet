@@ -5,6 +5,7 @@ import ../talk/relatives { Relative }
 import ./booth { Booth }
 import ./callers { WhoIsCalling }
 import ./history { HistoryButton }
+import ./past_bills { PastBillsButton }
 import ./portrait { Portrait }
 
 pub view Welcome() {
@@ -37,7 +38,10 @@ pub view Welcome() {
           </button>
         }
       </div>
-      <HistoryButton caller={@caller}/>
+      <div class="row records">
+        <PastBillsButton caller={@caller}/>
+        <HistoryButton caller={@caller}/>
+      </div>
     </div>
   </div>
 }

@@ -1,0 +1,160 @@
+import test_tabs { BrowserTab, css, open_blank_tab, open_tab, wait }
+import ../player {
+  add_caller, bills, choose_caller, connected, dialed, play, pooled, ring, seconds_bought,
+}
+
+with test_tabs
+
+// A test's clock starts at 9:00 UTC on this day.
+const today = "Mar 1, 2027"
+
+fn open_bill(tab: BrowserTab, row: Int) {
+  tab.click(css(".calls tbody tr:nth-child({row}) button"))
+}
+
+fn reopen_newest(tab: BrowserTab) {
+  tab.reload()
+  tab.click("Your bills")
+  open_bill(tab, 1)
+}
+
+fn bill_and_findings(tab: BrowserTab) -> List<Text> { tab.texts(css(".receipt, .findings")) }
+
+test "a whole call is listed after a reload, and opens as it first showed" {
+  tab = connected()
+  play(tab, [90; 9])
+  first_shown = bill_and_findings(tab)
+  reopen_newest(tab)
+  expect tab.texts(css(".calls tbody tr")) == ["Aunt Dot {today} Well timed 9 of 9"]
+  expect bill_and_findings(tab) == first_shown and tab.count(css(".receipt tbody tr")) == 9
+  expect tab.texts(css(".receipt dl div"))[..3]
+    == ["Used 121.500 s", "Wasted 13.500 s", "Total paid 135.000 s"]
+}
+
+test "a reopened bill has its right answers, and the coins after its last reading" {
+  tab = connected()
+  for _ in 0..5 {
+    for _ in 1..seconds_bought(tab) {
+      wait(1001ms)
+      tab.press("2")
+    }
+
+    tab.press("space")
+  }
+
+  for _ in 0..seconds_bought(tab) {
+    tab.press("2")
+    wait(1s)
+  }
+
+  tab.click("3 s")
+  tab.press("space")
+  tab.hide()
+  tab.show()
+  tab.press("space")
+  wait(each(2s, 30s))
+  tab.click("Hang up")
+  first_shown = bill_and_findings(tab)
+  expect first_shown[0].contains("Right answers") and tab.count(css(".receipt tbody tr")) == 8
+
+  ring(tab, "Uncle Monty")
+  play(tab, [50])
+  tab.reload()
+  tab.click("Your bills")
+  open_bill(tab, 2)
+  expect bill_and_findings(tab) == first_shown
+}
+
+test "a reloaded call is unfinished, and one with no reading isn't listed" {
+  tab = connected()
+  play(tab, [90, 90])
+  wait(3s)
+  reopen_newest(tab)
+  listed: List<Text> = ["Aunt Dot Unfinished {today} Well timed 2 of 2"]
+  expect tab.texts(css(".calls tbody tr")) == listed
+  expect tab.has_text(css(".receipt"), "Unfinished") and tab.count(css(".receipt tbody tr")) == 2
+  expect tab.texts(css(".receipt dl div"))[..3]
+    == ["Used 31.500 s", "Wasted 3.500 s", "Total paid 35.000 s"]
+  expect tab.is_visible("It’s too soon to compare.")
+
+  tab.click("Back to your bills")
+  tab.click("Close")
+  ring(tab)
+  wait(3s)
+  tab.click("Hang up")
+  tab.click("Your bills")
+  expect tab.count(css(".receipt tbody tr")) == 1 and tab.texts(css(".calls tbody tr")) == listed
+}
+
+test "twenty earlier calls are Me's, and make way only for Me's new ones" {
+  // Call n has one reading of each activity, whose felt minute is 30 + 3n seconds.
+  earlier = List.filled_by(20, n => {
+    readings = ["gossip", "questions", "silence"].map(name => {
+      `{"activity":"` + name + `","felt_ms":` + "{5000 + 500 * n}" + `,"real_ms":10000}`
+    })
+
+    "[{(readings + readings + readings).join(",")}]"
+  })
+
+  tab = open_blank_tab()
+  tab.store(:local, "account", `{"calls":[` + earlier.join(",") + "]}")
+  tab.visit("/")
+  as_before: List<Text> = ["Me", "59 s", "59 s", "59 s", "From 20 calls saved in this browser."]
+  earlier_rows = List.filled(20, Text("Earlier call – No bill"))
+  expect pooled(tab) == as_before and bills(tab) == earlier_rows
+
+  add_caller(tab, "Sam")
+  ring(tab)
+  play(tab, [90; 9])
+  choose_caller(tab, "Me")
+  expect pooled(tab) == as_before and bills(tab) == earlier_rows
+
+  ring(tab, "Grandpa Len")
+  play(tab, [90; 9])
+  tab.click("Your bills")
+  rows = tab.texts(css(".calls tbody tr"))
+  expect rows[0] == "Grandpa Len {today} Well timed 9 of 9" and rows[1..] == earlier_rows[1..]
+  for (row, minute) in [(2, "87 s"), (20, "33 s")] {
+    open_bill(tab, row)
+    expect tab.texts(css("dialog .stopwatch")) == [minute, minute, minute]
+    expect tab.count(css("dialog .receipt")) == 0
+    tab.click("Back to your bills")
+  }
+}
+
+test "a call is dated by its first reading, in the player's own time zone" {
+  tab = open_blank_tab()
+  tab.set_time_zone("Pacific/Honolulu")
+  tab.visit("/")
+  ring(tab)
+  play(tab, [90])
+  tab.hide()
+  wait(48h)
+  tab.show()
+  tab.press("space")
+  play(tab, [50])
+  tab.click("Hang up")
+  tab.click("Make another call")
+  expect bills(tab) == ["Aunt Dot Feb 28, 2027 Well timed 1 of 2"]
+}
+
+test "a bill opens and closes by keyboard, and none can be opened during a call" {
+  tab = dialed()
+  expect not tab.is_visible("Your bills")
+  tab.press("space")
+  play(tab, [90])
+  tab.reload()
+  tab.press_in("Your bills", "enter")
+  tab.press_in("Aunt Dot", "space")
+  expect tab.is_focused(css(".receipt h1"))
+  tab.press("escape")
+  expect tab.is_focused("Aunt Dot") and tab.count(css(".receipt")) == 0
+  tab.press("escape")
+  expect tab.is_focused("Your bills")
+}
+
+test "a caller with no calls is told how to get a bill" {
+  tab = open_tab("/")
+  tab.click("Your bills")
+  expect tab.has_text(css("dialog"), "No bills yet.")
+}
