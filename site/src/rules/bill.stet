@@ -135,6 +135,19 @@ pub proof fn void_and_hung_up_coins_change_neither_figure(charges: [Charge], oth
   well_timed_is_out_of_the_coins_played_out(others)
 }
 
+// The two figures of "Well timed" as a share, to the nearest percent.
+pub fn well_timed_share(items: [Item]) -> Int? {
+  claim (result is none) == (judged_count(items) == 0)
+  claim if result is some(percent) {
+    2 * (percent * judged_count(items) - 100 * tally(items, :well_timed)).abs()
+      <= judged_count(items)
+  }
+
+  judged = judged_count(items)
+  if judged == 0 { return none }
+  (200 * tally(items, :well_timed) + judged) / (2 * judged)
+}
+
 // What the exchange stamps across the bill.
 pub fn verdict(items: [Item]) -> Text {
   (good, early, late) = (tally(items, :well_timed), tally(items, :early), tally(items, :cut_off))

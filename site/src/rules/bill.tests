@@ -33,3 +33,10 @@ test "a bill stops at the last reading until its call has ended" {
   whole = Bill(meter, :dot, 0, 0)
   expect whole.charges == [voided, good, voided] and whole.is_finished and whole.paid_ms() == 30_000
 }
+
+test "the share of well timed coins is rounded, and leaves out void ones" {
+  expect well_timed_share(itemize([good, good, late, voided])) == 67
+  expect well_timed_share(itemize([good, early, late])) == 33
+  expect well_timed_share(itemize([good] + List.filled(7, early))) == 13
+  expect well_timed_share(itemize([voided])) is none
+}

@@ -52,3 +52,11 @@ pub fn record(edit calls: List<SavedCall>, call: BilledCall) {
   calls.push(:billed(call))
   if calls.size > calls_kept { _ = calls.remove(0) }
 }
+
+// Each bill's share of well timed coins, oldest first.
+pub fn well_timed_shares(calls: [SavedCall]) -> List<Int> {
+  calls.filter_map(call => {
+    :billed(billed) = call else return none
+    bill.well_timed_share(bill.itemize(billed.bill.charges))
+  })
+}

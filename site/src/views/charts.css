@@ -10,3 +10,7 @@ svg { display: block; width: 100% }
 .spread g { fill: var(--tint) }
 .spread circle { opacity: 0.65 }
 .real { stroke: var(--paper); stroke-dasharray: 3 3 }
+
+.shares { max-width: 24rem; margin: auto; font-size: 11.5px; fill: var(--mist) }
+.shares rect { fill: var(--lamp) }
+.shares g text { fill: var(--paper); stroke: var(--dusk); stroke-width: 3; paint-order: stroke }

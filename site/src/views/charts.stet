@@ -88,3 +88,34 @@ fn describe(estimate: Estimate) -> Text {
   seconds = estimate.minutes_ms.map(ms => "{whole_seconds(ms)}")
   "{estimate.activity.title}: {seconds.join(", ")} seconds."
 }
+
+const columns_width = 300.0
+
+// A column for each call, which is as many units high as its percentage.
+pub view Shares(percents: [Int]) {
+  step = columns_width / F64(percents.size)
+  column_width = min(0.7 * step, 40.0)
+
+  <svg
+    class="shares"
+    viewBox="0 -38 {columns_width} 156"
+    role="img"
+    aria-label="Well timed coins, oldest call first: {percents.map(it => "{it}%").join(", ")}."
+  >
+    <path class="mark" d="M0 0h{columns_width}M0 100h{columns_width}"/>
+    for i, percent in percents key i {
+      <g transform="translate({step * (F64(i) + 0.5)} {100 - percent})">
+        <rect x={-column_width / 2.0} width={column_width} height={percent}/>
+
+        // Past eight columns, the figures only fit on their sides.
+        if percents.size > 8 {
+          <text x="4" y="4" transform="rotate(-90)">"{percent}%"</text>
+        } else {
+          <text y="-5" text-anchor="middle">"{percent}%"</text>
+        }
+      </g>
+    }
+    <text y="115">"oldest"</text>
+    <text x={columns_width} y="115" text-anchor="end">"newest"</text>
+  </svg>
+}

@@ -1,4 +1,5 @@
 h2 { font: 1.7rem var(--serif) }
+.listing { padding: clamp(0.6rem, 3vw, 1.5rem) }
 .past-bills { display: grid; grid-template-columns: minmax(0, 1fr); gap: 0.8rem }
 .no-bills { margin: 0; padding: 1.2rem; border: 1px dashed var(--edge); border-radius: 0.6rem; color: var(--mist) }
 
@@ -12,7 +13,6 @@ h2 { font: 1.7rem var(--serif) }
   background: none;
 }
 
-.calls :global(th) { font: 0.75rem var(--typed); letter-spacing: 0.15em; text-transform: uppercase; color: var(--mist) }
 .calls :global(tr) { border-color: var(--edge) }
 .calls :global(tbody tr:hover) { background: #f4c76a1a }
 .calls button { font: 1.05rem var(--serif); text-align: start; text-decoration: underline; white-space: normal; color: var(--lamp) }
@@ -30,4 +30,13 @@ h2 { font: 1.7rem var(--serif) }
 
 .sheets > div { padding: 0.5rem }
 .bar { display: flex; gap: 0.5rem; align-items: center; justify-content: space-between; margin-bottom: 0.6rem }
-.bar p { margin: 0 0.5rem; font: 0.75rem var(--typed); letter-spacing: 0.15em; text-transform: uppercase; color: var(--mist) }
+.bar p { margin: 0 0.5rem }
+
+figure, figcaption { margin: 0 }
+
+figcaption, .calls :global(th), .bar p {
+  font: 0.75rem var(--typed);
+  letter-spacing: 0.1em;
+  text-transform: uppercase;
+  color: var(--mist);
+}

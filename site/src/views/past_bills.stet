@@ -7,6 +7,7 @@ import widgets/dialog
 import ../rules/bill { itemize, judged_count, tally }
 import ../rules/phone_book { Caller }
 import ../rules/saved_calls { SavedCall }
+import ./charts { Shares }
 import ./findings { Findings }
 import ./history { SaveWarning, Whose }
 import ./receipt { Receipt }
@@ -17,7 +18,7 @@ pub view PastBillsButton(caller: Caller) {
   <button class="link" on.click={@is_open = true}>"Your bills"</button>
 
   if @is_open {
-    <dialog.Dialog aria-label="Your bills" on.close={@is_open = false}>
+    <dialog.Dialog aria-label="Your bills" class="listing" on.close={@is_open = false}>
       <h2 tabindex="-1" autofocus>"Your bills"</h2>
       <PastBills caller={caller} key={caller.id}/>
       <SaveWarning/>
@@ -28,9 +29,16 @@ pub view PastBillsButton(caller: Caller) {
 
 pub view PastBills(caller: Caller) {
   var opened: SavedCall? = none
+  live shares = saved_calls.well_timed_shares(caller.calls)
 
   <div class="past-bills">
     <Whose caller={caller}/>
+    if @shares.size >= 2 {
+      <figure>
+        <figcaption>"Well timed, call by call"</figcaption>
+        <Shares percents={@shares}/>
+      </figure>
+    }
     if caller.calls.is_empty() {
       <p class="no-bills">"No bills yet. A call is kept from its first measured coin."</p>
     } else {

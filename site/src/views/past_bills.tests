@@ -26,6 +26,7 @@ test "a whole call is listed after a reload, and opens as it first showed" {
   first_shown = bill_and_findings(tab)
   reopen_newest(tab)
   expect tab.texts(css(".calls tbody tr")) == ["Aunt Dot {today} Well timed 9 of 9"]
+  expect tab.count(css(".shares")) == 0
   expect bill_and_findings(tab) == first_shown and tab.count(css(".receipt tbody tr")) == 9
   expect tab.texts(css(".receipt dl div"))[..3]
     == ["Used 121.500 s", "Wasted 13.500 s", "Total paid 135.000 s"]
@@ -114,11 +115,76 @@ test "twenty earlier calls are Me's, and make way only for Me's new ones" {
   tab.click("Your bills")
   rows = tab.texts(css(".calls tbody tr"))
   expect rows[0] == "Grandpa Len {today} Well timed 9 of 9" and rows[1..] == earlier_rows[1..]
+  expect tab.count(css(".shares")) == 0
   for (row, minute) in [(2, "87 s"), (20, "33 s")] {
     open_bill(tab, row)
     expect tab.texts(css("dialog .stopwatch")) == [minute, minute, minute]
     expect tab.count(css("dialog .receipt")) == 0
     tab.click("Back to your bills")
+  }
+}
+
+test "the list is newest first, and the chart oldest first" {
+  tab = open_tab("/")
+  for percents in [[90; 9], [60; 9], [90, 90, 90, 90, 90, 90, 50, 50, 50]] {
+    ring(tab)
+    play(tab, percents)
+  }
+
+  tab.click("Your bills")
+  expect tab.texts(css(".calls td:last-child"))
+    == ["Well timed 6 of 9", "Well timed 0 of 9", "Well timed 9 of 9"]
+  expect tab.texts(css(".shares g")) == ["100%", "0%", "67%"]
+  expect [1, 2, 3].map(n => tab.attribute(css(".shares g:nth-of-type({n}) rect"), "height") else "")
+    == ["100", "0", "67"]
+}
+
+test "two bills make a chart, even if neither is finished" {
+  tab = open_tab("/")
+  for percents in [[90, 50, 50], [90, 90, 50]] {
+    ring(tab)
+    play(tab, percents)
+    tab.reload()
+  }
+
+  tab.click("Your bills")
+  expect tab.name_of(css(".shares")) == "Well timed coins, oldest call first: 33%, 67%."
+}
+
+test "the phone book, twenty bills and an opened one each fit a small phone" {
+  set_time_limit(180s)
+  tab = open_tab("/")
+  long_name = "W".repeat(20)
+  add_caller(tab, long_name)
+  for _ in 0..19 {
+    ring(tab, "Uncle Monty")
+    play(tab, [10])
+    tab.click("Hang up")
+  }
+
+  ring(tab, "Grandpa Len")
+  play(tab, [90; 9])
+  tab.resize(320, 568)
+  boxes = css("html, dialog, .calls, .items, [role=tablist]")
+  tab.click("Your bills")
+  expect not tab.overflows_horizontally(boxes)
+  figures = tab.bounding_boxes(css(".shares g text"))
+  expect figures.size == 20 and every i in 1..20 { not figures[i].overlaps(figures[i - 1]) }
+
+  tab.click("Make another call")
+  for target in [
+    "Phone book",
+    "Remove {long_name}",
+    "Cancel",
+    "Rename {long_name}",
+    "Close",
+    "Your bills",
+    "Grandpa Len",
+  ] {
+    tab.click(target)
+    expect not tab.overflows_horizontally(boxes)
+    expect tab.bounding_boxes(css("html, dialog"))
+      .all(it => it.x >= 0.0 and it.x + it.width <= 320.0)
   }
 }
 
