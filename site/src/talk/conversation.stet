@@ -3,10 +3,10 @@
 import random { Rng }
 import ../rules/purse { Activity }
 import ../rules/rhythm { Rhythm }
-import ./gossip { Story }
+import ./gossip
 import ./questions
 import ./relatives { Errand, Relative }
-import ./script { Beat, Quiz, Reply, Voice, pick, remark }
+import ./script { Beat, Quiz, Reply, Story, Voice, pick, remark }
 
 // The least time that's allowed for each thing. On average, the rhythm doubles it.
 const breath_ms = 400
@@ -112,7 +112,7 @@ fn Conversation.leave_on_errand(edit self) -> Beat {
 }
 
 fn Conversation.next_gossip(edit self) -> Beat {
-  if @stories.is_empty() { @stories = gossip.stories(edit @rng) }
+  if @stories.is_empty() { @stories = gossip.stories(@relative, edit @rng) }
   beat = @stories[0].beats.remove(0)
   @is_mid_story = not @stories[0].beats.is_empty()
   if not @is_mid_story { _ = @stories.remove(0) }

@@ -19,6 +19,11 @@ pub data Beat {
   quiz: Quiz? = none,
 }
 
+pub data Story { topic: Text, beats: List<Beat> }
+
+// Tells a story about these two neighbors, with details of its own choosing.
+pub type Plot = fn(Str, Str, edit Rng) -> Story
+
 pub fn remark(text: Str) -> Beat { Beat { text } }
 
 // A remark that invites a reply. Each pair is what the caller may say, and what they'll get back.
@@ -26,6 +31,15 @@ pub fn prompt(text: Str, exchanges: List<(Text, Text)>) -> Beat {
   Beat {
     text,
     replies: exchanges.map(((said, heard)) => Reply { text: said, reaction: :comeback(heard) }),
+  }
+}
+
+// Fills the blank in `text` with one of `choices`, and keeps the others as decoys for `question`.
+pub fn detail(text: Str, question: Str, choices: List<Text>, edit rng: Rng) -> Beat {
+  shuffled = rng.sample(choices, choices.size)
+  Beat {
+    text: text.replace("___", shuffled[0]),
+    quiz: Quiz { question, answer: shuffled[0], decoys: shuffled[1..] },
   }
 }
 
