@@ -17,8 +17,13 @@ test "calls open with different gossip" {
   expect openings.size > 25
 }
 
-test "no two relatives tell the same story" {
-  var rng = random.new(1)
-  topics = Relative.all.flat_map(relative => stories(relative, edit rng).map(story => story.topic))
-  expect Set.of(topics).size == topics.size
+test "each relative has eight stories of their own, of four short lines each" (seed: Int) {
+  var rng = random.new(seed)
+  told = Relative.all.map(relative => stories(relative, edit rng))
+  expect told.all(own => own.size == 8)
+  expect Set.of(told.flat_map(own => own.map(story => story.topic))).size == 24
+  for story in told.flat_map(own => own) {
+    expect story.beats.size == 4 and story.beats.all(beat => beat.text.char_count() <= 80)
+    expect story.beats.any(beat => beat.quiz is not none)
+  }
 }
