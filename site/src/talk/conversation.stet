@@ -3,6 +3,7 @@
 import random { Rng }
 import ../rules/purse { Activity }
 import ../rules/rhythm { Rhythm }
+import ../rules/rounds { Place, Progress }
 import ./gossip
 import ./questions
 import ./relatives { Errand, Relative }
@@ -29,15 +30,15 @@ pub type Conversation {
   pub readonly pause_ms: Int = 0,
   pub readonly right_answers: Int = 0,
   pub readonly wrong_answers: Int = 0,
+  pub readonly progress: Progress = Progress(),
   rng: Rng,
   rhythm: Rhythm = Rhythm(),
   activity: Activity = :gossip,
   // What has to be said before the activity carries on.
   upcoming: List<Beat> = [],
   apology: Text? = none,
-  stories: List<Story> = [],
-  is_mid_story: Bool = false,
   questions: List<Beat> = [],
+  // The details that were heard in this call, and haven't been asked about.
   heard: List<Quiz> = [],
   errands: List<Errand> = [],
 }
@@ -45,6 +46,9 @@ pub type Conversation {
 pub fn Conversation.new(relative: Relative, seed: Int) -> Conversation {
   Conversation { relative, rng: random.new(seed) }
 }
+
+// Carries on from what the caller has heard in other calls.
+pub fn Conversation.catch_up(edit self, progress: Progress) { @progress = progress }
 
 pub fn Conversation.turn_to(edit self, activity: Activity) {
   opening = if @transcript.is_empty() { some(@relative.manner().greeting) } else { @apology.take() }
@@ -96,7 +100,8 @@ fn Conversation.react_to(edit self, reply: Reply) -> Text? {
 
 fn Conversation.lead_in(edit self) -> Beat {
   match @activity {
-    :gossip if @is_mid_story => remark("Where was I? Oh yes, {@stories[0].topic}.")
+    :gossip if @progress.broken_off() is some(place) =>
+      remark("Where was I? Oh yes, {@story_at(place).topic}.")
     :gossip => remark(pick(edit @rng, @relative.manner().gossip_leads))
     :questions => remark(pick(edit @rng, @relative.manner().question_leads))
     :silence => @leave_on_errand()
@@ -112,12 +117,19 @@ fn Conversation.leave_on_errand(edit self) -> Beat {
 }
 
 fn Conversation.next_gossip(edit self) -> Beat {
-  if @stories.is_empty() { @stories = gossip.stories(@relative, edit @rng) }
-  beat = @stories[0].beats.remove(0)
-  @is_mid_story = not @stories[0].beats.is_empty()
-  if not @is_mid_story { _ = @stories.remove(0) }
-  if beat.quiz is some(quiz) { @heard.push(quiz) }
+  place = @progress.hear_line(edit @rng)
+  beat = @story_at(place).beats[place.line]
+  if beat.quiz is some(quiz) {
+    // A new round can retell a story in the same call, and a question mustn't have two answers.
+    @heard.retain(earlier => earlier.question != quiz.question)
+    @heard.push(quiz)
+  }
+
   beat
+}
+
+fn Conversation.story_at(self, place: Place) -> Story {
+  gossip.story(@relative, place.story, place.seed)
 }
 
 fn Conversation.next_question(edit self) -> Beat {

@@ -71,12 +71,58 @@ test "an interrupted story picks up where it stopped" (seed: Int) {
   var talk = Conversation(:monty, seed)
   talk.turn_to(:gossip)
   talk.go_on()
-  rest = talk.stories[0]
+  place = talk.progress.broken_off() else panic("no story was begun")
+  story = talk.story_at(place)
+  expect last_words(talk) == story.beats[0].text
   talk.turn_to(:questions)
   talk.turn_to(:gossip)
-  expect last_words(talk) == "Where was I? Oh yes, {rest.topic}."
+  expect last_words(talk) == "Where was I? Oh yes, {story.topic}."
   talk.go_on()
-  expect last_words(talk) == rest.beats[0].text
+  expect last_words(talk) == story.beats[1].text
+}
+
+// A call that carries on from this many lines of gossip.
+fn later_call(relative: Relative, seed: Int, lines_heard: Int) -> Conversation {
+  var rng = random.new(seed), progress = Progress(), talk = Conversation(relative, seed)
+  for _ in 0..lines_heard { _ = progress.hear_line(edit rng) }
+  talk.catch_up(progress)
+  talk
+}
+
+test "a detail is asked about only as it was last heard in this call" (
+  relative: Relative,
+  seed: Int,
+  lines_heard: u8,
+) {
+  var talk = later_call(relative, seed, lines_heard), answers = Map<Text, Text>()
+  var questions = Set<Text>(), asked = 0
+  if talk.progress.broken_off() is some(place) {
+    for beat in talk.story_at(place).beats {
+      if beat.quiz is some(quiz) { questions.add(quiz.question) }
+    }
+  }
+
+  talk.turn_to(:gossip)
+  for _ in 0..40 {
+    var (progress, rng) = (copy talk.progress, copy talk.rng)
+    place = progress.hear_line(edit rng)
+    talk.go_on()
+    quiz = talk.story_at(place).beats[place.line].quiz else continue
+    expect last_words(talk).contains(quiz.answer)
+    questions.add(quiz.question)
+    answers[quiz.question] = quiz.answer
+  }
+
+  for _ in 0..80 {
+    talk.turn_to(:questions)
+    talk.go_on()
+    if not questions.has(last_words(talk)) { continue }
+    right = talk.replies.first_where(reply => reply.reaction == :praise)
+    expect right?.text == answers.get(last_words(talk))
+    asked += 1
+  }
+
+  expect asked > 0
 }
 
 // When each line after a coin's lead-in comes. A caller who replies does so at once, which adds no
@@ -161,8 +207,8 @@ test "even at the slowest pace, the shortest coin gets past its lead-in" {
   relative = each(Relative.dot, Relative.len, Relative.monty)
   activity = each(Activity.gossip, Activity.questions)
   for seed in 0..500 {
-    var talk = Conversation(relative, seed)
-    if seed % 2 == 0 { talk.turn_to(:silence) }  // The lead-in then starts with an apology.
+    var talk = later_call(relative, seed, seed % 3)  // Two in three begin with a reminder.
+    if seed % 2 == 0 { talk.turn_to(:silence) }      // The lead-in then starts with an apology.
     talk.turn_to(activity)
     expect talk.pause_ms <= 8000
   }

@@ -1,5 +1,6 @@
 // The village's scandals. Each telling has its own cast and details.
-import random { Rng }
+import random
+import ../rules/rounds { StoryNumber }
 import ./relatives { Relative }
 import ./script { Plot, Story }
 import ./stories/dot
@@ -20,11 +21,11 @@ fn plots_of(relative: Relative) -> List<Plot> {
   }
 }
 
-// Each of this relative's stories once, in a random order, with nobody in two of them.
-pub fn stories(relative: Relative, edit rng: Rng) -> List<Story> {
-  cast = rng.sample(neighbors, neighbors.size)
-  var all = List<Story>()
-  for i, plot in plots_of(relative) { all.push(plot(cast[2 * i], cast[2 * i + 1], edit rng)) }
-  rng.shuffle(edit all)
-  all
+// A seed always gives the same names and details, with nobody in two stories. Only the seed and the
+// number are saved, so reordering the plots or the neighbors would change a story halfway through.
+pub fn story(relative: Relative, number: StoryNumber, seed: Int) -> Story {
+  var casting = random.new(seed), rng = random.stream(seed, number + 1)
+  cast = casting.sample(neighbors, neighbors.size)
+  plot = plots_of(relative)[number]
+  plot(cast[2 * number], cast[2 * number + 1], edit rng)
 }

@@ -1,5 +1,6 @@
 // The pieces that a conversation is made of.
 import random { Rng }
+import ../rules/rounds { lines_each }
 
 pub type Voice = relative | caller | noise
 
@@ -19,7 +20,7 @@ pub data Beat {
   quiz: Quiz? = none,
 }
 
-pub data Story { topic: Text, beats: List<Beat> }
+pub data Story { topic: Text, beats: [Beat; lines_each] }
 
 // Tells a story about these two neighbors, with details of its own choosing.
 pub type Plot = fn(Str, Str, edit Rng) -> Story
