@@ -3,7 +3,9 @@ import json { Json }
 import storage
 import ./rules/inner_clock { Reading }
 import ./rules/phone_book { CallerId, PhoneBook }
+import ./rules/rounds { Progress }
 import ./rules/saved_calls { BilledCall }
+import ./talk/relatives { Relative }
 
 data Account { book: PhoneBook }
 
@@ -25,6 +27,10 @@ pub live book: PhoneBook = @saved.value.book
 
 // Each of these changes the newest saved book, so it keeps what other tabs have done.
 pub fn save_call(id: CallerId, call: BilledCall) { @saved.change(it => it.book.record(id, call)) }
+
+pub fn save_gossip(id: CallerId, relative: Relative, progress: Progress) {
+  @saved.change(it => it.book.note_gossip(id, relative, progress))
+}
 
 pub fn forget(id: CallerId) { @saved.change(it => it.book.forget(id)) }
 

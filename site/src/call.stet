@@ -54,6 +54,7 @@ pub fn press() {
   @meter.press(now_ms())
   if @meter.paid_ms > paid_before_ms and @meter.line is :open(turn, _) {
     sound.coin()
+    catch_up()
     @talk.turn_to(turn.activity)
     keep_talking()
   }
@@ -71,6 +72,20 @@ pub fn hang_up() { @meter.hang_up(now_ms()) }
 
 pub fn put_bill_away() { @meter = Meter([]) }
 
+// Another tab may have told the caller more, or forgotten what they'd heard.
+fn catch_up() {
+  if @caller is some(caller) { @talk.catch_up(caller.progress(@talk.relative)) }
+}
+
+fn go_on() {
+  catch_up()
+  before = @talk.progress
+  @talk.go_on()
+  if @talk.progress != before {
+    account.save_gossip(@caller_id, @talk.relative, @talk.progress)
+  }
+}
+
 action keep_talking() {
   restart if running
 
@@ -78,7 +93,7 @@ action keep_talking() {
     await sleep(Duration.from_ms(@talk.pause_ms))
     if not @is_open { return }
     said_before = @talk.transcript.size
-    @talk.go_on()
+    go_on()
     if @talk.transcript.get(said_before)?.voice == :relative { sound.murmur(@talk.relative.hertz) }
   }
 }

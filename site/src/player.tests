@@ -1,5 +1,7 @@
 // Steps that the page tests share.
 import test_tabs { BrowserTab, css, open_tab, wait }
+import ./rules/purse { Activity }
+import ./talk/relatives { Relative }
 
 pub fn dialed() -> BrowserTab {
   tab = open_tab("/")
@@ -79,4 +81,18 @@ pub fn bills(tab: BrowserTab) -> List<Text> {
   rows = tab.texts(css(".calls tbody tr"))
   tab.click("Close")
   rows
+}
+
+// How many stories each relative's card says have been heard.
+pub fn cards(tab: BrowserTab) -> List<Int> {
+  tab.texts(css(".relatives .heard")).map(text => {
+    (text.strip_suffix(" of 8 stories heard") else text).to_int() else panic("a card says {text}")
+  })
+}
+
+// The kind of talk that a coin to Aunt Dot has just begun with.
+pub fn activity_now(tab: BrowserTab) -> Activity {
+  (manner, words) = (Relative.dot.manner(), tab.texts(css(".transcript p")).last() else "")
+  if manner.errands.any(errand => words.ends_with(errand.excuse)) { return :silence }
+  if manner.question_leads.any(lead => words.ends_with(lead)) { :questions } else { :gossip }
 }

@@ -1,7 +1,9 @@
 // The callers, and all that's kept for each of them.
 import json { Json }
 import unicode
+import ../talk/relatives { Relative }
 import ./inner_clock { Reading }
+import ./rounds { Progress }
 import ./saved_calls { BilledCall, SavedCall, is_recorded }
 
 pub const most_callers = 8
@@ -11,9 +13,20 @@ pub type Refusal = no_name | name_too_long | name_taken(by: Text) | full | only_
 
 pub type CallerId = Int
 
-pub data Caller { key id: CallerId, name: Text, calls: List<SavedCall> = [] }
+pub data Caller {
+  key id: CallerId,
+  name: Text,
+  calls: List<SavedCall> = [],
+  gossip: Map<Relative, Progress> = Map(),
+}
 
 pub fn Caller.readings(self) -> List<Reading> { @calls.flat_map(call => call.readings()) }
+
+pub fn Caller.progress(self, relative: Relative) -> Progress {
+  @gossip.get(relative) else Progress()
+}
+
+pub fn Caller.has_anything_to_forget(self) -> Bool { not @calls.is_empty() or @gossip.size > 0 }
 
 // The callers are in the order that they were added.
 pub type PhoneBook {
@@ -154,6 +167,22 @@ pub fn PhoneBook.record(edit self, id: CallerId, call: BilledCall) {
   saved_calls.record(edit @callers[at].calls, call)
 }
 
+pub fn PhoneBook.note_gossip(edit self, id: CallerId, relative: Relative, progress: Progress) {
+  claim @differs_only_in(id, old self)
+  claim every i, was in old @callers {
+    if was.id == id {
+      identical(@callers[i], Caller { ..was, gossip: @callers[i].gossip })
+        and every other: Relative {
+          @callers[i].gossip.get(other)
+            == if other == relative { some(progress) } else { was.gossip.get(other) }
+        }
+    }
+  }
+
+  at = @place_of(id) else return
+  @callers[at].gossip[relative] = progress
+}
+
 pub fn PhoneBook.forget(edit self, id: CallerId) {
   claim @differs_only_in(id, old self)
   claim every i, was in old @callers {
@@ -161,5 +190,5 @@ pub fn PhoneBook.forget(edit self, id: CallerId) {
   }
 
   at = @place_of(id) else return
-  @callers[at] = Caller { id, name: @callers[at].name }
+  @callers[at] = Caller { id, name: @callers[at].name, calls: [], gossip: Map() }
 }

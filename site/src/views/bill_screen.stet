@@ -9,7 +9,7 @@ import ./receipt { Receipt }
 table Scope | label: Str {
   this_call | "This call"
   all_calls | "All your calls"
-  bills | "Your bills"
+  bills     | "Your bills"
 }
 
 pub view BillScreen() {

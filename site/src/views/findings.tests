@@ -1,6 +1,6 @@
 import json
 import test_tabs { css, open_tab, wait }
-import ../player { connected, play, seconds_bought, uneven_call }
+import ../player { activity_now, connected, play, seconds_bought, uneven_call }
 
 with test_tabs
 
@@ -16,19 +16,22 @@ test "the bill says what stretched time and what shrank it" {
 }
 
 // Gossip is pressed at 95%, questions at 80% and silence at 60%. For 2.72, the second call's
-// ten-second coins of gossip and silence are pressed at 70% and 75%. The order of a test's second
-// call depends on how its first was played.
+// ten-second coins of gossip and silence are pressed at 70% and 75%.
 test "two calls show a pattern with a score of 2.88, and only a hint with 2.72" {
-  (second_call, alone, pooled) = each(
-    ([80, 60, 95, 80, 95, 60, 80, 95, 60], "only a hint", "unlikely to be chance"),
-    ([80, 60, 95, 80, 70, 60, 80, 95, 75], "your coins disagree", "only a hint"),
+  (short_coins, alone, pooled) = each(
+    ([95, 80, 60], "only a hint", "unlikely to be chance"),
+    ([70, 80, 75], "your coins disagree", "only a hint"),
   )
   tab = connected()
   play(tab, [95, 80, 60, 95, 60, 80, 60, 95, 80])
   tab.click("Make another call")
   tab.click("Call Aunt Dot")
   tab.press("space")
-  play(tab, second_call)
+  for _ in 0..9 {
+    percents = if seconds_bought(tab) == 10 { short_coins } else { [95, 80, 60] }
+    play(tab, [percents[Int(activity_now(tab))]])
+  }
+
   expect tab.has_text(css(".caveat"), alone)
 
   tab.click("All your calls")

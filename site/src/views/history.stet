@@ -10,7 +10,7 @@ pub view History(caller: Caller) {
     <Findings readings={caller.readings()}/>
     <div class="row">
       <span>"From {caller.calls.size.with_noun("call", "calls")} saved in this browser."</span>
-      if not caller.calls.is_empty() {
+      if caller.has_anything_to_forget() {
         <button class="link" on.click={await ask_to_forget(caller)}>"Forget my calls"</button>
       }
     </div>
@@ -40,7 +40,7 @@ fn ask_to_forget(caller: Caller) {
 pub view HistoryButton(caller: Caller) {
   var is_open = false
 
-  if not caller.calls.is_empty() {
+  if caller.has_anything_to_forget() {
     <button class="link" on.click={@is_open = true}>"See your inner clock so far"</button>
   }
 

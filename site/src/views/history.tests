@@ -1,6 +1,7 @@
 import test_tabs { BrowserTab, css, open_tab, wait }
 import ../player {
-  add_caller, bills, choose_caller, connected, in_phone_book, play, pooled, ring, who_is_calling,
+  add_caller, bills, cards, choose_caller, connected, in_phone_book, play, pooled, ring,
+  who_is_calling,
 }
 
 with test_tabs
@@ -10,6 +11,9 @@ const one_call = "From 1 call saved in this browser."
 test "each caller has their own findings, and forgets only their own" {
   tab = connected()
   play(tab, [90; 9])
+  tab.click("Make another call")
+  my_cards = cards(tab)
+  expect my_cards[0] > 0
   add_caller(tab, " Sam ")
   tab.reload()
   ring(tab)
@@ -21,7 +25,9 @@ test "each caller has their own findings, and forgets only their own" {
   tab.click("Forget")
   tab.click("Make another call")
   expect who_is_calling(tab) == "Sam" and pooled(tab).is_empty() and bills(tab).is_empty()
+  expect cards(tab) == [0, 0, 0]
   choose_caller(tab, "Me")
+  expect cards(tab) == my_cards
   expect pooled(tab) == ["Me", "67 s", "67 s", "67 s", one_call]
   expect bills(tab) == ["Aunt Dot Mar 1, 2027 Well timed 9 of 9"]
 }
@@ -91,7 +97,7 @@ test "a removed caller's call ends in a bill that isn't saved, even for a namesa
   expect tab.texts(css(".stopwatch")) == ["67 s", "67 s", "67 s"]
   for name in ["Sam", "Me"] {
     choose_caller(other, name)
-    expect pooled(other).is_empty() and bills(other).is_empty()
+    expect pooled(other).is_empty() and bills(other).is_empty() and cards(other) == [0, 0, 0]
   }
 }
 

@@ -9,6 +9,13 @@ test "on a phone held sideways, a late click on a reply doesn't answer the opera
   tab.resize(740, 340)
   tab.click("Drop the coin")
   wait(1s * seconds_bought(tab) - 100ms)
+
+  // Not every line invites a reply, so it goes on to a coin that ends on one that does.
+  while tab.count(css(".replies button")) == 0 {
+    tab.press("space")
+    wait(1s * seconds_bought(tab) - 100ms)
+  }
+
   tab.point_at(css(".replies button:first-child"), 40.0, 35.0)
   wait(200ms)
   tab.pointer_down()

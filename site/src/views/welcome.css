@@ -40,6 +40,7 @@ button {
 button:hover { background: var(--lamp); translate: 0 -3px }
 button strong { display: block; font: 700 1.1rem var(--serif) }
 button small { font-weight: 400; color: var(--faded-ink) }
+.heard { display: block; margin-top: 0.3rem; font: 0.72rem var(--typed); color: #84211e }
 
 @media (max-width: 46rem) {
   .relatives { grid-template-columns: 1fr }

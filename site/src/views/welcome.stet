@@ -1,6 +1,7 @@
 import ../account
 import ../call
 import ../rules/purse { Coin }
+import ../rules/rounds { stories_each }
 import ../talk/relatives { Relative }
 import ./booth { Booth }
 import ./callers { WhoIsCalling }
@@ -32,9 +33,19 @@ pub view Welcome() {
       <WhoIsCalling caller={@caller}/>
       <div class="relatives">
         for relative in Relative.all {
-          <button aria-label="Call {relative.title}" on.click={call.dial(relative)}>
+          <button
+            aria-label="Call {relative.title}"
+            aria-describedby="heard-{relative.name}"
+            on.click={call.dial(relative)}
+          >
             <Portrait relative={relative}/>
-            <span><strong>"Call {relative.title}"</strong> <small>{relative.blurb}</small></span>
+            <span>
+              <strong>"Call {relative.title}"</strong>
+              <small>{relative.blurb}</small>
+              <small class="heard" id="heard-{relative.name}">
+                "{@caller.progress(relative).heard_count()} of {stories_each} stories heard"
+              </small>
+            </span>
           </button>
         }
       </div>

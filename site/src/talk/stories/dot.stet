@@ -2,7 +2,16 @@
 import random { Rng }
 import ../script { Plot, Story, detail, prompt }
 
-pub const plots: List<Plot> = [parrot, cruise, slimming_club, seance, love_letters, prowler, hot_tub, jumble_sale]
+pub const plots: List<Plot> = [
+  parrot,
+  cruise,
+  slimming_club,
+  seance,
+  love_letters,
+  prowler,
+  hot_tub,
+  jumble_sale,
+]
 
 fn parrot(owner: Str, visitor: Str, edit rng: Rng) -> Story {
   beats = [

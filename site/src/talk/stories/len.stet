@@ -2,7 +2,16 @@
 import random { Rng }
 import ../script { Plot, Story, detail, prompt, remark }
 
-pub const plots: List<Plot> = [village_show, hedge, gadget, mole, pigeon_race, pothole, bowls_final, treasure]
+pub const plots: List<Plot> = [
+  village_show,
+  hedge,
+  gadget,
+  mole,
+  pigeon_race,
+  pothole,
+  bowls_final,
+  treasure,
+]
 
 fn village_show(cheat: Str, judge: Str, edit rng: Rng) -> Story {
   beats = [

@@ -2,7 +2,16 @@
 import random { Rng }
 import ../script { Plot, Story, detail, prompt, remark }
 
-pub const plots: List<Plot> = [funeral, gnome, panto_horse, murder, life_class, memoir, duel, nativity]
+pub const plots: List<Plot> = [
+  funeral,
+  gnome,
+  panto_horse,
+  murder,
+  life_class,
+  memoir,
+  duel,
+  nativity,
+]
 
 fn funeral(mourner: Str, rival: Str, edit rng: Rng) -> Story {
   beats = [

@@ -1,0 +1,156 @@
+import json
+import test_tabs { BrowserTab, css, open_tab, wait }
+import ../player {
+  activity_now, add_caller, bills, cards, choose_caller, connected, play, ring, seconds_bought,
+}
+import ../rules/phone_book { PhoneBook }
+import ../talk/gossip
+import ../talk/script { Story }
+
+with test_tabs
+
+fn last_line(tab: BrowserTab) -> Text { tab.texts(css(".transcript p")).last() else "" }
+
+// The chosen caller's broken-off story, as it's told with the names and details that were saved.
+fn broken_off(tab: BrowserTab) -> Story {
+  saved = json.parse(tab.stored(:local, "account") else "").at("book").decode<PhoneBook>()
+  place = saved.chosen().progress(:dot).broken_off() else panic("no story is broken off")
+  gossip.story(:dot, place.story, place.seed)
+}
+
+// Listens to Aunt Dot until this many lines of her stories have appeared, and gives those with the
+// lead-in of her first gossip. It skips other talk, and rings again when it's down to the last
+// coin.
+fn hear(tab: BrowserTab, count: Int) -> (Text, List<Text>) {
+  var lead_ins = List<Text>(), lines = List<Text>()
+  loop {
+    var shown = last_line(tab)
+    if activity_now(tab) == :gossip {
+      lead_ins.push(shown)
+      for _ in 1..seconds_bought(tab) {
+        wait(1s)  // Lines are further apart than this.
+        if last_line(tab) == shown { continue }
+        shown = last_line(tab)
+        lines.push(shown)
+        if lines.size == count { return (lead_ins[0], lines) }
+      }
+    } else {
+      wait(1s)
+    }
+
+    if tab.is_visible("1 coin left") {
+      tab.click("Hang up")
+      ring(tab)
+    } else {
+      tab.press("space")
+    }
+  }
+}
+
+fn texts_of(story: Story) -> List<Text> { story.beats.map(beat => beat.text) }
+
+test "a broken-off story waits for its caller, who then hears all eight before any again" {
+  set_time_limit(120s)
+  tab = connected()
+  (_, first_lines) = hear(tab, 2)
+  tab.click("Hang up")
+  tab.reload()
+  first = broken_off(tab)
+  expect first_lines == texts_of(first)[..2] and cards(tab) == [0, 0, 0]
+
+  add_caller(tab, "Sam")
+  ring(tab)
+  (lead_in, sams_lines) = hear(tab, 1)
+  expect not lead_in.contains("Where was I?") and sams_lines == texts_of(broken_off(tab))[..1]
+  tab.reload()
+
+  choose_caller(tab, "Me")
+  ring(tab)
+  (reminder, rest) = hear(tab, 2)
+  expect reminder.ends_with("Oh yes, {first.topic}.") and rest == texts_of(first)[2..]
+
+  var topics: List<Text> = [first.topic]
+  for finished in 1..=9 {
+    tab.reload()
+    expect cards(tab) == [min(finished, 8), 0, 0]
+    ring(tab)
+    (_, start) = hear(tab, 3)
+    story = broken_off(tab)
+    tab.reload()
+    expect cards(tab) == [min(finished, 8), 0, 0]
+    ring(tab)
+    expect start + hear(tab, 1).1 == texts_of(story)
+    topics.push(story.topic)
+  }
+
+  dots = List.filled_by(8, number => gossip.story(:dot, number, 0).topic)
+  expect topics[..8].sorted() == dots.sorted() and topics[8] != topics[7]
+}
+
+test "a line counts on a void coin of a call that isn't kept, and can be forgotten" {
+  tab = connected()
+  _ = hear(tab, 1)
+  tab.hide()
+  tab.show()
+  tab.reload()
+  story = broken_off(tab)
+  expect bills(tab).is_empty()
+
+  is_forgotten = each(false, true)
+  if is_forgotten {
+    tab.click("See your inner clock so far")
+    tab.click("Forget my calls")
+    tab.click("Forget")
+    tab.click("Close")
+  }
+
+  ring(tab)
+  (lead_in, lines) = hear(tab, 1)
+  expect lead_in.contains(story.topic) == not is_forgotten
+  expect lines[0] == if is_forgotten { broken_off(tab).beats[0].text } else { story.beats[1].text }
+}
+
+test "a story waits for its own relative" {
+  tab = connected()
+  _ = hear(tab, 1)
+  tab.reload()
+  story = broken_off(tab)
+  ring(tab, "Grandpa Len")
+  play(tab, [95; 9])
+  tab.click("Make another call")
+  expect cards(tab)[0] == 0 and cards(tab)[1] > 0 and cards(tab)[2] == 0
+  ring(tab)
+  expect hear(tab, 3).1 == texts_of(story)[1..]
+}
+
+test "a call that's under way doesn't bring back stories that another tab has forgotten" {
+  tab = connected()
+  _ = hear(tab, 5)
+  tab.hide()
+  other = open_tab("/")
+  expect cards(other) == [1, 0, 0]
+  other.click("See your inner clock so far")
+  other.click("Forget my calls")
+  other.click("Forget")
+  other.click("Close")
+  tab.show()
+  tab.press("space")
+  (_, lines) = hear(tab, 3)
+  expect lines == texts_of(broken_off(tab))[..3] and cards(other) == [0, 0, 0]
+}
+
+test "a call that's come back to doesn't undo what its caller heard in another tab" {
+  tab = connected()
+  _ = hear(tab, 1)
+  tab.hide()
+  other = open_tab("/")
+  ring(other)
+  _ = hear(other, 8)
+  other.reload()
+  story = broken_off(other)
+  tab.show()
+  tab.press("space")
+  (reminder, lines) = hear(tab, 3)
+  expect reminder.contains(story.topic) and lines == texts_of(story)[1..]
+  expect cards(other) == [3, 0, 0]
+}
