@@ -1,5 +1,5 @@
 import test_tabs { css, open_tab, wait }
-import ./player { connected, dialed, seconds_bought }
+import ./player { add_caller, choose_caller, connected, dialed, play, seconds_bought }
 
 with test_tabs
 
@@ -112,6 +112,17 @@ test "every screen fits a small phone, and the coin's button keeps its place" {
 test "clicking about at random breaks nothing" {
   set_time_limit(120s)
   connected().run_random_steps(60)
+}
+
+test "clicking about the phone book and the bills at random breaks nothing" {
+  set_time_limit(120s)
+  tab = connected()
+  play(tab, [90, 50])
+  tab.click("Hang up")
+  add_caller(tab, "Sam")
+  choose_caller(tab, "Me")
+  tab.click(each("Phone book", "Your bills"))
+  tab.run_random_steps(40)
 }
 
 test "a coin can be picked straight off the shelf" {

@@ -1,5 +1,6 @@
 // An itemized bill, with its lines, its totals and its verdict.
 import fields
+import json { Json }
 import ../talk/relatives { Relative }
 import ./charge { Charge }
 import ./inner_clock { reading_of }
@@ -13,6 +14,12 @@ pub data Bill {
   right_answers: Int,
   wrong_answers: Int,
   is_finished: Bool,
+}
+
+pub Bill is Json
+
+pub proof fn a_saved_bill_reads_back(bill: Bill) {
+  claim json.try_decode<Bill>(json.encode(bill)) == bill
 }
 
 // A call that hasn't ended is billed up to its last reading.

@@ -118,3 +118,19 @@ test "two callers whose coins take turns in two tabs each get their own call" {
     expect each_tab.name_of(css(".spread")) == own
   }
 }
+
+test "a call that another tab forgets is kept whole from its next reading" {
+  tab = connected()
+  play(tab, [90, 90])
+  tab.hide()
+  other = open_tab("/")
+  other.click("See your inner clock so far")
+  other.click("Forget my calls")
+  other.click("Forget")
+  other.click("Close")
+  tab.show()
+  tab.press("space")
+  expect bills(other).is_empty()
+  play(tab, [50])
+  expect bills(other) == ["Aunt Dot Unfinished Mar 1, 2027 Well timed 2 of 3"]
+}

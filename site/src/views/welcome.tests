@@ -154,3 +154,18 @@ test "a call that's come back to doesn't undo what its caller heard in another t
   expect reminder.contains(story.topic) and lines == texts_of(story)[1..]
   expect cards(other) == [3, 0, 0]
 }
+
+// A saved story is only a number and a seed, so this fails if a change would alter one midway.
+test "a story that was saved by this version goes on as it began" {
+  tab = open_tab("/")
+  place = `"place":{"story":3,"line":2,"seed":1002068338919}`
+  progress = `{"not_begun":[0,2,5,6,7],` + place + `,"is_later_round":false}`
+  caller = `{"id":4,"name":"Jo","calls":[],"gossip":[["dot",` + progress + "]]}"
+  book = `{"callers":[` + caller + `],"chosen_id":4,"next_id":5}`
+  tab.store(:local, "account", `{"stet_version":2,"book":` + book + "}")
+  expect cards(tab) == [2, 0, 0]
+  ring(tab)
+  (reminder, lines) = hear(tab, 1)
+  expect reminder == "Oh, so you’re alive, pet. Where was I? Oh yes, the séance."
+  expect lines == ["It’s only Old Wilf, stuck in the chimney since the last party."]
+}
