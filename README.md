@@ -57,7 +57,8 @@ It's written in Stet, whose pages are experimental. It has been tried only in Ch
   ignoring case. Characters are counted as they're seen, so an accented letter or an emoji is one. A
   refusal says why, and changes nothing.
 - "All your calls", "Your bills", the limit of 20 calls and "Forget my calls" are one caller's, whose
-  name is shown. Forgetting clears their readings, their bills and the stories that they've heard.
+  name is shown. Forgetting clears their readings, their bills and the stories that they've heard,
+  and is offered as soon as they have any of those.
 - Removing a caller asks first, and deletes all that's theirs. If they were chosen, the earliest
   remaining caller is. The only caller can't be removed.
 - A call and its bill's screen belong to whoever dialled, whatever another tab chooses or renames. If
@@ -93,7 +94,7 @@ It's written in Stet, whose pages are experimental. It has been tried only in Ch
 ## The rules, and how they're checked
 
 **Paid time is used or wasted, in whole milliseconds.**
-- Proved: each coin's used and wasted time add up to what it bought, and so do a finished call's
+- Proved: each coin's used and wasted time add up to what it bought, and so do a bill's
   totals. A press in time, or hanging up before the last coin, is billed as the time that passed,
   and a coin that ran out as all used, unless it's voided before the meter notices. Nothing changes
   an earlier charge. A press in time takes the next coin if there is one, and so does a press when a
@@ -116,7 +117,8 @@ It's written in Stet, whose pages are experimental. It has been tried only in Ch
   pressing on any one of them is well timed for at most 35% of coins. That's with each relative, and
   a caller who replies at once or never. That the text around the conversation stays the same.
 - Checked in the source: the compiler lets only call.stet use the clock. A script searches for long
-  or looping animations, and for timers and events' times outside that file.
+  or looping animations, and for timers and events' times outside that file. It allows one
+  field, the phone book's, whose caret is set not to blink and is tested to be gone during a call.
 - An accepted limit: counting lines still helps a little. A simulated inner clock times 35% of coins
   well. Also counting the lines gives up to 46%, and so does counting alone while taking a steady
   1.5 s over each reply.
@@ -148,11 +150,44 @@ It's written in Stet, whose pages are experimental. It has been tried only in Ch
   one activity moves such a player 20% one way and another 20% the other, at least half get a hint
   from one call, three in four a pattern from three, and nine in ten from four.
 
-**The readings of the last 20 calls are kept.**
-- Proved: saving a call either lengthens one saved call that it begins with, or else adds it, and
-  then drops the oldest only if there were 20. "Forget my calls" goes ahead only after a yes.
+**Each caller's last 20 calls are kept.**
+- Proved: saving a call either brings its own unfinished entry up to date, or else adds it, and then
+  drops the oldest only if there were 20. A finished one isn't changed by saving it again. An
+  unfinished bill has the coins up to the last reading, and a finished one has them all.
 - Only tested: that the page saves each reading at once and just once, even with two tabs, and says
-  so if it can't. The browser has no lock, so tabs that save in the same instant could lose one.
+  so if it can't. That calls from before the phone book become Me's.
+
+**One caller's calls never change another's readings, bills or stories.**
+- Proved: saving a call or a line of gossip, forgetting and renaming each change one caller alone,
+  and nobody if that caller has been removed. Adding, choosing and removing leave the others as they
+  were. No two callers have the same id, and a new caller never gets an old one.
+- Only tested: that the page names whoever dialled, and makes each change to the newest saved book,
+  with two tabs open too.
+- A limit: the book is saved as one value and the browser has no lock, so of two tabs that saved
+  within a few milliseconds, one could lose that change. A tab saves only when it's used or while its
+  coin runs, and leaving it stops the coin.
+
+**The phone book has one to eight callers, with different names.**
+- Proved: one of them is always chosen. Adding and renaming go ahead exactly when the name is allowed
+  and there's room or a caller to rename. A refusal changes nothing. The only caller can't be removed,
+  and if the chosen one is, the earliest left is chosen. Forgetting leaves a caller just their name.
+  Forgetting and removing go ahead only after a yes.
+- Only tested: the reasons that are given, and that the yes was about that caller. Trimming, counting
+  characters and ignoring case are left to Stet's `unicode`.
+
+**A finished call's bill reopens with exactly the figures that it first showed.**
+- Proved: a bill reads back from JSON as it was written. Later calls neither alter nor drop a finished
+  bill, unless it's the oldest of 20. A share in the chart is "Well timed" to the nearest percent.
+- Only tested: that the page saves the bill that it shows, and draws it the same way again. The list,
+  its dates, and which calls the chart has and in what order.
+
+**No story begins twice for a caller until that relative has told them all eight.**
+- Proved: a story that begins is one that hasn't begun in this round, and its lines then come in order
+  with the same seed for their names and details. A new round starts only after the last line of the
+  eighth, and with a different story. The count of stories heard goes up at a last line, as far as 8.
+- Only tested: that the conversation says those lines, and that the page saves each as it appears and
+  picks up from there. That a seed always gives the same story, that rounds have fresh orders, and
+  that only details from the same call are asked about.
 
 Dealing the coins, the conversation, the bill's stamp and headline, and the layout are only tested.
 That includes, from 320 by 260 pixels up, that no control moves or is covered when the line dies.
@@ -163,10 +198,15 @@ The sounds are played in a test, but nothing checks what they sound like.
 
 ## The code
 
-In site/src, rules/ has the meter, the bill, the estimates, the rhythm and the saved calls, and talk/
-generates the conversation. Neither has vars or views. call.stet joins them to the clock,
-window_events.stet listens to the window, account.stet saves readings, and views/ draws.
+In site/src, rules/ has the meter, the bill, the estimates, the rhythm, the phone book, its saved
+calls and the rounds of stories. talk/ generates the conversation, from the stories in talk/stories/.
+Neither has vars or views. call.stet joins them to the clock, window_events.stet listens to the
+window, account.stet saves the phone book, and views/ draws.
+
+With eight callers of 20 whole calls, the book takes about 170 KB, and a coin's press with its save
+about 10 ms. A page from before the phone book can't read it, and says that it can't save.
 
 The page uses Stet's look, data table, tabs, dialogs, shortcuts and icons. The operator's card isn't
 a `widgets/dialog`, since that's modal: the coin and "Hang up" have to stay in reach, and a late
-click mustn't dismiss or answer it. The charts are plain SVG, as Stet has no part for them here.
+click mustn't dismiss or answer it. The callers are a plain list of buttons and not a data table,
+since they have no columns. The charts are plain SVG, as Stet has no part for them here.
