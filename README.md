@@ -45,6 +45,12 @@ It's written in Stet, whose pages are experimental. It has been tried only in Ch
 - "Well timed" is out of the coins that were well timed, early or cut off, whether or not you answered
   the operator, and isn't shown if there are none. It leaves out void and hung-up coins, which still
   have their lines on the bill and their part in the totals of time.
+- "Costliest talk" names the kind of talk with the most time wasted on its "well timed" and "early"
+  lines, and gives that sum. Void and hung-up coins don't count, and a cut-off coin wastes nothing.
+  One millisecond decides it. Two kinds that tie are both named, in the order Gossip, Questions,
+  Silence, and the row is left out if all three tie, as they do when those lines waste nothing. A
+  kind that the call never reached has a sum of 0. Every kept bill has the row by the same rule,
+  whenever it was saved, and an unfinished one counts the lines that it has.
 - The browser saves each reading as it's made, and pools those of a caller's last 20 calls until
   they tell it to forget. Reloading leaves a call unfinished, and keeps its readings.
 
