@@ -33,6 +33,11 @@ pub fn play(tab: BrowserTab, percents: [Int]) {
   }
 }
 
+// Plays a whole call to Aunt Dot, with a percentage for each kind of talk.
+pub fn play_by_talk(tab: BrowserTab, gossip: Int, questions: Int, silence: Int) {
+  for _ in 0..9 { play(tab, [[gossip, questions, silence][Int(activity_now(tab))]]) }
+}
+
 // A test's first call always has its activities in the same order. In this one, a minute of gossip
 // feels like 75, 80 and 66.7 seconds, of questions like 62.5, 61.2 and 63.2, and of silence like
 // 100, 120 and 93.8.

@@ -155,6 +155,23 @@ pub fn well_timed_share(items: [Item]) -> Int? {
   (200 * tally(items, :well_timed) + judged) / (2 * judged)
 }
 
+// One kind of talk, or two that tie, and the time that was wasted on each.
+pub data CostliestTalk { activities: List<Activity>, wasted_ms: Int }
+
+// The talk on which the player's own timing wasted the most. There's none if all three tie.
+pub fn costliest_talk(items: [Item]) -> CostliestTalk? {
+  most_ms = try Activity.all.map(activity => wasted_on(items, activity)).max()
+  activities = Activity.all.filter(activity => wasted_on(items, activity) == most_ms)
+  if activities.size == Activity.all.size { return none }
+  CostliestTalk { activities, wasted_ms: most_ms }
+}
+
+fn wasted_on(items: [Item], activity: Activity) -> Int {
+  items
+    .filter(item => item.activity == activity and item.timing is :well_timed | :early)
+    .sum(item => item.wasted_ms)
+}
+
 // What the exchange stamps across the bill.
 pub fn verdict(items: [Item]) -> Text {
   (good, early, late) = (tally(items, :well_timed), tally(items, :early), tally(items, :cut_off))

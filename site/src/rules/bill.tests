@@ -40,3 +40,30 @@ test "the share of well timed coins is rounded, and leaves out void ones" {
   expect well_timed_share(itemize([good] + List.filled(7, early))) == 13
   expect well_timed_share(itemize([voided])) is none
 }
+
+fn wasting(activity: Activity, ms: u8) -> Charge {
+  Charge(Turn { coin: :copper, activity }, :in_time, 10_000 - Int(ms))
+}
+
+test "the costliest talk is found for every order and tie of three sums" {
+  (gossip, questions, silence) = (u8(each(0..3)), u8(each(0..3)), u8(each(0..3)))
+  charges = [wasting(:silence, silence), wasting(:questions, questions), wasting(:gossip, gossip)]
+  var named = List<Activity>()
+  if gossip >= questions and gossip >= silence { named.push(:gossip) }
+  if questions >= gossip and questions >= silence { named.push(:questions) }
+  if silence >= gossip and silence >= questions { named.push(:silence) }
+  found = costliest_talk(itemize(charges))
+  if gossip == questions and questions == silence {
+    expect found is none
+  } else {
+    most = max(gossip, max(questions, silence))
+    expect found == CostliestTalk { activities: named, wasted_ms: most }
+  }
+}
+
+test "the costliest talk leaves out void and hung-up coins, and needs no coin of the other kinds" {
+  uncounted = [voided, late, Charge(turn, :hung_up, 1)]
+  expect costliest_talk([]) is none and costliest_talk(itemize(uncounted)) is none
+  expect costliest_talk(itemize(uncounted + [wasting(:silence, 1)]))
+    == CostliestTalk { activities: [:silence], wasted_ms: 1 }
+}

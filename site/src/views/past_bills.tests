@@ -1,6 +1,7 @@
 import test_tabs { BrowserTab, css, open_blank_tab, open_tab, wait }
 import ../player {
-  add_caller, bills, choose_caller, connected, dialed, play, pooled, ring, seconds_bought,
+  add_caller, bills, choose_caller, connected, dialed, play, play_by_talk, pooled, ring,
+  seconds_bought,
 }
 
 with test_tabs
@@ -66,6 +67,55 @@ test "a reopened bill has its right answers, and the coins after its last readin
   expect bill_and_findings(tab) == first_shown
 }
 
+// Gossip was pressed at 90%, questions at 80% and silence at 60%, and a page that had no row for
+// the costliest talk saved this.
+const saved_before_costliest_talk = concat([
+  `{"stet_version":2,"book":{"callers":[{"id":0,"name":"Me","calls":[{"billed":{`,
+  `"id":653884383304311,"at":"2027-03-01T09:00:13.500252Z","bill":{"relative":"dot","charges":[`,
+  `{"turn":{"coin":"silver","activity":"gossip"},"ending":"in_time",`,
+  `"used_ms":13500,"wasted_ms":1500},`,
+  `{"turn":{"coin":"brass","activity":"questions"},"ending":"in_time",`,
+  `"used_ms":16000,"wasted_ms":4000},`,
+  `{"turn":{"coin":"copper","activity":"silence"},"ending":"in_time",`,
+  `"used_ms":6000,"wasted_ms":4000},`,
+  `{"turn":{"coin":"brass","activity":"gossip"},"ending":"in_time",`,
+  `"used_ms":18000,"wasted_ms":2000},`,
+  `{"turn":{"coin":"silver","activity":"silence"},"ending":"in_time",`,
+  `"used_ms":9000,"wasted_ms":6000},`,
+  `{"turn":{"coin":"copper","activity":"questions"},"ending":"in_time",`,
+  `"used_ms":8000,"wasted_ms":2000},`,
+  `{"turn":{"coin":"brass","activity":"silence"},"ending":"in_time",`,
+  `"used_ms":12000,"wasted_ms":8000},`,
+  `{"turn":{"coin":"copper","activity":"gossip"},"ending":"in_time",`,
+  `"used_ms":9000,"wasted_ms":1000},`,
+  `{"turn":{"coin":"silver","activity":"questions"},"ending":"in_time",`,
+  `"used_ms":12000,"wasted_ms":3000}],`,
+  `"right_answers":0,"wrong_answers":0,"is_finished":true}}}],`,
+  `"gossip":[["dot",{"not_begun":[0,1,2,4,5,6],"place":{"story":7,"line":3,"seed":1002068338919},`,
+  `"is_later_round":false}]]}],"chosen_id":0,"next_id":1}}`,
+]).utf8_lossy()
+
+test "a reopened bill names its costliest talk, even if it was saved before bills did" {
+  tab = open_tab("/")
+  is_old = each(false, true)
+  if is_old {
+    tab.store(:local, "account", saved_before_costliest_talk)
+  } else {
+    ring(tab)
+    play_by_talk(tab, gossip: 90, questions: 80, silence: 60)
+  }
+
+  reopen_newest(tab)
+  expect tab.texts(css(".receipt dl div")) == [
+    "Used 103.500 s",
+    "Wasted 31.500 s",
+    "Total paid 135.000 s",
+    "Felt against real 135.000 / 103.500 s",
+    "Costliest talk Silence, 18.000 s",
+    "Well timed 3 of 9",
+  ]
+}
+
 test "a reloaded call is unfinished, and one with no reading isn't listed" {
   tab = connected()
   play(tab, [90, 90])
@@ -76,6 +126,7 @@ test "a reloaded call is unfinished, and one with no reading isn't listed" {
   expect tab.has_text(css(".receipt"), "Unfinished") and tab.count(css(".receipt tbody tr")) == 2
   expect tab.texts(css(".receipt dl div"))[..3]
     == ["Used 31.500 s", "Wasted 3.500 s", "Total paid 35.000 s"]
+  expect tab.texts(css(".receipt dl div")).has("Costliest talk Questions, 2.000 s")
   expect tab.is_visible("It’s too soon to compare.")
 
   tab.click("Back to your bills")

@@ -58,5 +58,7 @@ header p, footer { font-size: 0.75rem; color: var(--faded-ink) }
 
 dl, footer { display: block; margin: 0; padding: 0.5rem 0; border-top: 1px dashed var(--faded-ink) }
 dl:empty { display: none }
-dl div { display: flex; justify-content: space-between }
+dl div { display: flex; gap: 1ch; justify-content: space-between }
 dt, dd { margin: 0; font: inherit; color: inherit }
+dt, .amount { white-space: nowrap }
+dd { text-align: end }

@@ -1,7 +1,8 @@
 // The itemized bill.
 import extra/data_table
 import ../rules/bill {
-  Bill, Item, itemize, judged_count, seconds_text, tally, verdict, well_timed_percent,
+  Bill, Item, costliest_talk, itemize, judged_count, seconds_text, tally, verdict,
+  well_timed_percent,
 }
 import ../rules/inner_clock
 import ../rules/purse { Coin }
@@ -44,6 +45,15 @@ pub view Receipt(bill: Bill, has_lost_its_caller: Bool = false) {
           "{seconds_text(readings.sum(reading => reading.real_ms))} s"
         </Total>
       }
+      if costliest_talk(@items) is some(talk) {
+        <Total label="Costliest talk">
+          "{talk.activities.map(activity => activity.title).join(" and ")}, "
+          <span class="amount">
+            "{seconds_text(talk.wasted_ms)} s"
+            if talk.activities.size > 1 { " each" }
+          </span>
+        </Total>
+      }
       judged = judged_count(@items)
       if judged > 0 {
         <Total label="Well timed">"{tally(@items, :well_timed)} of {judged}"</Total>
@@ -55,7 +65,8 @@ pub view Receipt(bill: Bill, has_lost_its_caller: Bool = false) {
     </dl>
     <footer>
       "When you moved on from a coin, it felt spent. When you were cut off, its felt time comes from "
-      "what you told the operator. A well timed coin wastes {well_timed_percent}% at most."
+      "what you told the operator. A well timed coin wastes {well_timed_percent}% at most. "
+      "The costliest talk is the kind whose well timed and early coins wasted the most time."
     </footer>
   </article>
 }

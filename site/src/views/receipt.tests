@@ -1,5 +1,5 @@
 import test_tabs { BrowserTab, css, wait }
-import ../player { connected, play, press_with, seconds_bought }
+import ../player { activity_now, connected, play, play_by_talk, press_with, seconds_bought }
 import ../talk/relatives { Relative }
 
 with test_tabs
@@ -37,6 +37,7 @@ test "each coin has its line, and the totals add up to the millisecond" {
     "Wasted 40.257 s",
     "Total paid 80.000 s",
     "Felt against real 42.000 / 37.493 s",
+    "Costliest talk Questions, 6.500 s",
     "Well timed 1 of 3",
   ]
 }
@@ -117,4 +118,120 @@ test "the right answers on the bill are those that were praised" {
   expect praised > 0 and corrected > 0 and praised != corrected
   expect tab.texts(css(".receipt dl div")).last()
     == "Right answers {praised} of {praised + corrected}"
+}
+
+// The rows for the time wasted in all, and on the costliest talk.
+fn waste_rows(tab: BrowserTab) -> List<Text> {
+  tab.texts(css(".receipt dl div"))
+    .filter(row => row.starts_with("Wasted") or row.starts_with("Costliest talk"))
+}
+
+test "the costliest talk is named just above how many were well timed, and is explained" {
+  tab = connected()
+  play_by_talk(tab, gossip: 90, questions: 80, silence: 60)
+  expect tab.texts(css(".receipt dl div")) == [
+    "Used 103.500 s",
+    "Wasted 31.500 s",
+    "Total paid 135.000 s",
+    "Felt against real 135.000 / 103.500 s",
+    "Costliest talk Silence, 18.000 s",
+    "Well timed 3 of 9",
+  ]
+  expect tab.has_text(css(".receipt footer"), "at most. The costliest talk is the kind whose")
+}
+
+test "a talk's well timed coins count along with its early ones" {
+  tab = connected()
+  for _ in 0..9 {
+    is_hasty = activity_now(tab) == :questions and seconds_bought(tab) == 20
+    play(tab, [if is_hasty { 50 } else { 90 }])
+  }
+
+  expect waste_rows(tab) == ["Wasted 21.500 s", "Costliest talk Questions, 12.500 s"]
+}
+
+test "two talks that tie are both named, and can be read on a phone" {
+  set_time_limit(120s)
+  tab = connected()
+  play_by_talk(tab, gossip: 80, questions: 90, silence: 80)
+  expect waste_rows(tab) == ["Wasted 22.500 s", "Costliest talk Gossip and Silence, 9.000 s each"]
+  for is_reopened in [false, true] {
+    if is_reopened {
+      tab.reload()
+      tab.click("Your bills")
+      tab.click("Aunt Dot")
+    }
+
+    for width in [390, 320] {
+      tab.resize(width, 800)
+      expect not tab.overflows_horizontally(css("html, dialog, .receipt, .receipt dl div"))
+      label = tab.bounding_box(css("dt", text: "Costliest talk"))
+      figure = tab.bounding_box(css("dd:has(.amount)"))
+      expect 0.0 <= label.x and label.x + label.width < figure.x
+      expect figure.x + figure.width <= F64(width)
+    }
+  }
+}
+
+test "no talk is named if all three tie" {
+  tab = connected()
+  play(tab, [90; 9])
+  expect waste_rows(tab) == ["Wasted 13.500 s"]
+}
+
+test "one millisecond decides the costliest talk" {
+  tab = connected()
+  for _ in 0..9 {
+    is_hasty = activity_now(tab) == :silence and seconds_bought(tab) == 10
+    if is_hasty { press_with(tab, 1001ms) } else { play(tab, [90]) }
+  }
+
+  expect waste_rows(tab) == ["Wasted 13.501 s", "Costliest talk Silence, 4.501 s"]
+}
+
+test "a void coin isn't held against its talk" {
+  tab = connected()
+  var has_left = false
+  for _ in 0..10 {
+    activity = activity_now(tab)
+    if activity == :gossip and seconds_bought(tab) == 20 and not has_left {
+      wait(4s)
+      tab.hide()
+      tab.show()
+      tab.press("space")
+      has_left = true
+    } else {
+      play(tab, [if activity == :questions { 80 } else { 90 }])
+    }
+  }
+
+  expect tab.count(css(".receipt tbody tr")) == 10
+  expect tab.texts(css(".receipt dl div")).has("Total paid 155.000 s")
+  expect waste_rows(tab) == ["Wasted 38.000 s", "Costliest talk Questions, 9.000 s"]
+}
+
+// Lets the line die, answers the operator, and drops the next coin if there is one.
+fn get_cut_off(tab: BrowserTab) {
+  wait(45s)
+  tab.click("3 s")
+  if tab.is_visible("Drop the coin") { tab.click("Drop the coin") }
+}
+
+test "a cut-off coin costs its talk nothing" {
+  tab = connected()
+  for _ in 0..9 {
+    match activity_now(tab) {
+      :gossip => get_cut_off(tab)
+      :questions => play(tab, [95])
+      :silence => play(tab, [90])
+    }
+  }
+
+  expect waste_rows(tab) == ["Wasted 6.750 s", "Costliest talk Silence, 4.500 s"]
+}
+
+test "no talk is named if every coin was cut off" {
+  tab = connected()
+  for _ in 0..9 { get_cut_off(tab) }
+  expect waste_rows(tab) == ["Wasted 0.000 s"]
 }
