@@ -116,6 +116,30 @@ test "a reopened bill names its costliest talk, even if it was saved before bill
   ]
 }
 
+fn expect_timings_beside_their_talk(tab: BrowserTab, bill: Str) {
+  names = tab.bounding_boxes(css("{bill} .summary b"))
+  timings = tab.bounding_boxes(css("{bill} .summary small"))
+  expect names.size == 9 and timings.size == 9
+  for i, name in names {
+    expect timings[i].x >= name.x + name.width - 1.0 and (timings[i].y - name.y).abs() < 3.0
+  }
+}
+
+test "at 1280 by 800 each coin's timing is beside its talk, on a new bill and a reopened one" {
+  set_time_limit(120s)
+  tab = connected()
+
+  // The second call has the longest line, which is "Questions well timed".
+  play_by_talk(tab, gossip: 90, questions: each(80, 90), silence: 60)
+  tab.resize(1280, 800)
+  expect_timings_beside_their_talk(tab, ".bill")
+  tab.click("Your bills")
+  open_bill(tab, 1)
+  expect_timings_beside_their_talk(tab, "dialog")
+  reopen_newest(tab)
+  expect_timings_beside_their_talk(tab, "dialog")
+}
+
 test "a reloaded call is unfinished, and one with no reading isn't listed" {
   tab = connected()
   play(tab, [90, 90])

@@ -43,7 +43,8 @@ header p, footer { font-size: 0.75rem; color: var(--faded-ink) }
 .items :global(th) { border-bottom: 1px dashed var(--faded-ink); text-transform: uppercase }
 .items :global(:is(th, td):first-child) { width: 44%; padding-left: 0; white-space: normal }
 
-.summary small { font-size: 0.9em; white-space: nowrap; color: var(--faded-ink) }
+/* In a dialog, a <small> would otherwise be a block. */
+.summary small { display: inline; font-size: 0.9em; white-space: nowrap; color: var(--faded-ink) }
 .summary .timing-well_timed { color: #24683c }
 .summary .timing-cut_off { color: var(--box-red) }
 
