@@ -1,13 +1,10 @@
 #!/usr/bin/env python3
 """Checks the coins on the shelf in screenshots, since a page test can't read an SVG's pixels."""
-import ast
-import json
 import math
 import statistics
-import struct
-import subprocess
 import sys
-import zlib
+
+from screenshots import read_png, run_steps
 
 # Takes a picture before each coin drops, and gives the boxes of the coins and of their numbers.
 STEPS = """tab = dialed(); tab.resize(1280, 800); List.filled_by(9, dropped => {
@@ -15,39 +12,10 @@ STEPS = """tab = dialed(); tab.resize(1280, 800); List.filled_by(9, dropped => {
   tab.screenshot("shelf-{dropped}");
   [".purse > g", ".purse text"].map(part =>
     tab.bounding_boxes(css(part)).map(it => (it.x, it.y, it.width, it.height)))
-})""".replace("\n", " ")
+})"""
 
 # The phone box is within this many pixels of the left, and the rest is slow to decode.
 COLUMNS = 520
-
-
-def read_png(path):
-    """Returns a function that gives the color at x and y."""
-    with open(path, "rb") as file:
-        data = file.read()
-    width, height, depth, kind = struct.unpack(">IIBB", data[16:26])
-    step = {(8, 2): 3, (8, 6): 4}[depth, kind]
-    packed, at = b"", 8
-    while at < len(data):
-        size, name = struct.unpack(">I4s", data[at:at + 8])
-        if name == b"IDAT":
-            packed += data[at + 8:at + 8 + size]
-        at += size + 12
-
-    # Each byte is stored as a difference from its neighbors, which are 0 beyond the top and left.
-    raw, stride = zlib.decompress(packed), 1 + width * step
-    rows = [bytearray((COLUMNS + 1) * step)]
-    for start in range(0, height * stride, stride):
-        method, row = raw[start], bytearray(step) + raw[start + 1:start + 1 + COLUMNS * step]
-        for i in range(step, len(row)):
-            left, up, corner = row[i - step], rows[-1][i], rows[-1][i - step]
-            if method == 4:
-                guess = min(left, up, corner, key=lambda it: abs(left + up - corner - it))
-            else:
-                guess = (0, left, up, (left + up) // 2)[method]
-            row[i] = (row[i] + guess) % 256
-        rows.append(row)
-    return lambda x, y: tuple(rows[y + 1][(x + 1) * step:][:3])
 
 
 def luminance(color):
@@ -83,11 +51,10 @@ class Coin:
 
 
 def shelves():
-    report = subprocess.check_output(["stet", "eval", "site/src/app.stet", "--json", STEPS])
-    boxes = ast.literal_eval(json.loads(report)["lines"][0]["cases"][0]["results"][0])
+    boxes = run_steps(STEPS)
     assert [len(coins) for coins, _ in boxes] == [9, 8, 7, 6, 5, 4, 3, 2, 1]
     for dropped, parts in enumerate(boxes):
-        color_at = read_png(f"tmp/screenshots/shelf-{dropped}.png")
+        color_at = read_png(f"shelf-{dropped}", COLUMNS)
         yield [Coin(color_at, *coin) for coin in zip(*parts)]
 
 

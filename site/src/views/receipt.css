@@ -40,6 +40,9 @@ header p, footer { font-size: 0.75rem; color: var(--faded-ink) }
   background: none;
 }
 
+/* The table's highlight reaches past both ends of the line that's pointed at. */
+.items :global(td) { box-shadow: none }
+
 .items :global(th) { border-bottom: 1px dashed var(--faded-ink); text-transform: uppercase }
 .items :global(:is(th, td):first-child) { width: 44%; padding-left: 0; white-space: normal }
 
