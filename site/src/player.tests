@@ -35,7 +35,9 @@ pub fn play(tab: BrowserTab, percents: [Int]) {
 
 // Plays a whole call to Aunt Dot, with a percentage for each kind of talk.
 pub fn play_by_talk(tab: BrowserTab, gossip: Int, questions: Int, silence: Int) {
-  for _ in 0..9 { play(tab, [[gossip, questions, silence][Int(activity_now(tab))]]) }
+  for _ in 0..9 {
+    play(tab, [[gossip, questions, silence][Int(activity_now(tab))]])
+  }
 }
 
 // A test's first call always has its activities in the same order. In this one, a minute of gossip

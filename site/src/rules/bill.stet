@@ -158,8 +158,30 @@ pub fn well_timed_share(items: [Item]) -> Int? {
 // One kind of talk, or two that tie, and the time that was wasted on each.
 pub data CostliestTalk { activities: List<Activity>, wasted_ms: Int }
 
+// The sum of "Wasted" on a talk's lines that are marked "well timed" or "early".
+spec fn cost_of(items: [Item], talk: Activity) -> Int {
+  items.sum(it => {
+    is_counted = it.activity == talk and (it.timing == :well_timed or it.timing == :early)
+    if is_counted { it.wasted_ms } else { 0 }
+  })
+}
+
 // The talk on which the player's own timing wasted the most. There's none if all three tie.
 pub fn costliest_talk(items: [Item]) -> CostliestTalk? {
+  claim (result is none)
+    == (cost_of(items, :gossip) == cost_of(items, :questions)
+      and cost_of(items, :questions) == cost_of(items, :silence))
+  claim if result is some(talk) {
+    every activity: Activity {
+      cost_of(items, activity) <= talk.wasted_ms
+        and talk.activities.has(activity) == (cost_of(items, activity) == talk.wasted_ms)
+    }
+  }
+
+  claim if result is some(talk) {
+    talk.activities is [_] | [:gossip, :questions] | [:gossip, :silence] | [:questions, :silence]
+  }
+
   most_ms = try Activity.all.map(activity => wasted_on(items, activity)).max()
   activities = Activity.all.filter(activity => wasted_on(items, activity) == most_ms)
   if activities.size == Activity.all.size { return none }
@@ -167,9 +189,53 @@ pub fn costliest_talk(items: [Item]) -> CostliestTalk? {
 }
 
 fn wasted_on(items: [Item], activity: Activity) -> Int {
+  claim result == cost_of(items, activity)
+
   items
     .filter(item => item.activity == activity and item.timing is :well_timed | :early)
     .sum(item => item.wasted_ms)
+}
+
+// The same sum, from the coins that the lines were made of.
+spec fn cost_in(charges: [Charge], talk: Activity) -> Int {
+  charges.sum(it => if it.turn.activity == talk and it.ending == :in_time {
+    it.wasted_ms
+  } else {
+    0
+  })
+}
+
+proof fn lines_cost_what_their_coins_did(charges: [Charge], talk: Activity) {
+  claim cost_of(itemize(charges), talk) == cost_in(charges, talk) >= 0
+}
+
+// No talk is blamed for nothing, or for more than the bill says was wasted in all.
+pub proof fn the_costliest_talk_is_part_of_the_waste(bill: Bill) {
+  claim if costliest_talk(itemize(bill.charges)) is some(talk) {
+    0 < talk.wasted_ms and talk.activities.size * talk.wasted_ms <= bill.wasted_ms()
+  }
+
+  charges = bill.charges
+  lines_cost_what_their_coins_did(charges, :gossip)
+  lines_cost_what_their_coins_did(charges, :questions)
+  lines_cost_what_their_coins_did(charges, :silence)
+  prove cost_in(charges, :gossip) + cost_in(charges, :questions) + cost_in(charges, :silence)
+    <= bill.wasted_ms()
+}
+
+pub proof fn only_coins_pressed_in_time_decide_the_costliest_talk(
+  charges: [Charge],
+  pressed: [Charge],
+) {
+  require pressed == charges.filter(it => it.ending == :in_time)
+  claim costliest_talk(itemize(charges)) == costliest_talk(itemize(pressed))
+
+  prove every talk: Activity {
+    cost_of(itemize(charges), talk) == cost_of(itemize(pressed), talk)
+  } by {
+    lines_cost_what_their_coins_did(charges, talk)
+    lines_cost_what_their_coins_did(pressed, talk)
+  }
 }
 
 // What the exchange stamps across the bill.
