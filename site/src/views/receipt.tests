@@ -235,3 +235,16 @@ test "no talk is named if every coin was cut off" {
   for _ in 0..9 { get_cut_off(tab) }
   expect waste_rows(tab) == ["Wasted 0.000 s"]
 }
+
+test "the costliest talk counts the lines on a bill's second page" {
+  tab = connected()
+  for _ in 0..27 {
+    tab.hide()
+    tab.show()
+    tab.press("space")
+  }
+
+  play_by_talk(tab, gossip: 90, questions: 80, silence: 60)
+  expect tab.is_visible("Next page")
+  expect waste_rows(tab) == ["Wasted 436.500 s", "Costliest talk Silence, 18.000 s"]
+}
