@@ -145,6 +145,15 @@ It's written in Stet, whose pages are experimental. It has been tried only in Ch
   second all but the void and hung-up ones. Both are the same with those coins taken away.
 - Only tested: that the page prints those figures, and leaves the row out when the second is 0.
 
+**"Costliest talk" is exactly the sum of the lines that it counts, and no talk has a larger sum.**
+- Proved: the amount is the sum of "Wasted" on each named talk's well timed and early lines, and any
+  other talk's sum is smaller. It names one kind, or two in order, and none exactly when all three
+  tie. The amount is above zero, and the named talks together never cost more than the bill's
+  "Wasted". It's the same with the void, hung-up and cut-off coins taken away.
+- Only tested: the row's words and place, on new, reopened and unfinished bills and on one that was
+  saved before there was such a row, and that the figures around it are as they were. It's worked
+  out from a bill's lines when it's drawn, and nothing more is saved.
+
 **The estimates follow from what the player did.**
 - Proved: a coin's felt time is what it bought, less any time that the player told the operator was
   left, down to zero. Its reading has that felt time and its real time. Each estimate is the median
@@ -200,6 +209,8 @@ That includes, from 320 by 260 pixels up, that no control moves or is covered wh
 test/shelf.py, which needs Python 3, reads screenshots of one call's nine shelves at 1280 by 800. It
 checks that the coins are solid, that their numbers have a contrast of 4.5 or more, and that the
 first is at least 1.7 times as bright as any other.
+At that size, each coin's timing is tested to be beside its talk on a new and a reopened bill, and
+test/bill_paper.py checks in screenshots that pointing at a line leaves the paper at its ends alone.
 The sounds are played in a test, but nothing checks what they sound like.
 
 ## The code
