@@ -198,10 +198,9 @@ fn wasted_on(items: [Item], activity: Activity) -> Int {
 
 // The same sum, from the coins that the lines were made of.
 spec fn cost_in(charges: [Charge], talk: Activity) -> Int {
-  charges.sum(it => if it.turn.activity == talk and it.ending == :in_time {
-    it.wasted_ms
-  } else {
-    0
+  charges.sum(it => {
+    is_counted = it.turn.activity == talk and it.ending == :in_time
+    if is_counted { it.wasted_ms } else { 0 }
   })
 }
 
@@ -216,9 +215,14 @@ pub proof fn the_costliest_talk_is_part_of_the_waste(bill: Bill) {
   }
 
   charges = bill.charges
-  lines_cost_what_their_coins_did(charges, :gossip)
-  lines_cost_what_their_coins_did(charges, :questions)
-  lines_cost_what_their_coins_did(charges, :silence)
+
+  // No talk costs less than nothing, and no coin counts toward two of them.
+  prove every talk: Activity {
+    cost_of(itemize(charges), talk) == cost_in(charges, talk) >= 0
+  } by {
+    lines_cost_what_their_coins_did(charges, talk)
+  }
+
   prove cost_in(charges, :gossip) + cost_in(charges, :questions) + cost_in(charges, :silence)
     <= bill.wasted_ms()
 }
