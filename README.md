@@ -32,7 +32,7 @@ It's written in Stet, whose pages are experimental. It has been tried only in Ch
   the longest against the shortest, and says nothing of the third. The two have to be at least 2 s a
   minute apart. A pattern then needs a score (Mann and Whitney's z) of 2.8 or more. Short of that, a
   hint needs 1.5, and also 4.6 for all three activities together (Kruskal and Wallis's H). One call
-  can give no more than a hint. Only readings are saved, so earlier calls are judged by this rule too.
+  can give no more than a hint. Findings aren't saved, so earlier calls are judged by this rule too.
 - This is a toy, and not a clinical test. If no activity affects you, about one comparison in ten
   still reports something, and about one pooled comparison in a hundred reports a pattern. Of 100,000
   such simulated players who looked after each of 20 calls, 6.6% were ever told of a pattern. If one
@@ -99,29 +99,37 @@ It's written in Stet, whose pages are experimental. It has been tried only in Ch
 
 ## The rules, and how they're checked
 
-**Paid time is used or wasted, in whole milliseconds.**
-- Proved: each coin's used and wasted time add up to what it bought, and so do a bill's
-  totals. A press in time, or hanging up before the last coin, is billed as the time that passed,
-  and a coin that ran out as all used, unless it's voided before the meter notices. Nothing changes
-  an earlier charge. A press in time takes the next coin if there is one, and so does a press when a
-  coin is wanted. A late or a double press takes none. Each line of the bill has its own coin's
-  figures and timing.
-- Only tested: that the page gives the meter the right times and the player's answer, and prints and
-  draws its figures.
+The *meter* is the part that times the coins, which the player never sees. A *reading* is one
+measured coin's felt time and real time.
 
-**Leaving the tab voids the interval.**
-- Proved: once the meter is told, the running coin is void and all wasted, and a spare is given. A
-  void coin never becomes a reading.
-- Only tested: that hiding the tab, `pagehide` and losing the window's focus each tell the meter. A
-  test's browser can't lose the focus, so that test uses a fake window.
+The proofs cover the rules, and not the page around them. So for every rule below, it's only tested
+that the page passes on the right times and answers, shows the right figures, and saves and reloads
+the phone book. No proof says that a save lasts: a browser crash can undo the last minute of saves,
+even a finished bill, and a damaged phone book opens as a new one, with no warning (see REVIEWS.md).
+
+**Paid time is used or wasted, in whole milliseconds.**
+- Proved: each coin's used and wasted time add up to what it bought, and so do a bill's totals. Each
+  line of the bill has its own coin's figures and timing, and nothing changes an earlier line.
+- Proved: a press in time, or hanging up before the last coin, is billed as the time that passed. A
+  coin that ran out is all used, unless the player leaves the tab before the meter notices.
+- Proved: a press drops the next coin, if there is one, while a coin is running or the phone is
+  waiting for one. A late or a double press drops none.
+
+**Leaving the tab voids the running coin.**
+- Proved: once the meter is told, the coin is void and all wasted, and a spare is given. A void coin
+  never becomes a reading.
+- Only tested: that the meter is told when the tab is hidden, the page is left or the window loses
+  the focus. A test's browser can't lose the focus, so that test uses a fake window.
+- A limit: pressing Tab on the brass button moves the focus out of the page, which voids the coin too.
 
 **Nothing on screen can serve as a clock.**
-- Proved: each pause that the rhythm gives differs by at least 400 ms from both of the two before
-  it. Each is a fresh random draw plus 0, 800 or 1,600 ms, so the pauses can't be a fixed cycle.
-- Only tested: that the conversation keeps to those pauses, and that the gaps on screen vary. That
-  the time of a coin's first line, its second and so on has a spread of 18% or more, and that
-  pressing on any one of them is well timed for at most 35% of coins. That's with each relative, and
-  a caller who replies at once or never. That the text around the conversation stays the same.
+- Proved: each pause that's chosen for the conversation differs by at least 400 ms from both of the
+  two before it.
+- Only tested: that the pauses fall into no longer cycle, that the conversation keeps to them, and
+  that the text around it stays the same.
+- Only tested: that counting lines is a poor clock. The time of a coin's first line, its second and
+  so on varies by 18% or more, and pressing on any one of them is well timed for at most 35% of
+  coins. That's with each relative, and a caller who replies at once or never.
 - Checked in the source: the compiler lets only call.stet use the clock. A script searches for long
   or looping animations, and for timers and events' times outside that file. It allows one
   field, the phone book's, whose caret is set not to blink and is tested to be gone during a call.
@@ -130,20 +138,20 @@ It's written in Stet, whose pages are experimental. It has been tried only in Ch
   1.5 s over each reply.
 
 **Activities are compared only after each has appeared several times.**
-- Proved: there's a comparison exactly when each activity has three readings or more, and a coin
-  gives at most one reading, for its own activity.
-- Only tested: that the page shows no comparison otherwise.
+- Proved: the findings have a comparison exactly when each activity has three readings or more. A
+  coin gives at most one reading, for its own activity.
+- A limit: "Costliest talk" doesn't wait for that, and can name a kind of talk after a single coin.
 
 **Hanging up can't lose the last coin's reading.**
 - Proved: with no coins left to drop, hanging up changes nothing, and otherwise it ends the call. If
-  the meter ends a call with every coin dropped, the last coin on the bill has a reading.
+  a call ends with every coin dropped, the last coin on the bill has a reading.
 - Only tested: that "Hang up" is unavailable at just those times, by mouse and by keyboard.
 - A limit: reloading or closing the page loses a coin that isn't yet played out, even the last.
 
 **A void or hung-up coin changes neither figure of "Well timed".**
 - Proved: the first figure counts the coins that were pressed in time with 85% or more used, and the
   second all but the void and hung-up ones. Both are the same with those coins taken away.
-- Only tested: that the page prints those figures, and leaves the row out when the second is 0.
+- Only tested: that the row is left out when the second is 0.
 
 **"Costliest talk" is exactly the sum of the lines that it counts, and no talk has a larger sum.**
 - Proved: the amount is the sum of "Wasted" on each named talk's well timed and early lines, and any
@@ -151,57 +159,61 @@ It's written in Stet, whose pages are experimental. It has been tried only in Ch
   tie. The amount is above zero, and the named talks together never cost more than the bill's
   "Wasted". It's the same with the void, hung-up and cut-off coins taken away.
 - Only tested: the row's words and place, on new, reopened and unfinished bills and on one that was
-  saved before there was such a row, and that the figures around it are as they were. It's worked
-  out from a bill's lines when it's drawn, and nothing more is saved.
+  saved before there was such a row, and that the figures around it are as they were.
 
 **The estimates follow from what the player did.**
 - Proved: a coin's felt time is what it bought, less any time that the player told the operator was
-  left, down to zero. Its reading has that felt time and its real time. Each estimate is the median
-  of its own activity's readings, and its change from their mean is rounded to the nearest percent.
-  A hint or a pattern names the longest and the shortest, which are at least 2 s a minute apart.
-- Only tested: the rank tests. Of all 1,680 orders of one call's readings without ties, a tenth give
-  a hint and none a pattern. Simulated players with 18% noise check the rates of false reports after
-  one, two and five calls, and that fewer than one in ten is ever told of a false pattern in 20. If
-  one activity moves such a player 20% one way and another 20% the other, at least half get a hint
-  from one call, three in four a pattern from three, and nine in ten from four.
+  left, down to zero. Its reading has that felt time and its real time.
+- Proved: each estimate is the median of its own activity's readings, and its change from the mean of
+  the three is rounded to the nearest percent. A hint or a pattern is about the longest and the
+  shortest, which are at least 2 s a minute apart.
+- Only tested: that "All your calls" gathers the readings of every call that the caller has kept,
+  and that a reopened bill's findings use just its own.
+- Only tested: whether a difference is called a hint, a pattern or neither. Of all 1,680 orders of
+  one call's readings without ties, a tenth give a hint and none a pattern. Simulated players with
+  18% noise check the rates of false reports after one, two and five calls, and that fewer than one
+  in ten is ever told of a false pattern in 20. If one activity moves such a player 20% one way and
+  another 20% the other, at least half get a hint from one call, three in four a pattern from three,
+  and nine in ten from four.
 
 **Each caller's last 20 calls are kept.**
-- Proved: saving a call either brings its own unfinished entry up to date, or else adds it, and then
-  drops the oldest only if there were 20. A finished one isn't changed by saving it again. An
-  unfinished bill has the coins up to the last reading, and a finished one has them all.
+- Proved: saving a call brings its unfinished entry up to date, or adds it if it's new. Adding drops
+  the oldest call only if there were 20. Saving a finished call again changes nothing.
+- Proved: an unfinished bill has the coins up to the last reading, and a finished one has them all.
 - Only tested: that the page saves each reading at once and just once, even with two tabs, and says
   so if it can't. That calls from before the phone book become Me's.
 
 **One caller's calls never change another's readings, bills or stories.**
 - Proved: saving a call or a line of gossip, forgetting and renaming each change one caller alone,
   and nobody if that caller has been removed. Adding, choosing and removing leave the others as they
-  were. No two callers have the same id, and a new caller never gets an old one.
-- Only tested: that the page names whoever dialled, and makes each change to the newest saved book,
-  with two tabs open too.
-- A limit: the book is saved as one value and the browser has no lock, so of two tabs that saved
-  within a few milliseconds, one could lose that change. A tab saves only when it's used or while its
-  coin runs, and leaving it stops the coin.
+  were. A new caller is never mistaken for a removed one, even with the same name.
+- Only tested: that a call is saved for whoever dialled, and that each change is made to the newest
+  saved book, with two tabs open too.
+- A limit: if two tabs save within a few milliseconds, one change can be lost. A tab saves only when
+  it's used or while its coin runs, and leaving it stops the coin.
 
 **The phone book has one to eight callers, with different names.**
-- Proved: one of them is always chosen. Adding and renaming go ahead exactly when the name is allowed
-  and there's room or a caller to rename. A refusal changes nothing. The only caller can't be removed,
-  and if the chosen one is, the earliest left is chosen. Forgetting leaves a caller just their name.
-  Forgetting and removing go ahead only after a yes.
+- Proved: adding goes ahead exactly when the name is allowed and there's room, and renaming when the
+  name is allowed and the caller is still there. A refusal changes nothing.
+- Proved: one caller is always chosen. The only caller can't be removed, and if the chosen one is,
+  the earliest left is chosen. Forgetting leaves a caller just their name. Forgetting and removing
+  go ahead only after a yes.
 - Only tested: the reasons that are given, and that the yes was about that caller. Trimming, counting
   characters and ignoring case are left to Stet's `unicode`.
 
 **A finished call's bill reopens with exactly the figures that it first showed.**
-- Proved: a bill reads back from JSON as it was written. Later calls neither alter nor drop a finished
-  bill, unless it's the oldest of 20. A share in the chart is "Well timed" to the nearest percent.
-- Only tested: that the page saves the bill that it shows, and draws it the same way again. The list,
-  its dates, and which calls the chart has and in what order.
+- Proved: a bill that's written out for saving reads back the same. Later calls neither alter nor
+  drop a finished bill, unless it's the oldest of 20. A share in the chart is "Well timed" to the
+  nearest percent.
+- Only tested: that the page saves the bill that it shows, and draws it the same way again. So are
+  the list, its dates, and which calls the chart has and in what order.
 
 **No story begins twice for a caller until that relative has told them all eight.**
-- Proved: a story that begins is one that hasn't begun in this round, and its lines then come in order
-  with the same seed for their names and details. A new round starts only after the last line of the
-  eighth, and with a different story. The count of stories heard goes up at a last line, as far as 8.
+- Proved: a story that begins is one that hasn't begun in this round, and its lines then come in
+  order. A new round starts only after the last line of the eighth, and with a different story. The
+  count of stories heard goes up at a last line, as far as 8.
 - Only tested: that the conversation says those lines, and that the page saves each as it appears and
-  picks up from there. That a seed always gives the same story, that rounds have fresh orders, and
+  picks up from there. That a story keeps its names and details, that rounds have fresh orders, and
   that only details from the same call are asked about.
 
 Dealing the coins, the conversation, the bill's stamp and headline, and the layout are only tested.
