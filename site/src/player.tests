@@ -90,6 +90,11 @@ pub fn bills(tab: BrowserTab) -> List<Text> {
   rows
 }
 
+// The bill's row for the costliest talk, if it has one.
+pub fn costliest_rows(tab: BrowserTab) -> List<Text> {
+  tab.texts(css(".receipt dl div")).filter(row => row.starts_with("Costliest talk"))
+}
+
 // How many stories each relative's card says have been heard.
 pub fn cards(tab: BrowserTab) -> List<Int> {
   tab.texts(css(".relatives .heard")).map(text => {

@@ -1,7 +1,7 @@
 import test_tabs { BrowserTab, css, open_blank_tab, open_tab, wait }
 import ../player {
-  add_caller, bills, choose_caller, connected, dialed, play, play_by_talk, pooled, ring,
-  seconds_bought,
+  add_caller, bills, choose_caller, connected, costliest_rows, dialed, play, play_by_talk, pooled,
+  ring, seconds_bought,
 }
 
 with test_tabs
@@ -114,6 +114,24 @@ test "a reopened bill names its costliest talk, even if it was saved before bill
     "Costliest talk Silence, 18.000 s",
     "Well timed 3 of 9",
   ]
+}
+
+test "an unfinished bill of eight lines names no talk, whichever page saved it" {
+  tab = open_tab("/")
+  is_old = each(false, true)
+  if is_old {
+    ninth = `,{"turn":{"coin":"silver","activity":"questions"},"ending":"in_time",`
+      + `"used_ms":12000,"wasted_ms":3000}`
+    eight = saved_before_costliest_talk.replace(ninth, "")
+    tab.store(:local, "account", eight.replace(`"is_finished":true`, `"is_finished":false`))
+  } else {
+    ring(tab)
+    play(tab, [90; 8])
+  }
+
+  reopen_newest(tab)
+  expect tab.has_text(css(".receipt"), "Unfinished") and tab.count(css(".receipt tbody tr")) == 8
+  expect costliest_rows(tab) == []
 }
 
 fn expect_timings_beside_their_talk(tab: BrowserTab, bill: Str) {

@@ -1,5 +1,7 @@
 import test_tabs { BrowserTab, css, wait }
-import ../player { activity_now, connected, play, play_by_talk, press_with, seconds_bought }
+import ../player {
+  activity_now, connected, costliest_rows, play, play_by_talk, press_with, ring, seconds_bought,
+}
 import ../talk/relatives { Relative }
 
 with test_tabs
@@ -217,7 +219,7 @@ fn get_cut_off(tab: BrowserTab) {
   if tab.is_visible("Drop the coin") { tab.click("Drop the coin") }
 }
 
-test "a cut-off coin costs its talk nothing" {
+test "a cut-off coin costs its talk nothing, and is one of its three readings" {
   tab = connected()
   for _ in 0..9 {
     match activity_now(tab) {
@@ -227,6 +229,10 @@ test "a cut-off coin costs its talk nothing" {
     }
   }
 
+  expect waste_rows(tab) == ["Wasted 6.750 s", "Costliest talk Silence, 4.500 s"]
+  tab.reload()
+  tab.click("Your bills")
+  tab.click("Aunt Dot")
   expect waste_rows(tab) == ["Wasted 6.750 s", "Costliest talk Silence, 4.500 s"]
 }
 
@@ -247,4 +253,36 @@ test "the costliest talk counts the lines on a bill's second page" {
   play_by_talk(tab, gossip: 90, questions: 80, silence: 60)
   expect tab.is_visible("Next page")
   expect waste_rows(tab) == ["Wasted 436.500 s", "Costliest talk Silence, 18.000 s"]
+}
+
+test "no talk is named after one coin or seven, even if the caller has made a whole call before" {
+  tab = connected()
+  if each(false, true) {
+    play_by_talk(tab, gossip: 90, questions: 80, silence: 60)
+    ring(tab)
+  }
+
+  (coins, percent) = each((1, 95), (7, 90))
+  play(tab, List.filled(coins, percent))
+  tab.click("Hang up")
+  expect tab.texts(css(".receipt dl div")).has("Well timed {coins} of {coins}")
+  expect costliest_rows(tab) == [] and tab.is_visible("It’s too soon to compare.")
+}
+
+test "with the ninth coin void, no talk is named unless its spare is played" {
+  tab = connected()
+  play(tab, [90; 8])
+  ninth = activity_now(tab)
+  tab.hide()
+  tab.show()
+  if each(false, true) {
+    tab.press("space")
+    play(tab, [50])
+    expect ninth == :questions and costliest_rows(tab) == ["Costliest talk Questions, 10.500 s"]
+  } else {
+    tab.click("Hang up")
+    totals = tab.texts(css(".receipt dl div"))
+    expect totals.has("Total paid 135.000 s") and totals.has("Well timed 8 of 8")
+    expect tab.count(css(".receipt tbody tr")) == 9 and costliest_rows(tab) == []
+  }
 }
