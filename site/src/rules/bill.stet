@@ -208,6 +208,17 @@ proof fn lines_cost_what_their_coins_did(charges: [Charge], talk: Activity) {
   claim cost_of(itemize(charges), talk) == cost_in(charges, talk) >= 0
 }
 
+// No talk is blamed until each has three coins that were pressed in time or told to the operator,
+// and so never beside "It's too soon to compare".
+pub proof fn no_talk_is_blamed_too_soon(charges: [Charge]) {
+  require costliest_talk(itemize(charges)) is not none
+  claim every talk: Activity {
+    charges.count(it => it.turn.activity == talk and it.ending is :in_time | :cut_off(_)) >= 3
+  }
+
+  claim inner_clock.compare(inner_clock.readings_of(charges)) is not none
+}
+
 // No talk is blamed for nothing, or for more than the bill says was wasted in all.
 pub proof fn the_costliest_talk_is_part_of_the_waste(bill: Bill) {
   claim if costliest_talk(itemize(bill.charges)) is some(talk) {
