@@ -48,9 +48,10 @@ It's written in Stet, whose pages are experimental. It has been tried only in Ch
 - "Costliest talk" names the kind of talk with the most time wasted on its "well timed" and "early"
   lines, and gives that sum. Void and hung-up coins don't count, and a cut-off coin wastes nothing.
   One millisecond decides it. Two kinds that tie are both named, in the order Gossip, Questions,
-  Silence, and the row is left out if all three tie, as they do when those lines waste nothing. A
-  kind that the call never reached has a sum of 0. Every kept bill has the row by the same rule,
-  whenever it was saved, and an unfinished one counts the lines that it has.
+  Silence, and the row is left out if all three tie, as they do when those lines waste nothing.
+- That row is a comparison, so it's also left out until each kind has three readings on that same
+  bill. Void, hung-up and unanswered coins aren't readings. Every kept bill has the row by the same
+  rule, whenever it was saved, and an unfinished one counts the lines that it has.
 - The browser saves each reading as it's made, and pools those of a caller's last 20 calls until
   they tell it to forget. Reloading leaves a call unfinished, and keeps its readings.
 
@@ -140,7 +141,8 @@ even a finished bill, and a damaged phone book opens as a new one, with no warni
 **Activities are compared only after each has appeared several times.**
 - Proved: the findings have a comparison exactly when each activity has three readings or more. A
   coin gives at most one reading, for its own activity.
-- A limit: "Costliest talk" doesn't wait for that, and can name a kind of talk after a single coin.
+- Proved: a bill names no "Costliest talk" until each kind has three readings on that bill, so never
+  while its findings say that it's too soon to compare.
 
 **Hanging up can't lose the last coin's reading.**
 - Proved: with no coins left to drop, hanging up changes nothing, and otherwise it ends the call. If
@@ -155,9 +157,10 @@ even a finished bill, and a damaged phone book opens as a new one, with no warni
 
 **"Costliest talk" is exactly the sum of the lines that it counts, and no talk has a larger sum.**
 - Proved: the amount is the sum of "Wasted" on each named talk's well timed and early lines, and any
-  other talk's sum is smaller. It names one kind, or two in order, and none exactly when all three
-  tie. The amount is above zero, and the named talks together never cost more than the bill's
-  "Wasted". It's the same with the void, hung-up and cut-off coins taken away.
+  other talk's sum is smaller. Once there are enough readings, it names one kind, or two in order,
+  and none exactly when all three tie. The amount is above zero, and the named talks together never
+  cost more than the bill's "Wasted". It's the same with any void, hung-up or cut-off coins taken
+  away, so long as enough readings are left.
 - Only tested: the row's words and place, on new, reopened and unfinished bills and on one that was
   saved before there was such a row, and that the figures around it are as they were.
 

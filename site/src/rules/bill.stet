@@ -166,15 +166,23 @@ spec fn cost_of(items: [Item], talk: Activity) -> Int {
   })
 }
 
-// The talk on which the player's own timing wasted the most. There's none if all three tie.
-pub fn costliest_talk(items: [Item]) -> CostliestTalk? {
-  claim (result is none)
-    == (cost_of(items, :gossip) == cost_of(items, :questions)
-      and cost_of(items, :questions) == cost_of(items, :silence))
+spec fn has_three_readings_each(charges: [Charge]) -> Bool {
+  every talk: Activity {
+    charges.count(it => it.turn.activity == talk and reading_of(it) is not none) >= 3
+  }
+}
+
+// The talk on which the player's own timing wasted the most. There's none if it's too soon to
+// compare them, or if all three tie.
+pub fn costliest_talk(charges: [Charge]) -> CostliestTalk? {
+  spec lines = itemize(charges)
+  spec is_tied = cost_of(lines, :gossip) == cost_of(lines, :questions)
+    and cost_of(lines, :questions) == cost_of(lines, :silence)
+  claim (result is not none) == (has_three_readings_each(charges) and not is_tied)
   claim if result is some(talk) {
     every activity: Activity {
-      cost_of(items, activity) <= talk.wasted_ms
-        and talk.activities.has(activity) == (cost_of(items, activity) == talk.wasted_ms)
+      cost_of(lines, activity) <= talk.wasted_ms
+        and talk.activities.has(activity) == (cost_of(lines, activity) == talk.wasted_ms)
     }
   }
 
@@ -182,6 +190,9 @@ pub fn costliest_talk(items: [Item]) -> CostliestTalk? {
     talk.activities is [_] | [:gossip, :questions] | [:gossip, :silence] | [:questions, :silence]
   }
 
+  if not inner_clock.can_compare(inner_clock.readings_of(charges)) { return none }
+
+  items = itemize(charges)
   most_ms = try Activity.all.map(activity => wasted_on(items, activity)).max()
   activities = Activity.all.filter(activity => wasted_on(items, activity) == most_ms)
   if activities.size == Activity.all.size { return none }
@@ -211,7 +222,7 @@ proof fn lines_cost_what_their_coins_did(charges: [Charge], talk: Activity) {
 // No talk is blamed until each has three coins that were pressed in time or told to the operator,
 // and so never beside "It's too soon to compare".
 pub proof fn no_talk_is_blamed_too_soon(charges: [Charge]) {
-  require costliest_talk(itemize(charges)) is not none
+  require costliest_talk(charges) is not none
   claim every talk: Activity {
     charges.count(it => it.turn.activity == talk and it.ending is :in_time | :cut_off(_)) >= 3
   }
@@ -221,7 +232,7 @@ pub proof fn no_talk_is_blamed_too_soon(charges: [Charge]) {
 
 // No talk is blamed for nothing, or for more than the bill says was wasted in all.
 pub proof fn the_costliest_talk_is_part_of_the_waste(bill: Bill) {
-  claim if costliest_talk(itemize(bill.charges)) is some(talk) {
+  claim if costliest_talk(bill.charges) is some(talk) {
     0 < talk.wasted_ms and talk.activities.size * talk.wasted_ms <= bill.wasted_ms()
   }
 
@@ -238,18 +249,22 @@ pub proof fn the_costliest_talk_is_part_of_the_waste(bill: Bill) {
     <= bill.wasted_ms()
 }
 
+// A cut-off coin can help to make up the readings, but has no other say.
 pub proof fn only_coins_pressed_in_time_decide_the_costliest_talk(
   charges: [Charge],
-  pressed: [Charge],
+  others: [Charge],
 ) {
-  require pressed == charges.filter(it => it.ending == :in_time)
-  claim costliest_talk(itemize(charges)) == costliest_talk(itemize(pressed))
+  require charges.filter(it => it.ending == :in_time) == others.filter(it => it.ending == :in_time)
+  require has_three_readings_each(charges) == has_three_readings_each(others)
+  claim costliest_talk(charges) == costliest_talk(others)
 
   prove every talk: Activity {
-    cost_of(itemize(charges), talk) == cost_of(itemize(pressed), talk)
+    cost_of(itemize(charges), talk) == cost_of(itemize(others), talk)
   } by {
     lines_cost_what_their_coins_did(charges, talk)
-    lines_cost_what_their_coins_did(pressed, talk)
+    lines_cost_what_their_coins_did(others, talk)
+    prove cost_in(charges, talk) == cost_in(charges.filter(it => it.ending == :in_time), talk)
+    prove cost_in(others, talk) == cost_in(others.filter(it => it.ending == :in_time), talk)
   }
 }
 

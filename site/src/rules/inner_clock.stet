@@ -60,6 +60,10 @@ pub fn count_of(readings: [Reading], activity: Activity) -> Int {
   readings.count(reading => reading.activity == activity)
 }
 
+pub fn can_compare(readings: [Reading]) -> Bool {
+  Activity.all.all(activity => count_of(readings, activity) >= several)
+}
+
 // `minutes_ms` has each reading's felt minute, shortest first, and `minute_ms` is their median.
 pub data Estimate { key activity: Activity, minute_ms: Int, minutes_ms: List<Int> }
 
@@ -118,7 +122,7 @@ pub fn compare(readings: [Reading]) -> Comparison? {
     found.longest.minute_ms >= found.shortest.minute_ms + 2000
   }
 
-  if Activity.all.any(activity => count_of(readings, activity) < several) { return none }
+  if not can_compare(readings) { return none }
 
   estimates = Activity.all.map(activity => estimate_for(readings, activity))
   ranked = estimates.sorted_by(estimate => estimate.minute_ms)

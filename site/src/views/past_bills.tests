@@ -168,8 +168,7 @@ test "a reloaded call is unfinished, and one with no reading isn't listed" {
   expect tab.has_text(css(".receipt"), "Unfinished") and tab.count(css(".receipt tbody tr")) == 2
   expect tab.texts(css(".receipt dl div"))[..3]
     == ["Used 31.500 s", "Wasted 3.500 s", "Total paid 35.000 s"]
-  expect tab.texts(css(".receipt dl div")).has("Costliest talk Questions, 2.000 s")
-  expect tab.is_visible("It’s too soon to compare.")
+  expect costliest_rows(tab) == [] and tab.is_visible("It’s too soon to compare.")
 
   tab.click("Back to your bills")
   tab.click("Close")

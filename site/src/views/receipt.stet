@@ -45,7 +45,7 @@ pub view Receipt(bill: Bill, has_lost_its_caller: Bool = false) {
           "{seconds_text(readings.sum(reading => reading.real_ms))} s"
         </Total>
       }
-      if costliest_talk(@items) is some(talk) {
+      if costliest_talk(bill.charges) is some(talk) {
         <Total label="Costliest talk">
           "{talk.activities.map(activity => activity.title).join(" and ")}, "
           <span class="amount">

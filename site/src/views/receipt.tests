@@ -39,7 +39,6 @@ test "each coin has its line, and the totals add up to the millisecond" {
     "Wasted 40.257 s",
     "Total paid 80.000 s",
     "Felt against real 42.000 / 37.493 s",
-    "Costliest talk Questions, 6.500 s",
     "Well timed 1 of 3",
   ]
 }
