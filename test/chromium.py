@@ -24,6 +24,13 @@ def serve(site):
     return f"http://127.0.0.1:{server.server_port}/"
 
 
+def wait_until(is_true, complaint):
+    deadline = time.monotonic() + 20
+    while not is_true():
+        assert time.monotonic() < deadline, complaint
+        time.sleep(0.05)
+
+
 class Browser:
     """A browser with one tab. It's killed, as in a crash, at the end of its `with`."""
 
@@ -47,6 +54,12 @@ class Browser:
             os.killpg(self.process.pid, signal.SIGKILL)
         self.process.wait()
 
+    def quit(self):
+        """Closes the browser properly, so that all its storage is on the disk."""
+        self.session = {}
+        self.send("Browser.close")
+        self.process.wait(60)
+
     def send(self, method, **params):
         self.last_id += 1
         command = {"id": self.last_id, "method": method, "params": params, **self.session}
@@ -69,10 +82,7 @@ class Browser:
         return answer["result"].get("value")
 
     def wait_for(self, condition):
-        deadline = time.monotonic() + 20
-        while not self.run(f"!!({condition})"):
-            assert time.monotonic() < deadline, f"Never saw {condition} in:\n{self.texts('body')}"
-            time.sleep(0.05)
+        wait_until(lambda: self.run(f"!!({condition})"), f"The page never had {condition}")
 
     def visit(self, address):
         self.send("Page.navigate", url=address)
