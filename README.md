@@ -73,6 +73,18 @@ It's written in Stet, whose pages are experimental. It has been tried only in Ch
   their calls, this one is kept whole from its next reading or its bill.
 - The phone book and the bills can't be opened during a call.
 
+## Saving
+
+- Any change to the phone book that's 2 seconds old outlasts a crash: readings, bills, stories,
+  names, the choice of caller, forgetting and removing. The browser keeps a second copy for that, so
+  after a crash the page may open with an older book for a moment, about a tenth of a second here.
+- A limit: a crash can undo a change that's under 2 seconds old. And a change that's made in that
+  first moment is made to the older book, which then stays.
+- A limit: if the browser refuses the second copy (IndexedDB), the page isn't told, and a crash can
+  undo the last minute of saves. Clearing the site's data, or closing a private window, erases it all.
+- Whatever an older page saved carries over, and is moved at its next change. From then on an older
+  page, such as a tab that was left open, can't read the book, and says that it can't save.
+
 ## Bills
 
 - "Your bills", on the first screen and beside a new bill, lists the caller's kept calls, newest
@@ -105,8 +117,8 @@ measured coin's felt time and real time.
 
 The proofs cover the rules, and not the page around them. So for every rule below, it's only tested
 that the page passes on the right times and answers, shows the right figures, and saves and reloads
-the phone book. No proof says that a save lasts: a browser crash can undo the last minute of saves,
-even a finished bill, and a damaged phone book opens as a new one, with no warning (see REVIEWS.md).
+the phone book. No proof says that a save lasts, and a damaged phone book opens as a new one, with no
+warning (see REVIEWS.md).
 
 **Paid time is used or wasted, in whole milliseconds.**
 - Proved: each coin's used and wasted time add up to what it bought, and so do a bill's totals. Each
@@ -186,6 +198,11 @@ even a finished bill, and a damaged phone book opens as a new one, with no warni
 - Only tested: that the page saves each reading at once and just once, even with two tabs, and says
   so if it can't. That calls from before the phone book become Me's.
 
+**What's saved isn't lost without a word, beyond the limits under "Saving".**
+- Only tested: test/crash.py kills a real Chromium 2 seconds after each kind of change, and finds the
+  change when it opens the page again. Page tests check that an older page's book carries over, stays
+  put until a save has worked, and keeps nothing that's been forgotten.
+
 **One caller's calls never change another's readings, bills or stories.**
 - Proved: saving a call or a line of gossip, forgetting and renaming each change one caller alone,
   and nobody if that caller has been removed. Adding, choosing and removing leave the others as they
@@ -236,7 +253,7 @@ Neither has vars or views. call.stet joins them to the clock, window_events.stet
 window, account.stet saves the phone book, and views/ draws.
 
 With eight callers of 20 whole calls, the book takes about 170 KB, and a coin's press with its save
-about 10 ms. A page from before the phone book can't read it, and says that it can't save.
+about 10 ms.
 
 The page uses Stet's look, data table, tabs, dialogs, shortcuts and icons. The operator's card isn't
 a `widgets/dialog`, since that's modal: the coin and "Hang up" have to stay in reach, and a late

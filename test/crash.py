@@ -135,7 +135,7 @@ def each_change_outlasts_a_crash(profile, changes, old_book=None):
             browser.run(f"localStorage.account = {json.dumps(text)}")
         browser.quit()
 
-    book, lost = old_book, None
+    book, lost = old_book, "The old book didn't carry over."
     for change in changes + [None]:
         with Browser(profile) as browser:
             open_page(browser)

@@ -19,8 +19,29 @@ Account is Json {
 data AccountV1 { calls: List<List<Reading>> = [] }
 AccountV1 is Json
 
+const account_key = "account"
+
+// Older pages kept the book in :local, where a crash can undo a minute of saves. It's read from
+// there until its next change. To copy it as the page opens could overwrite a newer book, which
+// comes back a moment later if there was a crash.
+live former = storage.slot(account_key, Account { book: PhoneBook() })
+
 // Stet's notice of a failed save would cover the coin's button, so SaveWarning takes its place.
-live saved = storage.slot("account", Account { book: PhoneBook() }, shows_notice: false)
+live saved = storage.slot(account_key, @former.value, area: :unsent, shows_notice: false)
+
+// An older page won't save over a later version. So one that's still open says that it can't save,
+// and doesn't start a second book that would never be read.
+const moved_away = `{"stet_version":1000}`
+
+// Once the book has moved, its old copy has to go, or it would hold calls that were forgotten.
+task clear_former {
+  restart on @saved.found, @saved.has_failed
+
+  text = Storage.get(:local, account_key)
+  if text == moved_away or Storage.get(:unsent, account_key) is none { return }
+  if @former.is_unreadable and not Storage.set(:local, "{account_key}.unread", text) { return }
+  _ = Storage.set(:local, account_key, moved_away)
+}
 
 pub live has_failed_to_save = @saved.has_failed
 pub live book: PhoneBook = @saved.value.book

@@ -1,5 +1,8 @@
-import test_tabs { BrowserTab, css, open_tab, wait }
-import ./player { connected, play, seconds_bought, uneven_call }
+import test_tabs { BrowserTab, TabStorageArea, css, open_blank_tab, open_tab, wait }
+import ./player {
+  add_caller, bills, cards, choose_caller, connected, play, seconds_bought, uneven_call,
+  who_is_calling,
+}
 
 with test_tabs
 
@@ -97,7 +100,7 @@ type Move = press_soon | press_late | be_cut_off | look_away | hang_up | reload 
 
 // Each saved call's felt and real times.
 fn saved_times(tab: BrowserTab) -> List<List<(Int, Int)>> {
-  account = json.decode_saved<Account>(tab.stored(:local, "account") else `{}`)
+  account = json.decode_saved<Account>(tab.stored(:unsent, "account") else `{}`)
   account.book.chosen().calls
     .map(call => call.readings().map(it => (Int(it.felt_ms), Int(it.real_ms))))
 }
@@ -194,9 +197,88 @@ test "a call is saved unfinished up to its last reading, and whole once it has i
   if is_finished { tab.click("Hang up") }
   tab.reload()
 
-  account = json.decode_saved<Account>(tab.stored(:local, "account") else `{}`)
+  account = json.decode_saved<Account>(tab.stored(:unsent, "account") else `{}`)
   [:billed(call)] = account.book.chosen().calls else panic("one call should have been saved")
   expect account.book.chosen().name == "Me" and call.bill.is_finished == is_finished
   expect call.bill.charges.map(it => it.used_ms)
     == if is_finished { [13_500, 10_000, 0] } else { [13_500, 10_000] }
+}
+
+// A page that kept the book in :local saved this, with two calls of Me's and one of Ann's.
+const saved_in_local = concat([
+  `{"stet_version":2,"book":{"callers":[{"id":0,"name":"Me","calls":[`,
+  `{"billed":{"id":653884383304311,"at":"2027-02-01T09:00:13.500252Z","bill":{"relative":"dot",`,
+  `"charges":[{"turn":{"coin":"silver","activity":"gossip"},"ending":"in_time",`,
+  `"used_ms":13500,"wasted_ms":1500},{"turn":{"coin":"brass","activity":"questions"},`,
+  `"ending":"in_time","used_ms":10000,"wasted_ms":10000}],`,
+  `"right_answers":0,"wrong_answers":0,"is_finished":true}}},`,
+  `{"billed":{"id":496569571063251,"at":"2027-02-02T09:00:32.500252Z","bill":{"relative":"monty",`,
+  `"charges":[{"turn":{"coin":"copper","activity":"silence"},"ending":"in_time",`,
+  `"used_ms":9000,"wasted_ms":1000}],"right_answers":0,"wrong_answers":0,"is_finished":false}}}],`,
+  `"gossip":[["dot",{"not_begun":[0,1,2,4,5],"place":{"story":3,"line":3,"seed":1002068338919},`,
+  `"is_later_round":false}]]},{"id":1,"name":"Ann","calls":[`,
+  `{"billed":{"id":420862061630016,"at":"2027-02-03T09:00:46.750252Z","bill":{"relative":"len",`,
+  `"charges":[{"turn":{"coin":"silver","activity":"questions"},"ending":"in_time",`,
+  `"used_ms":14250,"wasted_ms":750}],"right_answers":0,"wrong_answers":0,"is_finished":true}}}],`,
+  `"gossip":[["len",{"not_begun":[0,1,3,4,5,6],"place":{"story":2,"line":2,"seed":1072414089505},`,
+  `"is_later_round":false}]]}],"chosen_id":1,"next_id":2}}`,
+]).utf8_lossy()
+
+fn opened_on(area: TabStorageArea, text: Str) -> BrowserTab {
+  tab = open_blank_tab()
+  tab.store(area, "account", text)
+  tab.visit("/")
+  tab
+}
+
+fn expect_anns_old_call(tab: BrowserTab) {
+  expect who_is_calling(tab) == "Ann" and cards(tab) == [0, 1, 0]
+  expect bills(tab) == ["Grandpa Len Feb 3, 2027 Well timed 1 of 1"]
+}
+
+test "a book that an older page saved carries over, and what's forgotten of it stays gone" {
+  tab = opened_on(:local, saved_in_local)
+  expect_anns_old_call(tab)
+  choose_caller(tab, "Me")
+  choose_caller(tab, "Ann")
+  expect tab.stored(:unsent, "account") == saved_in_local
+
+  tab.click("See your inner clock so far")
+  tab.click("Forget my calls")
+  tab.click("Forget")
+  tab.reload()
+  expect who_is_calling(tab) == "Ann" and cards(tab) == [0, 0, 0] and bills(tab) == []
+  for area in [TabStorageArea.local, :unsent] {
+    expect tab.stored_keys(area).all(key => not (tab.stored(area, key) else "").contains("14250"))
+  }
+
+  choose_caller(tab, "Me")
+  expect cards(tab) == [2, 0, 0]
+    and bills(tab) == [
+      "Uncle Monty Unfinished Feb 2, 2027 Well timed 1 of 1",
+      "Aunt Dot Feb 1, 2027 Well timed 1 of 2",
+    ]
+}
+
+test "an older page's book is left where it is until a change to it has been saved" {
+  tab = opened_on(:local, saved_in_local)
+  expect tab.stored_keys(:unsent) == []
+  tab.set_storage_full(true)
+  add_caller(tab, "Sam")
+  expect tab.stored(:local, "account") == saved_in_local
+  tab.set_storage_full(false)
+  tab.reload()
+  expect_anns_old_call(tab)
+}
+
+test "two tabs that open on an older page's book each keep the other's changes" {
+  tabs = [opened_on(:local, saved_in_local), open_tab("/")]
+  add_caller(tabs[0], "Bo")
+  add_caller(tabs[1], "Cy")
+  for tab in tabs {
+    choose_caller(tab, "Ann")
+    expect_anns_old_call(tab)
+    tab.click("Phone book")
+    expect tab.texts(css(".name")) == ["Me", "Ann", "Bo", "Cy"]
+  }
 }
