@@ -1,5 +1,5 @@
 import test_tabs { BrowserTab, css, wait }
-import ../player { connected, play, seconds_bought }
+import ../player { connected, dialed, play, seconds_bought }
 
 with test_tabs
 
@@ -80,4 +80,14 @@ test "if Hang up has the focus as the last coin drops, Enter does nothing and Sp
   tab.press("enter")
   play(tab, [90])
   expect tab.texts(css(".receipt dl div")).has("Well timed 9 of 9")
+}
+
+test "Tab goes on from the brass button to Mute, and Shift+Tab goes back" {
+  tab = dialed()
+  tab.focus("Drop the coin")
+  tab.press("space")
+  tab.press("tab")
+  expect tab.is_focused("Mute")
+  tab.press("shift+tab")
+  expect tab.is_focused("Drop the next coin")
 }
