@@ -91,3 +91,77 @@ test "Tab goes on from the brass button to Mute, and Shift+Tab goes back" {
   tab.press("shift+tab")
   expect tab.is_focused("Drop the next coin")
 }
+
+// The call's available controls, in the order that they're shown.
+fn controls(tab: BrowserTab) -> List<Text> {
+  var found: List<Text> = ["Mute"]
+  if tab.is_enabled("Hang up") { found.push("Hang up") }
+  for place in 1..=tab.count(css(".replies button")) {
+    found.push(css(".replies button:nth-of-type({place})"))
+  }
+
+  found + [css(".drop")]
+}
+
+// Presses Tab ten times and Shift+Tab ten times. Each press but the first has to go to the next
+// control round.
+fn expect_to_go_round(tab: BrowserTab, is_back_first: Bool) {
+  ring = controls(tab)
+  var last: Int? = none
+  for is_back in List.filled(10, is_back_first) + List.filled(10, not is_back_first) {
+    tab.press(if is_back { "shift+tab" } else { "tab" })
+    at = ring.find_where(control => tab.is_focused(control))
+    expect at is not none and tab.count(css(".operator")) == 0
+    if last is some(was) {
+      expect at == (was + if is_back { -1 } else { 1 }).floor_mod(ring.size)
+    }
+
+    last = at
+  }
+}
+
+type Start = as_dropped | on_hang_up | on_the_heading | on_the_coins_worth | on_a_given_reply
+
+test "wherever the focus starts, Tab and Shift+Tab go round the controls, and void nothing" {
+  set_time_limit(120s)
+  (coins_before, start) = (each(1, 8), each(Start.all))
+  tab = connected()
+  play(tab, List.filled(coins_before - 1, 90))
+  if start == :on_hang_up { tab.focus("Hang up") }
+  play(tab, [90])
+
+  // The second coin and the last are both questions, which have replies.
+  wait(6s)
+  expect tab.count(css(".replies button")) >= 2
+  match start {
+    :as_dropped | :on_hang_up => {}
+    :on_the_heading => tab.click(css("h1"))
+    :on_the_coins_worth => tab.click(css(".worth"))
+    :on_a_given_reply => tab.press_in(css(".replies button:first-of-type"), "enter")
+  }
+
+  expect_to_go_round(tab, each(false, true))
+  wait(900ms * seconds_bought(tab) - 6s)
+  tab.press("space")
+  if coins_before < 8 { tab.click("Hang up") }
+  expect tab.texts(css(".receipt tbody tr"))[coins_before].contains("Questions well timed")
+}
+
+test "going to another tab or window after presses of Tab still voids the coin" {
+  tab = connected()
+  expect_to_go_round(tab, false)
+  if each(false, true) { tab.fire_event(css("body"), "blur") } else { tab.hide() }
+  expect tab.is_visible("That coin is void.")
+}
+
+test "while no coin runs, Tab and Shift+Tab can leave the page" {
+  tab = dialed()
+  if each(false, true) {
+    tab.press("space")
+    wait(30s)
+  }
+
+  (end, key) = each(("Mute", "shift+tab"), (css(".guesses :last-child, .drop:enabled"), "tab"))
+  tab.press_in(end, key)
+  expect tab.count(css("button:focus")) == 0
+}
