@@ -15,6 +15,9 @@ and **3** pick replies. A call takes about two minutes.
 Space drops a coin even when "Mute" or "Hang up" has the focus, and **Enter** works those two. While
 the line is dead no coin can drop, and Space works whichever button has the focus.
 
+While a coin runs, **Tab** and **Shift+Tab** go round the call's available controls, from the last to
+the first and back, and void nothing. At any other time they can leave the page as usual.
+
 It's written in Stet, whose pages are experimental. It has been tried only in Chromium.
 
 ## How it measures you
@@ -132,8 +135,11 @@ warning (see REVIEWS.md).
 - Proved: once the meter is told, the coin is void and all wasted, and a spare is given. A void coin
   never becomes a reading.
 - Only tested: that the meter is told when the tab is hidden, the page is left or the window loses
-  the focus. A test's browser can't lose the focus, so that test uses a fake window.
-- A limit: pressing Tab on the brass button moves the focus out of the page, which voids the coin too.
+  the focus. A page test can't go to another window, so it uses a fake one, and test/window_focus.py
+  has a frame take the focus in Chromium, after presses of Tab.
+- Only tested: that moving among the call's controls voids nothing. Tab and Shift+Tab are tried on an
+  early coin and the last, and after the focused control has gone or been disabled.
+- A limit: a key of the browser's own that takes the focus to its address bar, such as F6, is leaving.
 
 **Nothing on screen can serve as a clock.**
 - Proved: each pause that's chosen for the conversation differs by at least 400 ms from both of the

@@ -33,6 +33,13 @@ view Page() {
       return
     }
 
+    // If the focus left the page, the coin would be void.
+    if call.is_open and event.key == "Tab" and not (event.ctrl or event.alt or event.meta) {
+      event.prevent_default()
+      call_screen.move_focus(is_back: event.shift)
+      return
+    }
+
     // Space is left to the operator's buttons while they show.
     if call.meter.line is :dead(_) { return }
 

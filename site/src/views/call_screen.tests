@@ -147,10 +147,10 @@ test "wherever the focus starts, Tab and Shift+Tab go round the controls, and vo
   expect tab.texts(css(".receipt tbody tr"))[coins_before].contains("Questions well timed")
 }
 
-test "going to another tab or window after presses of Tab still voids the coin" {
+test "going to another tab or page after presses of Tab still voids the coin" {
   tab = connected()
   expect_to_go_round(tab, false)
-  if each(false, true) { tab.fire_event(css("body"), "blur") } else { tab.hide() }
+  if each(false, true) { tab.fire_event(css("body"), "pagehide") } else { tab.hide() }
   expect tab.is_visible("That coin is void.")
 }
 
