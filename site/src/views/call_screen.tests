@@ -1,4 +1,4 @@
-import test_tabs { BrowserTab, css, wait }
+import test_tabs { BrowserTab, css, open_blank_tab, role, wait }
 import ../player { connected, dialed, play, seconds_bought }
 
 with test_tabs
@@ -164,4 +164,31 @@ test "while no coin runs, Tab and Shift+Tab can leave the page" {
   (end, key) = each(("Mute", "shift+tab"), (css(".guesses :last-child, .drop:enabled"), "tab"))
   tab.press_in(end, key)
   expect tab.count(css("button:focus")) == 0
+}
+
+test "on a phone whose storage is full, Mute works without a warning, and costs no coin" {
+  set_time_limit(120s)
+  (width, height) = each((390, 800), (360, 640))
+  tab = open_blank_tab()
+  tab.add_touch_screen()
+  tab.resize(width, height)
+  tab.visit("/")
+  tab.set_storage_full(true)
+  tab.tap("Call Aunt Dot")
+  wait(1s)
+  tab.tap("Drop the coin")
+  tab.tap("Mute")
+  expect tab.attribute("Mute", "aria-pressed") == "true" and not tab.screen().contains("couldn")
+  wait(900ms * seconds_bought(tab))
+  tab.tap("Drop the next coin")
+  tab.tap("Hang up")
+  expect tab.texts(css(".receipt tbody tr"))[0].starts_with("1. Gossip well timed")
+  expect tab.texts(role(:alert))
+    == ["This browser couldn’t save the latest change to the phone book."]
+
+  tab.click("Make another call")
+  tab.hide()
+  tab.show()
+  tab.click("Call Aunt Dot")
+  expect tab.attribute("Mute", "aria-pressed") == "true"
 }
