@@ -1,5 +1,5 @@
-import test_tabs { BrowserTab, css, open_blank_tab, role, wait }
-import ../player { connected, dialed, play, seconds_bought }
+import test_tabs { BrowserTab, css, open_blank_tab, open_tab, role, wait }
+import ../player { add_caller, connected, dialed, play, seconds_bought }
 
 with test_tabs
 
@@ -191,4 +191,43 @@ test "on a phone whose storage is full, Mute works without a warning, and costs 
   tab.show()
   tab.click("Call Aunt Dot")
   expect tab.attribute("Mute", "aria-pressed") == "true"
+}
+
+// Has Stet quote a name that was being typed, in a notice that stays until it's dismissed.
+fn raise_a_notice(tab: BrowserTab) {
+  add_caller(tab, "Ann")
+  tab.click("Phone book")
+  tab.click("Rename Ann")
+  tab.type("New name for Ann", "Annie")
+  other = open_tab("/")
+  for target in ["Phone book", "Remove Ann", "Remove"] { other.click(target) }
+  tab.press("x")
+  tab.click("Close")
+}
+
+// Pointing at a place fails if something else is there.
+fn expect_nothing_covered(tab: BrowserTab) {
+  for target in controls(tab) + [css(".worth strong")] {
+    box = tab.bounding_box(target)
+    for down in [0.2, 0.8] { tab.point_at(target, box.width / 2.0, box.height * down) }
+  }
+}
+
+test "no notice covers a call's controls or the coin's seconds, and none is lost" {
+  set_time_limit(120s)
+  (width, height) = each((390, 800), (360, 640), (568, 320), (1280, 800))
+  tab = open_tab("/")
+  raise_a_notice(tab)
+  expect tab.has_text(css("#notices"), "Annie")
+  tab.resize(width, height)
+  tab.set_storage_full(true)
+  tab.press_in("Call Aunt Dot", "enter")
+  expect_nothing_covered(tab)
+  tab.press("space")
+  tab.click("Mute")
+  play(tab, [90])
+  wait(6s)
+  expect_nothing_covered(tab)
+  tab.click("Hang up")
+  expect tab.has_text(css("#notices"), "Annie")
 }
