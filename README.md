@@ -87,6 +87,10 @@ It's written in Stet, whose pages are experimental. It has been tried only in Ch
   undo the last minute of saves. Clearing the site's data, or closing a private window, erases it all.
 - Whatever an older page saved carries over, and is moved at its next change. From then on an older
   page, such as a tab that was left open, can't read the book, and says that it can't save.
+- With storage full or blocked, calls go on as usual. The bill and the phone book's dialogs say that
+  the browser couldn't save. "Mute" holds for that visit, with no warning.
+- No notice covers a call's controls or the coin's seconds. Any that Stet raises by itself, even one
+  of an error, is hidden while the call's screen shows.
 
 ## Bills
 
@@ -244,6 +248,7 @@ warning (see REVIEWS.md).
 
 Dealing the coins, the conversation, the bill's stamp and headline, and the layout are only tested.
 That includes, from 320 by 260 pixels up, that no control moves or is covered when the line dies.
+It also includes, at four sizes, that a notice covers no control and is still there after the call.
 test/shelf.py, which needs Python 3, reads screenshots of one call's nine shelves at 1280 by 800. It
 checks that the coins are solid, that their numbers have a contrast of 4.5 or more, and that the
 first is at least 1.7 times as bright as any other.

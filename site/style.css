@@ -29,6 +29,9 @@ body {
 :focus-visible { outline: 2px solid var(--lamp); outline-offset: 2px }
 [tabindex="-1"]:focus-visible { outline: none }
 
+/* Stet shows its notices at the foot of the window, over the coin's button. They can wait. */
+body:has(.call) #notices { display: none !important }
+
 dialog { overflow-wrap: break-word; background: var(--dusk) }
 
 kbd { border: 1px solid; font: 0.75rem var(--typed); color: inherit; background: none; opacity: 0.75 }

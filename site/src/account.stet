@@ -26,7 +26,7 @@ const account_key = "account"
 // comes back a moment later if there was a crash.
 live former = storage.slot(account_key, Account { book: PhoneBook() })
 
-// Stet's notice of a failed save would cover the coin's button, so SaveWarning takes its place.
+// SaveWarning takes the place of Stet's notice of a failed save.
 live saved = storage.slot(account_key, @former.value, area: :unsent, shows_notice: false)
 
 // An older page won't save over a later version. So one that's still open says that it can't save,

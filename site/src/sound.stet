@@ -2,7 +2,8 @@
 import browser
 import storage
 
-live mute_setting = storage.slot("is_muted", false)
+// If this can't be saved it still holds for the visit, which needs no warning.
+live mute_setting = storage.slot("is_muted", false, shows_notice: false)
 pub live is_muted = @mute_setting.value
 
 // A browser allows sound only after a click or a key press, so this is made for the first coin.

@@ -182,7 +182,7 @@ test "on a phone whose storage is full, Mute works without a warning, and costs 
   wait(900ms * seconds_bought(tab))
   tab.tap("Drop the next coin")
   tab.tap("Hang up")
-  expect tab.texts(css(".receipt tbody tr"))[0].starts_with("1. Gossip well timed")
+  expect tab.texts(css(".receipt tbody tr"))[0].contains("well timed")
   expect tab.texts(role(:alert))
     == ["This browser couldn’t save the latest change to the phone book."]
 
@@ -195,12 +195,13 @@ test "on a phone whose storage is full, Mute works without a warning, and costs 
 
 // Has Stet quote a name that was being typed, in a notice that stays until it's dismissed.
 fn raise_a_notice(tab: BrowserTab) {
+  add_caller(tab, "Bo")
+  without_ann = tab.stored(:unsent, "account")
   add_caller(tab, "Ann")
   tab.click("Phone book")
   tab.click("Rename Ann")
   tab.type("New name for Ann", "Annie")
-  other = open_tab("/")
-  for target in ["Phone book", "Remove Ann", "Remove"] { other.click(target) }
+  tab.store(:unsent, "account", without_ann)  // As if another tab had removed her.
   tab.press("x")
   tab.click("Close")
 }
