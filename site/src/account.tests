@@ -282,3 +282,19 @@ test "two tabs that open on an older page's book each keep the other's changes" 
     expect tab.texts(css(".name")) == ["Me", "Ann", "Bo", "Cy"]
   }
 }
+
+const fresh_start = "The saved phone book couldn't be read, so this is a new one."
+
+test "a book that's cut short is said to be unreadable, until a new one is saved" {
+  damaged = saved_in_local.first_bytes(saved_in_local.size - 3)
+  area = each(TabStorageArea.local, :unsent)
+  tab = opened_on(area, damaged)
+  expect tab.is_visible(fresh_start) and who_is_calling(tab) == "Me"
+  tab.reload()
+  expect tab.is_visible(fresh_start)
+  add_caller(tab, "Ann")
+  expect not tab.is_visible(fresh_start)
+  tab.reload()
+  expect not tab.is_visible(fresh_start) and who_is_calling(tab) == "Ann"
+  expect tab.stored(area, "account.unread") == damaged
+}
