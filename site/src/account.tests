@@ -1,6 +1,6 @@
-import test_tabs { BrowserTab, TabStorageArea, css, open_blank_tab, open_tab, wait }
+import test_tabs { BrowserTab, TabStorageArea, css, open_tab, wait }
 import ./player {
-  add_caller, bills, cards, choose_caller, connected, play, seconds_bought, uneven_call,
+  add_caller, bills, cards, choose_caller, connected, play, ring, seconds_bought, uneven_call,
   who_is_calling,
 }
 
@@ -225,9 +225,9 @@ const saved_in_local = concat([
 ]).utf8_lossy()
 
 fn opened_on(area: TabStorageArea, text: Str) -> BrowserTab {
-  tab = open_blank_tab()
-  tab.store(area, "account", text)
-  tab.visit("/")
+  tab = open_tab("/")
+  tab.store(area, "account", text, is_heard: false)
+  tab.reload()
   tab
 }
 
@@ -297,4 +297,51 @@ test "a book that's cut short is said to be unreadable, until a new one is saved
   tab.reload()
   expect not tab.is_visible(fresh_start) and who_is_calling(tab) == "Ann"
   expect tab.stored(area, "account.unread") == damaged
+}
+
+// Text that's cut off at any point, isn't a book, or breaks one of the book's rules.
+fn damaged_books() -> List<Text> {
+  List.filled_by(12, part => Text(saved_in_local.first_bytes(part * saved_in_local.size / 12))) + [
+    "null",
+    "[]",
+    saved_in_local.replace(`"chosen_id":1`, `"chosen_id":7`),
+    saved_in_local.replace(`"wasted_ms":750`, `"wasted_ms":751`),
+    saved_in_local.replace(`"monty"`, `"minty"`),
+    saved_in_local.replace("stet_version", "stet_versiom"),
+    `{"calls":[[{"activity":"gossip","felt_ms":5,"real_ms":0}]]}`,
+  ]
+}
+
+test "however a book is damaged, the page says so until a save works, and sets the text aside" {
+  set_time_limit(120s)
+  (area, damaged) = (each(TabStorageArea.local, :unsent), each(damaged_books()))
+  tab = opened_on(area, damaged)
+  expect tab.is_visible(fresh_start)
+  tab.set_storage_full(true)
+  add_caller(tab, "Ann")
+  expect tab.is_visible(fresh_start) and tab.stored(area, "account") == damaged
+
+  tab.set_storage_full(false)
+  ring(tab)
+  play(tab, [90])
+  tab.click("Hang up")
+  tab.click("Make another call")
+  expect not tab.is_visible(fresh_start) and bills(tab).size == 1
+  expect tab.stored(area, "account.unread") == damaged
+}
+
+test "a browser with nothing saved, or a book that can be read, isn't told of a damaged one" {
+  tab = match each(0..4) {
+    0 => open_tab("/")
+    1 => opened_on(:local, `{"calls":[]}`)
+    2 => opened_on(:local, saved_in_local)
+    else => opened_on(:unsent, saved_in_local)
+  }
+
+  expect not tab.is_visible(fresh_start)
+  tab.set_storage_full(each(false, true))
+  add_caller(tab, "Sam")
+  expect not tab.is_visible(fresh_start)
+  tab.reload()
+  expect not tab.is_visible(fresh_start)
 }
