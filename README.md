@@ -87,6 +87,10 @@ It's written in Stet, whose pages are experimental. It has been tried only in Ch
   undo the last minute of saves. Clearing the site's data, or closing a private window, erases it all.
 - Whatever an older page saved carries over, and is moved at its next change. From then on an older
   page, such as a tab that was left open, can't read the book, and says that it can't save.
+- If what was saved can't be read, the page starts afresh, and the first screen says "The saved phone
+  book couldn't be read, so this is a new one." until the new book is first saved. The damaged text
+  is then set aside under "account.unread", and isn't repaired.
+- A limit: damage that leaves a valid book, such as a changed letter in a name, isn't noticed.
 - With storage full or blocked, calls go on as usual. The bill and the phone book's dialogs say that
   the browser couldn't save. "Mute" holds for that visit, with no warning.
 - No notice covers a call's controls or the coin's seconds. Any that Stet raises by itself, even one
@@ -124,8 +128,7 @@ measured coin's felt time and real time.
 
 The proofs cover the rules, and not the page around them. So for every rule below, it's only tested
 that the page passes on the right times and answers, shows the right figures, and saves and reloads
-the phone book. No proof says that a save lasts, and a damaged phone book opens as a new one, with no
-warning (see REVIEWS.md).
+the phone book. No proof says that a save lasts.
 
 **Paid time is used or wasted, in whole milliseconds.**
 - Proved: each coin's used and wasted time add up to what it bought, and so do a bill's totals. Each
@@ -212,6 +215,8 @@ warning (see REVIEWS.md).
 - Only tested: test/crash.py kills a real Chromium 2 seconds after each kind of change, and finds the
   change when it opens the page again. Page tests check that an older page's book carries over, stays
   put until a save has worked, and keeps nothing that's been forgotten.
+- Only tested: that a book that's cut off, isn't a book or breaks a rule is reported until a save
+  works, and is set aside, and that a sound book or a new browser never is.
 
 **One caller's calls never change another's readings, bills or stories.**
 - Proved: saving a call or a line of gossip, forgetting and renaming each change one caller alone,

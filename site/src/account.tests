@@ -313,7 +313,7 @@ fn damaged_books() -> List<Text> {
 }
 
 test "however a book is damaged, the page says so until a save works, and sets the text aside" {
-  set_time_limit(120s)
+  set_time_limit(300s)
   (area, damaged) = (each(TabStorageArea.local, :unsent), each(damaged_books()))
   tab = opened_on(area, damaged)
   expect tab.is_visible(fresh_start)

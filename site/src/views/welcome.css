@@ -19,6 +19,8 @@ ol { display: grid; gap: 0.7rem; margin: 0 0 1.8rem; padding-left: 1.4rem; font-
 li::marker { color: var(--lamp); font-weight: 700 }
 b { color: var(--paper) }
 
+.unreadable { margin: 0 0 0.8rem; padding-left: 0.7rem; border-left: 3px solid; color: #f5a79a }
+
 .relatives { display: grid; grid-template-columns: repeat(3, 1fr); gap: 0.7rem; margin-bottom: 1rem }
 .records { --gap: 0.6rem 1.5rem }
 

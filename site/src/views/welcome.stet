@@ -30,6 +30,11 @@ pub view Welcome() {
           " Two minutes later, your bill shows what stretched your time and what shrank it."
         </li>
       </ol>
+      if account.is_unreadable {
+        <p class="unreadable" role="alert">
+          "The saved phone book couldn't be read, so this is a new one."
+        </p>
+      }
       <WhoIsCalling caller={@caller}/>
       <div class="relatives">
         for relative in Relative.all {
