@@ -30,7 +30,7 @@ body {
 [tabindex="-1"]:focus-visible { outline: none }
 
 /* Stet shows its notices at the foot of the window, over the coin's button. They can wait. */
-body:has(.call) #notices { display: none !important }
+.on-a-call ~ #notices { display: none !important }
 
 dialog { overflow-wrap: break-word; background: var(--dusk) }
 

@@ -50,7 +50,7 @@ view Page() {
     }
   }
 
-  <main on.keydown={hear_key(event)}>
+  <main class.on-a-call={call.stage == :calling} on.keydown={hear_key(event)}>
     match call.stage {
       :welcome => <Welcome/>
       :calling => <CallScreen/>
