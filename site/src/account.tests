@@ -345,3 +345,11 @@ test "a browser with nothing saved, or a book that can be read, isn't told of a 
   tab.reload()
   expect not tab.is_visible(fresh_start)
 }
+
+test "what an older page saves carries over, even after this one has saved" {
+  tab = open_tab("/")
+  add_caller(tab, "Sam")
+  tab.store(:local, "account", saved_in_local, is_heard: each(false, true))
+  tab.reload()
+  expect_anns_old_call(tab)
+}
