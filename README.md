@@ -85,14 +85,15 @@ It's written in Stet, whose pages are experimental. It has been tried only in Ch
   first moment is made to the older book, which then stays.
 - A limit: if the browser refuses the second copy (IndexedDB), the page isn't told, and a crash can
   undo the last minute of saves. Clearing the site's data, or closing a private window, erases it all.
-- Whatever an older page saved carries over, and is moved at its next change. From then on an older
-  page, such as a tab that was left open, can't read the book, and says that it can't save.
+- Whatever an older page saved carries over, and a tab that's still open on the last one shares the
+  same book. A limit: its saves get no second copy until this page next saves.
 - If what was saved can't be read, the page starts afresh, and the first screen says "The saved phone
   book couldn't be read, so this is a new one." until the new book is first saved. The damaged text
   is then set aside under "account.unread", and isn't repaired.
 - A limit: damage that leaves a valid book, such as a changed letter in a name, isn't noticed.
 - With storage full or blocked, calls go on as usual. The bill and the phone book's dialogs say that
-  the browser couldn't save. "Mute" holds for that visit, with no warning.
+  the browser couldn't save, even if it's only the second copy that has no room. "Mute" holds for
+  that visit, with no warning.
 - No notice covers a call's controls or the coin's seconds. Any that Stet raises by itself, even one
   of an error, is hidden while the call's screen shows.
 
@@ -213,8 +214,8 @@ the phone book. No proof says that a save lasts.
 
 **What's saved isn't lost without a word, beyond the limits under "Saving".**
 - Only tested: test/crash.py kills a real Chromium 2 seconds after each kind of change, and finds the
-  change when it opens the page again. Page tests check that an older page's book carries over, stays
-  put until a save has worked, and keeps nothing that's been forgotten.
+  change when it opens the page again. Page tests check that an older page's book carries over, even
+  if it's saved after this page's, and that nothing that's been forgotten is kept.
 - Only tested: that a book that's cut off, isn't a book or breaks a rule is reported until a save
   works, and is set aside, and that a sound book or a new browser never is.
 
@@ -266,10 +267,11 @@ The sounds are played in a test, but nothing checks what they sound like.
 In site/src, rules/ has the meter, the bill, the estimates, the rhythm, the phone book, its saved
 calls and the rounds of stories. talk/ generates the conversation, from the stories in talk/stories/.
 Neither has vars or views. call.stet joins them to the clock, window_events.stet listens to the
-window, account.stet saves the phone book, and views/ draws.
+window, account.stet saves the phone book, crash_copy.stet keeps its second copy, and views/ draws.
 
-With eight callers of 20 whole calls, the book takes about 170 KB, and a coin's press with its save
-about 10 ms.
+With eight callers of 20 whole calls, the book and its copy take about 170 KB each, and a coin's
+press with its save about 15 ms. A page from before the phone book can't read it, and says that it
+can't save.
 
 The page uses Stet's look, data table, tabs, dialogs, shortcuts and icons. The operator's card isn't
 a `widgets/dialog`, since that's modal: the coin and "Hang up" have to stay in reach, and a late

@@ -98,3 +98,8 @@ the bug above, I sped up the page's clock or skipped it ahead.
 - **Settings:** a whole call with storage blocked, which says that it couldn't save. Dates in
   Auckland, Honolulu and Riyadh. Forced colors, where a bill can be read but its key loses its
   swatches. Names of 20 wide letters and of 20 family emoji at 320 pixels, and felt minutes of 500 s.
+
+## Since these reviews
+
+Both bugs are fixed, and the owner's answer to each of the three questions is now a rule in README.md.
+The blemish on "Your bills" is still open.

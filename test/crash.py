@@ -61,9 +61,9 @@ def a_finished_bill_outlasts_a_crash(profile):
 
 
 def saved_books(browser):
-    """Each phone book that the browser holds, under whatever key."""
-    texts = browser.run("Object.values(localStorage)")
-    return [json.loads(text)["book"] for text in texts if '"callers"' in text]
+    """Each different phone book that the browser holds, under whatever key."""
+    texts = {it[it.index("{"):] for it in browser.run("Object.values(localStorage)") if '"callers"' in it}
+    return [json.loads(text)["book"] for text in texts]
 
 
 def enter_name(browser, name):
@@ -131,7 +131,7 @@ def each_change_outlasts_a_crash(profile, changes, old_book=None):
     with Browser(profile) as browser:
         browser.visit(ADDRESS + "coin.svg")
         if old_book:
-            text = json.dumps({"stet_version": 2, "book": old_book})
+            text = json.dumps({"stet_version": 2, "book": old_book}, separators=(",", ":"))
             browser.run(f"localStorage.account = {json.dumps(text)}")
         browser.quit()
 
@@ -152,10 +152,13 @@ def each_change_outlasts_a_crash(profile, changes, old_book=None):
 
 
 # As a page saved it before the phone book could outlast a crash.
-OLD_BOOK = {"chosen_id": 1, "next_id": 2, "callers": [
-    {"id": id, "name": name, "gossip": [], "calls": [
-        {"earlier": [{"activity": "gossip", "felt_ms": 10000, "real_ms": 9000}]}]}
-    for id, name in enumerate(["Me", "Ann"])]}
+OLD_CALL = {"earlier": [{"activity": "gossip", "felt_ms": 10000, "real_ms": 9000}]}
+OLD_BOOK = {
+    "callers": [{"id": id, "name": name, "calls": [OLD_CALL], "gossip": []}
+                for id, name in enumerate(["Me", "Ann"])],
+    "chosen_id": 1,
+    "next_id": 2,
+}
 
 for check, *arguments in [
     (a_finished_bill_outlasts_a_crash,),

@@ -1,6 +1,7 @@
 // The phone book, which this browser keeps so that each caller's estimates can firm up.
 import json { Json }
 import storage
+import ./crash_copy
 import ./rules/inner_clock { Reading }
 import ./rules/phone_book { CallerId, PhoneBook }
 import ./rules/rounds { Progress }
@@ -26,37 +27,19 @@ fn read_account(text: Str) -> Account? {
   json.try_decode<Account>(text)
 }
 
-const account_key = "account"
-
-// Older pages kept the book in :local, where a crash can undo a minute of saves. It's read from
-// there until its next change. To copy it as the page opens could overwrite a newer book, which
-// comes back a moment later if there was a crash.
-live former = storage.slot(account_key, Account { book: PhoneBook() }, from_text: read_account)
+const book_key = "account"
 
 // SaveWarning takes the place of Stet's notice of a failed save.
 live saved = storage.slot(
-  account_key,
-  @former.value,
+  book_key,
+  Account { book: PhoneBook() },
   from_text: read_account,
-  area: :unsent,
   shows_notice: false,
 )
 
-// An older page won't save over a later version. So one that's still open says that it can't save,
-// and doesn't start a second book that would never be read.
-const moved_away = `{"stet_version":1000}`
+var has_failed_to_copy = false
 
-// Once the book has moved, its old copy has to go, or it would hold calls that were forgotten.
-task clear_former {
-  restart on @saved.found, @saved.has_failed
-
-  text = Storage.get(:local, account_key)
-  if text == moved_away or Storage.get(:unsent, account_key) is none { return }
-  if @former.is_unreadable and not Storage.set(:local, "{account_key}.unread", text) { return }
-  _ = Storage.set(:local, account_key, moved_away)
-}
-
-pub live has_failed_to_save = @saved.has_failed
+pub live has_failed_to_save = @saved.has_failed or @has_failed_to_copy
 pub live book: PhoneBook = @saved.value.book
 
 // Whether the book is a new one, in place of saved text that couldn't be read.
@@ -65,24 +48,40 @@ pub var is_unreadable = false
 // A change that couldn't be saved counts as `found`, but leaves the damaged text where it was.
 task watch_for_damage {
   run while not @saved.has_failed
-  restart on @saved.is_unreadable, @saved.found is none, @former.is_unreadable
+  restart on @saved.is_unreadable, @saved.found is none
 
-  @is_unreadable = @saved.is_unreadable or (@saved.found is none and @former.is_unreadable)
+  @is_unreadable = @saved.is_unreadable and @saved.found is none
 }
 
-// Each of these changes the newest saved book, so it keeps what other tabs have done.
-pub fn save_call(id: CallerId, call: BilledCall) { @saved.change(it => it.book.record(id, call)) }
+// Changes the newest saved book, so it keeps what other tabs have done.
+fn change<E>(make_change: pure fn(edit Account) fails E) fails E {
+  @saved.change(make_change)
+  if not @saved.has_failed { @has_failed_to_copy = not crash_copy.keep(book_key) }
+}
+
+// The copy may be back before this starts, or come a moment later.
+task recover_from_crash { recover() }
+live comeback = storage.watch(book_key, on.outside_change: recover())
+
+fn recover() {
+  if crash_copy.lost_text(book_key) is some(text) and read_account(text) is some(account) {
+    @saved.set(account)
+    if not @saved.has_failed { crash_copy.note_recovered(book_key) }
+  }
+}
+
+pub fn save_call(id: CallerId, call: BilledCall) { change(it => it.book.record(id, call)) }
 
 pub fn save_gossip(id: CallerId, relative: Relative, progress: Progress) {
-  @saved.change(it => it.book.note_gossip(id, relative, progress))
+  change(it => it.book.note_gossip(id, relative, progress))
 }
 
-pub fn forget(id: CallerId) { @saved.change(it => it.book.forget(id)) }
+pub fn forget(id: CallerId) { change(it => it.book.forget(id)) }
 
-pub fn add(name: Text) { @saved.change(it => it.book.add(name)) }
+pub fn add(name: Text) { change(it => it.book.add(name)) }
 
-pub fn choose(id: CallerId) { @saved.change(it => it.book.choose(id)) }
+pub fn choose(id: CallerId) { change(it => it.book.choose(id)) }
 
-pub fn rename(id: CallerId, name: Text) { @saved.change(it => it.book.rename(id, name)) }
+pub fn rename(id: CallerId, name: Text) { change(it => it.book.rename(id, name)) }
 
-pub fn remove(id: CallerId) { @saved.change(it => it.book.remove(id)) }
+pub fn remove(id: CallerId) { change(it => it.book.remove(id)) }

@@ -1,4 +1,4 @@
-import test_tabs { BrowserTab, TabStorageArea, css, open_tab, wait }
+import test_tabs { BrowserTab, TabStorageArea, css, open_blank_tab, open_tab, wait }
 import ./player {
   add_caller, bills, cards, choose_caller, connected, play, ring, seconds_bought, uneven_call,
   who_is_calling,
@@ -100,7 +100,7 @@ type Move = press_soon | press_late | be_cut_off | look_away | hang_up | reload 
 
 // Each saved call's felt and real times.
 fn saved_times(tab: BrowserTab) -> List<List<(Int, Int)>> {
-  account = json.decode_saved<Account>(tab.stored(:unsent, "account") else `{}`)
+  account = json.decode_saved<Account>(tab.stored(:local, "account") else `{}`)
   account.book.chosen().calls
     .map(call => call.readings().map(it => (Int(it.felt_ms), Int(it.real_ms))))
 }
@@ -197,15 +197,15 @@ test "a call is saved unfinished up to its last reading, and whole once it has i
   if is_finished { tab.click("Hang up") }
   tab.reload()
 
-  account = json.decode_saved<Account>(tab.stored(:unsent, "account") else `{}`)
+  account = json.decode_saved<Account>(tab.stored(:local, "account") else `{}`)
   [:billed(call)] = account.book.chosen().calls else panic("one call should have been saved")
   expect account.book.chosen().name == "Me" and call.bill.is_finished == is_finished
   expect call.bill.charges.map(it => it.used_ms)
     == if is_finished { [13_500, 10_000, 0] } else { [13_500, 10_000] }
 }
 
-// A page that kept the book in :local saved this, with two calls of Me's and one of Ann's.
-const saved_in_local = concat([
+// A page that kept no copy for crashes saved this, with two calls of Me's and one of Ann's.
+const older_book = concat([
   `{"stet_version":2,"book":{"callers":[{"id":0,"name":"Me","calls":[`,
   `{"billed":{"id":653884383304311,"at":"2027-02-01T09:00:13.500252Z","bill":{"relative":"dot",`,
   `"charges":[{"turn":{"coin":"silver","activity":"gossip"},"ending":"in_time",`,
@@ -224,10 +224,10 @@ const saved_in_local = concat([
   `"is_later_round":false}]]}],"chosen_id":1,"next_id":2}}`,
 ]).utf8_lossy()
 
-fn opened_on(area: TabStorageArea, text: Str) -> BrowserTab {
-  tab = open_tab("/")
-  tab.store(area, "account", text, is_heard: false)
-  tab.reload()
+fn opened_on(text: Str) -> BrowserTab {
+  tab = open_blank_tab()
+  tab.store(:local, "account", text)
+  tab.visit("/")
   tab
 }
 
@@ -237,11 +237,11 @@ fn expect_anns_old_call(tab: BrowserTab) {
 }
 
 test "a book that an older page saved carries over, and what's forgotten of it stays gone" {
-  tab = opened_on(:local, saved_in_local)
+  tab = opened_on(older_book)
   expect_anns_old_call(tab)
   choose_caller(tab, "Me")
   choose_caller(tab, "Ann")
-  expect tab.stored(:unsent, "account") == saved_in_local
+  expect tab.stored(:local, "account") == older_book
 
   tab.click("See your inner clock so far")
   tab.click("Forget my calls")
@@ -261,18 +261,20 @@ test "a book that an older page saved carries over, and what's forgotten of it s
 }
 
 test "an older page's book is left where it is until a change to it has been saved" {
-  tab = opened_on(:local, saved_in_local)
+  tab = opened_on(older_book)
+
+  // A copy made now could replace one that's on its way back.
   expect tab.stored_keys(:unsent) == []
   tab.set_storage_full(true)
   add_caller(tab, "Sam")
-  expect tab.stored(:local, "account") == saved_in_local
+  expect tab.stored(:local, "account") == older_book
   tab.set_storage_full(false)
   tab.reload()
   expect_anns_old_call(tab)
 }
 
 test "two tabs that open on an older page's book each keep the other's changes" {
-  tabs = [opened_on(:local, saved_in_local), open_tab("/")]
+  tabs = [opened_on(older_book), open_tab("/")]
   add_caller(tabs[0], "Bo")
   add_caller(tabs[1], "Cy")
   for tab in tabs {
@@ -286,9 +288,8 @@ test "two tabs that open on an older page's book each keep the other's changes" 
 const fresh_start = "The saved phone book couldn't be read, so this is a new one."
 
 test "a book that's cut short is said to be unreadable, until a new one is saved" {
-  damaged = saved_in_local.first_bytes(saved_in_local.size - 3)
-  area = each(TabStorageArea.local, :unsent)
-  tab = opened_on(area, damaged)
+  damaged = older_book.first_bytes(older_book.size - 3)
+  tab = opened_on(damaged)
   expect tab.is_visible(fresh_start) and who_is_calling(tab) == "Me"
   tab.reload()
   expect tab.is_visible(fresh_start)
@@ -296,30 +297,30 @@ test "a book that's cut short is said to be unreadable, until a new one is saved
   expect not tab.is_visible(fresh_start)
   tab.reload()
   expect not tab.is_visible(fresh_start) and who_is_calling(tab) == "Ann"
-  expect tab.stored(area, "account.unread") == damaged
+  expect tab.stored(:local, "account.unread") == damaged
 }
 
 // Text that's cut off at any point, isn't a book, or breaks one of the book's rules.
 fn damaged_books() -> List<Text> {
-  List.filled_by(12, part => Text(saved_in_local.first_bytes(part * saved_in_local.size / 12))) + [
+  List.filled_by(12, part => Text(older_book.first_bytes(part * older_book.size / 12))) + [
     "null",
     "[]",
-    saved_in_local.replace(`"chosen_id":1`, `"chosen_id":7`),
-    saved_in_local.replace(`"wasted_ms":750`, `"wasted_ms":751`),
-    saved_in_local.replace(`"monty"`, `"minty"`),
-    saved_in_local.replace("stet_version", "stet_versiom"),
+    older_book.replace(`"chosen_id":1`, `"chosen_id":7`),
+    older_book.replace(`"wasted_ms":750`, `"wasted_ms":751`),
+    older_book.replace(`"monty"`, `"minty"`),
+    older_book.replace("stet_version", "stet_versiom"),
     `{"calls":[[{"activity":"gossip","felt_ms":5,"real_ms":0}]]}`,
   ]
 }
 
 test "however a book is damaged, the page says so until a save works, and sets the text aside" {
-  set_time_limit(300s)
-  (area, damaged) = (each(TabStorageArea.local, :unsent), each(damaged_books()))
-  tab = opened_on(area, damaged)
+  set_time_limit(120s)
+  damaged = each(damaged_books())
+  tab = opened_on(damaged)
   expect tab.is_visible(fresh_start)
   tab.set_storage_full(true)
   add_caller(tab, "Ann")
-  expect tab.is_visible(fresh_start) and tab.stored(area, "account") == damaged
+  expect tab.is_visible(fresh_start) and tab.stored(:local, "account") == damaged
 
   tab.set_storage_full(false)
   ring(tab)
@@ -327,15 +328,14 @@ test "however a book is damaged, the page says so until a save works, and sets t
   tab.click("Hang up")
   tab.click("Make another call")
   expect not tab.is_visible(fresh_start) and bills(tab).size == 1
-  expect tab.stored(area, "account.unread") == damaged
+  expect tab.stored(:local, "account.unread") == damaged
 }
 
 test "a browser with nothing saved, or a book that can be read, isn't told of a damaged one" {
-  tab = match each(0..4) {
+  tab = match each(0..3) {
     0 => open_tab("/")
-    1 => opened_on(:local, `{"calls":[]}`)
-    2 => opened_on(:local, saved_in_local)
-    else => opened_on(:unsent, saved_in_local)
+    1 => opened_on(`{"calls":[]}`)
+    else => opened_on(older_book)
   }
 
   expect not tab.is_visible(fresh_start)
@@ -349,7 +349,52 @@ test "a browser with nothing saved, or a book that can be read, isn't told of a 
 test "what an older page saves carries over, even after this one has saved" {
   tab = open_tab("/")
   add_caller(tab, "Sam")
-  tab.store(:local, "account", saved_in_local, is_heard: each(false, true))
+  tab.store(:local, "account", older_book, is_heard: each(false, true))
   tab.reload()
   expect_anns_old_call(tab)
+}
+
+// Takes steps, and then undoes their saves as a crash would. Stet puts back just those in :unsent,
+// either before the page has started or after.
+fn crash_after(tab: BrowserTab, steps: fn()) {
+  on_disk = Map.of(tab.stored_keys(:local), key => (key, tab.stored(:local, key)))
+  steps()
+  copies = tab.stored_keys(:unsent).map(key => (key, tab.stored(:unsent, key)))
+  for key in tab.stored_keys(:local) {
+    tab.store(:local, key, on_disk.get(key) else none, is_heard: false)
+  }
+
+  is_late = each(false, true)
+  if is_late {
+    for (key, _) in copies { tab.store(:unsent, key, none, is_heard: false) }
+  }
+
+  tab.reload()
+  if is_late {
+    for (key, text) in copies { tab.store(:unsent, key, text) }
+  }
+}
+
+test "a change comes back after a crash, and so does one after that" {
+  tab = opened_on(older_book)
+  crash_after(tab, () => {
+    for name in ["Bo", "Cy"] { add_caller(tab, name) }
+  })
+
+  expect who_is_calling(tab) == "Cy"
+  crash_after(tab, () => choose_caller(tab, "Ann"))
+  expect_anns_old_call(tab)
+}
+
+test "a damaged book is still set aside if a crash undoes the new one's first save" {
+  tab = opened_on("\{")
+  crash_after(tab, () => add_caller(tab, "Ann"))
+  expect who_is_calling(tab) == "Ann" and not tab.is_visible(fresh_start)
+  expect tab.stored(:local, "account.unread") == "\{"
+}
+
+test "a page that still has its book doesn't call it a new one when the saved text is damaged" {
+  tab = opened_on(older_book)
+  tab.store(:local, "account", "\{")
+  expect who_is_calling(tab) == "Ann" and not tab.is_visible(fresh_start)
 }

@@ -196,12 +196,12 @@ test "on a phone whose storage is full, Mute works without a warning, and costs 
 // Has Stet quote a name that was being typed, in a notice that stays until it's dismissed.
 fn raise_a_notice(tab: BrowserTab) {
   add_caller(tab, "Bo")
-  without_ann = tab.stored(:unsent, "account")
+  without_ann = tab.stored(:local, "account")
   add_caller(tab, "Ann")
   tab.click("Phone book")
   tab.click("Rename Ann")
   tab.type("New name for Ann", "Annie")
-  tab.store(:unsent, "account", without_ann)  // As if another tab had removed her.
+  tab.store(:local, "account", without_ann)  // As if another tab had removed her.
   tab.press("x")
   tab.click("Close")
 }

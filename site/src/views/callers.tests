@@ -32,7 +32,7 @@ test "a refused name says why and changes nothing, and a renamed caller keeps th
   play(tab, [90; 9])
   tab.click("Make another call")
   tab.click("Phone book")
-  before = tab.stored(:unsent, "account")
+  before = tab.stored(:local, "account")
   for (name, why) in [
     ("sam", "There’s already a caller named “Sam”."),
     ("   ", "A name needs at least one character that isn’t a space."),
@@ -47,7 +47,7 @@ test "a refused name says why and changes nothing, and a renamed caller keeps th
   tab.type("New name for Sam", "ME")
   tab.click("Save")
   expect tab.texts(role(:alert)) == ["There’s already a caller named “Me”."]
-  expect tab.stored(:unsent, "account") == before
+  expect tab.stored(:local, "account") == before
 
   tab.type("New name for Sam", "SAM")
   tab.click("Save")
@@ -80,7 +80,7 @@ test "a caller is removed only after a yes, and then the earliest one left is ch
   tab.click("Remove Me")
   tab.click("Remove")
   expect who_is_calling(tab) == "Ed"
-  expect not (tab.stored(:unsent, "account") else "").contains("used_ms")
+  expect not (tab.stored(:local, "account") else "").contains("used_ms")
   tab.click("Remove Ed")
   tab.click("Remove")
   expect names(tab) == ["Bo", "Cy", "Di"] and who_is_calling(tab) == "Bo"

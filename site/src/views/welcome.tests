@@ -13,7 +13,7 @@ fn last_line(tab: BrowserTab) -> Text { tab.texts(css(".transcript p")).last() e
 
 // The chosen caller's broken-off story, as it's told with the names and details that were saved.
 fn broken_off(tab: BrowserTab) -> Story {
-  saved = json.parse(tab.stored(:unsent, "account") else "").at("book").decode<PhoneBook>()
+  saved = json.parse(tab.stored(:local, "account") else "").at("book").decode<PhoneBook>()
   place = saved.chosen().progress(:dot).broken_off() else panic("no story is broken off")
   gossip.story(:dot, place.story, place.seed)
 }
