@@ -214,7 +214,8 @@ the phone book. No proof says that a save lasts.
 
 **What's saved isn't lost without a word, beyond the limits under "Saving".**
 - Only tested: test/crash.py kills a real Chromium 2 seconds after each kind of change, and finds the
-  change when it opens the page again. Page tests check that an older page's book carries over, even
+  change when it opens the page again. It also checks the warning when the copy has no room.
+  Page tests check that an older page's book carries over, even
   if it's saved after this page's, and that nothing that's been forgotten is kept.
 - Only tested: that a book that's cut off, isn't a book or breaks a rule is reported until a save
   works, and is set aside, and that a sound book or a new browser never is.

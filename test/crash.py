@@ -151,6 +151,21 @@ def each_change_outlasts_a_crash(profile, changes, old_book=None):
                 book, lost = changed, f"A crash took back {change.__name__}."
 
 
+def a_save_with_no_room_for_its_copy_is_reported(profile):
+    with Browser(profile) as browser:
+        open_page(browser)
+        add(browser)
+        browser.wait_for("localStorage.account")
+        browser.run("""for (let size = 1 << 22; size > 0; size >>= 1) {
+            try { localStorage.filler = (localStorage.filler ?? "") + "x".repeat(size) } catch {}
+        }""")
+        # Another caller takes about 45 characters in the book, and as many in its copy.
+        browser.run("localStorage.filler = localStorage.filler.slice(65)")
+        enter_name(browser, "Bo")
+        browser.wait_for("document.querySelector('dialog [role=alert]')?.innerText.includes('couldn')")
+        assert '"Bo"' in browser.run("localStorage.account")
+
+
 # As a page saved it before the phone book could outlast a crash.
 OLD_CALL = {"earlier": [{"activity": "gossip", "felt_ms": 10000, "real_ms": 9000}]}
 OLD_BOOK = {
@@ -164,6 +179,7 @@ for check, *arguments in [
     (a_finished_bill_outlasts_a_crash,),
     (each_change_outlasts_a_crash, [add, make_a_reading, hear_gossip, choose, rename, remove]),
     (each_change_outlasts_a_crash, [forget], OLD_BOOK),
+    (a_save_with_no_room_for_its_copy_is_reported,),
 ]:
     with tempfile.TemporaryDirectory(ignore_cleanup_errors=True) as folder:
         check(folder, *arguments)
