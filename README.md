@@ -85,8 +85,8 @@ It's written in Stet, whose pages are experimental. It has been tried only in Ch
   first moment is made to the older book, which then stays.
 - A limit: if the browser refuses the second copy (IndexedDB), the page isn't told, and a crash can
   undo the last minute of saves. Clearing the site's data, or closing a private window, erases it all.
-- Whatever an older page saved carries over, and a tab that's still open on the last one shares the
-  same book. A limit: its saves get no second copy until this page next saves.
+- Whatever an older page saved carries over, and a tab that's still open on a page from before the
+  second copy shares the same book. A limit: its saves get no copy until this page next saves.
 - If what was saved can't be read, the page starts afresh, and the first screen says "The saved phone
   book couldn't be read, so this is a new one." until the new book is first saved. The damaged text
   is then set aside under "account.unread", and isn't repaired.
@@ -214,9 +214,9 @@ the phone book. No proof says that a save lasts.
 
 **What's saved isn't lost without a word, beyond the limits under "Saving".**
 - Only tested: test/crash.py kills a real Chromium 2 seconds after each kind of change, and finds the
-  change when it opens the page again. It also checks the warning when the copy has no room.
-  Page tests check that an older page's book carries over, even
-  if it's saved after this page's, and that nothing that's been forgotten is kept.
+  change when it opens the page again. It also checks the warning when the copy has no room. Page
+  tests check that an older page's book carries over, even if it's saved after this page's, and that
+  forgotten calls are gone from the copy too.
 - Only tested: that a book that's cut off, isn't a book or breaks a rule is reported until a save
   works, and is set aside, and that a sound book or a new browser never is.
 
