@@ -93,8 +93,8 @@ class Browser:
         return [" ".join(text.split()) for text in found]
 
     def click(self, label):
-        """Clicks the last button whose label begins with this, once there is one."""
+        """Clicks the last button whose label begins with this, once there is one, and lets the page draw."""
         button = f"""[...document.querySelectorAll("button:enabled")].findLast(it =>
             (it.ariaLabel ?? it.innerText).trim().startsWith({json.dumps(label)}))"""
         self.wait_for(button)
-        self.run(f"{button}.click()")
+        self.run(f"{button}.click(); new Promise(requestAnimationFrame)")
