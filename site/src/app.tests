@@ -145,3 +145,14 @@ test "a click on the shelf drops the coin that was clicked, or none" {
     wait(2s)
   }
 }
+
+test "muting the sound in one tab mutes it in another" {
+  tabs = [open_tab("/"), open_tab("/")]
+  for tab in tabs {
+    tab.click("Call Aunt Dot")
+    expect tab.attribute("Mute", "aria-pressed") == "false"
+  }
+
+  tabs[0].click("Mute")
+  for tab in tabs { expect tab.attribute("Mute", "aria-pressed") == "true" }
+}

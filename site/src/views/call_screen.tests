@@ -232,3 +232,18 @@ test "no notice covers a call's controls or the coin's seconds, and none is lost
   tab.click("Hang up")
   expect tab.has_text(css("#notices"), "Annie")
 }
+
+test "a held Tab goes on round the controls, and voids nothing" {
+  tab = connected()
+  expect tab.count(css(".replies button")) == 0
+  tab.focus("Mute")
+  tab.key_down("tab")
+  expect tab.is_focused("Hang up")
+  for control in ["Drop the next coin", "Mute"] {
+    tab.key_repeat("tab")
+    expect tab.is_focused(control)
+  }
+
+  tab.key_up("tab")
+  expect tab.is_visible("8 coins left") and tab.count(css(".operator")) == 0
+}

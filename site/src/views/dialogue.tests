@@ -108,3 +108,12 @@ test "the gaps between the lines on screen have many lengths, and none is common
     expect 4 * gaps.count(other => (other - gap).abs() <= 1) <= gaps.size
   }
 }
+
+test "a number that no reply has says nothing, and leaves the replies showing" {
+  tab = connected()
+  offered = wait_for_replies(tab)
+  before = lines(tab)
+  expect offered.size == 2
+  tab.press("3")
+  expect lines(tab) == before and tab.texts(css(".replies span")) == offered
+}

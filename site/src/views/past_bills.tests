@@ -1,8 +1,9 @@
-import test_tabs { BrowserTab, css, open_blank_tab, open_tab, wait }
+import test_tabs { BrowserTab, becomes_true, css, open_blank_tab, open_tab, wait }
 import ../player {
   add_caller, bills, choose_caller, connected, costliest_rows, dialed, play, play_by_talk, pooled,
   ring, seconds_bought,
 }
+import ../talk/relatives { Relative }
 
 with test_tabs
 
@@ -315,4 +316,111 @@ test "a caller with no calls is told how to get a bill" {
   tab = open_tab("/")
   tab.click("Your bills")
   expect tab.has_text(css("dialog"), "No bills yet.")
+}
+
+test "a bill is stamped by how most of its coins were timed, and keeps its stamp" {
+  tab = connected()
+  expected = each("Itchy fingers", "Carried away", "Only human", "Wrong number?")
+  match expected {
+    "Itchy fingers" => play(tab, [50; 9])
+    "Carried away" => for _ in 0..9 {
+      wait(1s * seconds_bought(tab))
+      tab.click("None")
+      tab.press("space")
+    }
+    "Only human" => {
+      play(tab, [90, 90, 90, 90, 50, 50, 50, 50])
+      wait(1s * seconds_bought(tab))
+      tab.click("None")
+    }
+    else => {
+      play(tab, [90, 90])
+      tab.click("Hang up")
+    }
+  }
+
+  expect tab.texts(css(".stamp")) == [expected]
+  reopen_newest(tab)
+  expect tab.texts(css(".stamp")) == [expected]
+}
+
+test "an unfinished bill leaves out the answers since its last reading, which its end brings in" {
+  tab = connected()
+  play(tab, [90])
+  var right = 0, wrong = 0
+  while right + wrong == 0 {
+    expect becomes_true(9s, () => tab.count(css(".replies button")) > 0)
+    tab.press("1")
+    expect becomes_true(9s, () => tab.count(css(".from-caller:last-child")) == 0)
+    verdict = tab.texts(css(".transcript p")).last() else ""
+    if Relative.dot.manner().praise.has(verdict) { right += 1 }
+    if verdict.contains("You mean") { wrong += 1 }
+  }
+
+  other = open_tab("/")
+  other.click("Your bills")
+  open_bill(other, 1)
+  expect other.texts(css(".receipt tbody tr"))
+    == ["1. Gossip well timed 15.000 1.500 13.500 15.000"]
+  expect not other.has_text(css(".receipt"), "Right answers")
+
+  tab.click("Hang up")
+  reopen_newest(other)
+  for each_tab in [tab, other] {
+    expect each_tab.texts(css(".summary b")) == ["1. Gossip", "2. Questions"]
+    expect each_tab.texts(css(".receipt dl div")).last()
+      == "Right answers {right} of {right + wrong}"
+  }
+}
+
+test "a reload while the operator asks about the last coin leaves a bill of the other eight" {
+  tab = connected()
+  play(tab, [90; 8])
+  wait(1s * seconds_bought(tab))
+  expect tab.is_visible("The line has gone dead.")
+  reopen_newest(tab)
+  expect tab.texts(css(".calls tbody tr")) == ["Aunt Dot Unfinished {today} Well timed 8 of 8"]
+  expect tab.count(css(".receipt tbody tr")) == 8 and tab.is_visible("It’s too soon to compare.")
+}
+
+test "a reopened bill of two pages has all its lines, and the totals of them all" {
+  tab = connected()
+  for _ in 0..27 {
+    tab.hide()
+    tab.show()
+    tab.press("space")
+  }
+
+  play(tab, [90; 9])
+  reopen_newest(tab)
+  expect tab.count(css(".receipt tbody tr")) == 25
+  tab.click("Next page")
+  expect tab.count(css(".receipt tbody tr")) == 11
+  for row in ["Wasted 418.500 s", "Total paid 540.000 s", "Well timed 9 of 9"] {
+    expect tab.texts(css(".receipt dl div")).has(row)
+  }
+}
+
+// The page saved this before there was a phone book, for a call of three readings.
+const saved_before_phone_book = concat([
+  `{"calls":[[{"activity":"gossip","felt_ms":15000,"real_ms":13500},`,
+  `{"activity":"questions","felt_ms":20000,"real_ms":16000},`,
+  `{"activity":"silence","felt_ms":10000,"real_ms":6000}]]}`,
+]).utf8_lossy()
+
+test "a call from before the phone book is listed, but has no part in the chart" {
+  tab = open_blank_tab()
+  tab.store(:local, "account", saved_before_phone_book)
+  tab.visit("/")
+  ring(tab)
+  play(tab, [90])
+  tab.click("Hang up")
+  tab.click("Your bills")
+  expect tab.count(css(".calls tbody tr")) == 2 and tab.count(css(".shares")) == 0
+
+  ring(tab)
+  play(tab, [90, 50])
+  tab.click("Hang up")
+  tab.click("Your bills")
+  expect tab.count(css(".calls tbody tr")) == 3 and tab.texts(css(".shares g")) == ["100%", "50%"]
 }

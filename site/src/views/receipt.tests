@@ -285,3 +285,19 @@ test "with the ninth coin void, no talk is named unless its spare is played" {
     expect tab.count(css(".receipt tbody tr")) == 9 and costliest_rows(tab) == []
   }
 }
+
+test "one millisecond decides whether a coin is well timed, and whether a second press counts" {
+  tab = connected()
+  for pause in [12_750ms, 16_999ms, 999ms, 1ms] {
+    wait(pause)
+    tab.press("space")
+  }
+
+  tab.click("Hang up")
+  expect tab.texts(css(".receipt tbody tr")) == [
+    "1. Gossip well timed 15.000 2.250 12.750 15.000",
+    "2. Questions early 20.000 3.001 16.999 20.000",
+    "3. Silence early 10.000 9.000 1.000 10.000",
+    "4. Gossip hung up 20.000 20.000 0.000 –",
+  ]
+}
