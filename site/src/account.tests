@@ -398,3 +398,27 @@ test "a page that still has its book doesn't call it a new one when the saved te
   tab.store(:local, "account", "\{")
   expect who_is_calling(tab) == "Ann" and not tab.is_visible(fresh_start)
 }
+
+// Other pages read and write these too, so neither the keys nor the form of their texts can change.
+test "a save writes the book, its count and its copy under their own keys, and nothing else" {
+  tab = open_tab("/")
+  add_caller(tab, "Sam")
+  text = `{"stet_version":2,"book":{"callers":[{"id":0,"name":"Me","calls":[],"gossip":[]},`
+    + `{"id":1,"name":"Sam","calls":[],"gossip":[]}],"chosen_id":1,"next_id":2}}`
+  expect tab.stored_keys(:local) == ["account", "account.saves"]
+  expect tab.stored_keys(:unsent) == ["account.copy"]
+  expect tab.stored(:local, "account") == text and tab.stored(:local, "account.saves") == "1"
+  expect tab.stored(:unsent, "account.copy") == "1 {text}"
+}
+
+test "a damaged book is still reported if there's no room to put back its copy" {
+  tab = opened_on("\{")
+  tab.store(:unsent, "account.copy", "1 {older_book}", is_heard: false)
+  tab.set_storage_full(true)
+  tab.reload()
+  expect tab.is_visible(fresh_start)
+  tab.set_storage_full(false)
+  tab.reload()
+  expect not tab.is_visible(fresh_start)
+  expect_anns_old_call(tab)
+}

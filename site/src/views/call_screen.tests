@@ -247,3 +247,30 @@ test "a held Tab goes on round the controls, and voids nothing" {
   tab.key_up("tab")
   expect tab.is_visible("8 coins left") and tab.count(css(".operator")) == 0
 }
+
+test "Tab with Ctrl or Alt is left to the browser, even while a coin runs" {
+  tab = connected()
+  tab.focus("Drop the next coin")
+  tab.press(each("ctrl+tab", "alt+tab"))
+  expect not tab.is_focused("Mute")
+}
+
+test "on a dead line Space works the button that has the focus, and a held key works none" {
+  tab = connected()
+  tab.key_down("enter")
+  wait(1s * seconds_bought(tab))
+  tab.focus("None")
+  tab.key_repeat("enter")
+  tab.key_up("enter")
+  expect tab.is_visible("The line has gone dead.")
+  tab.press("space")
+  expect tab.is_visible("I’m holding the line.") and tab.is_visible("8 coins left")
+}
+
+test "before a call and after it, Space works the button that has the focus" {
+  tab = connected()
+  tab.click("Hang up")
+  tab.press_in("Make another call", "space")
+  tab.press_in("Call Uncle Monty", "space")
+  expect tab.texts(css("h1")) == ["Uncle Monty"] and tab.is_visible("9 coins left")
+}
