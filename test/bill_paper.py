@@ -5,7 +5,8 @@ import sys
 from screenshots import read_png, run_steps
 
 # Points at the third line of a new bill and of a reopened one, and gives the boxes of both.
-STEPS = """tab = connected(); play_by_talk(tab, gossip: 90, questions: 80, silence: 60);
+STEPS = """tab = open_tab("/"); start_call(tab);
+play_by_talk(tab, gossip: 90, questions: 80, silence: 60);
 tab.resize(1280, 800); line = css(".receipt tbody tr:nth-child(3)");
 ["new", "reopened"].map(bill => {
   if bill == "reopened" { tab.reload(); tab.click("Your bills"); tab.click("Aunt Dot") };

@@ -7,7 +7,8 @@ import sys
 from screenshots import read_png, run_steps
 
 # Takes a picture before each coin drops, and gives the boxes of the coins and of their numbers.
-STEPS = """tab = dialed(); tab.resize(1280, 800); List.filled_by(9, dropped => {
+STEPS = """tab = open_tab("/"); dial(tab); tab.resize(1280, 800);
+List.filled_by(9, dropped => {
   if dropped > 0 { tab.press("space"); wait(1s) };
   tab.screenshot("shelf-{dropped}");
   [".purse > g", ".purse text"].map(part =>

@@ -1,23 +1,18 @@
 import test_tabs { BrowserTab, TabStorageArea, css, open_blank_tab, open_tab, wait }
 import ./player {
-  add_caller, bills, cards, choose_caller, connected, play, ring, seconds_bought, uneven_call,
-  who_is_calling,
+  add_caller, bills, cards, choose_caller, dial, play_coins, seconds_bought, start_call,
+  uneven_call, who_is_calling,
 }
 
 with test_tabs
 
-fn short_call(tab: BrowserTab, percents: [Int]) {
-  tab.click("Make another call")
-  tab.click("Call Uncle Monty")
-  tab.press("space")
-  play(tab, percents)
-  tab.click("Hang up")
-}
-
 test "calls are pooled, while each bill stands alone" {
-  tab = connected()
-  play(tab, uneven_call)
-  short_call(tab, [50, 50, 50])
+  tab = open_tab("/")
+  start_call(tab)
+  play_coins(tab, uneven_call)
+  start_call(tab, "Uncle Monty")
+  play_coins(tab, [50, 50, 50])
+  tab.click("Hang up")
   expect tab.count(css(".receipt tbody tr")) == 4 and tab.is_visible("It’s too soon to compare.")
   tab.click("All your calls")
   expect tab.is_visible("From 2 calls saved in this browser.")
@@ -25,8 +20,9 @@ test "calls are pooled, while each bill stands alone" {
 }
 
 test "calls outlast a reload, until the player agrees to forget them" {
-  tab = connected()
-  play(tab, uneven_call)
+  tab = open_tab("/")
+  start_call(tab)
+  play_coins(tab, uneven_call)
   tab.reload()
   tab.click("See your inner clock so far")
   tab.click("Forget my calls")
@@ -41,20 +37,28 @@ test "calls outlast a reload, until the player agrees to forget them" {
 
 test "only the last twenty calls that measured something are kept" {
   set_time_limit(120s)
-  tab = connected()
-  play(tab, uneven_call)
-  for _ in 0..20 { short_call(tab, [50, 50, 50]) }
-  short_call(tab, [])
+  tab = open_tab("/")
+  start_call(tab)
+  play_coins(tab, uneven_call)
+  for _ in 0..20 {
+    start_call(tab, "Uncle Monty")
+    play_coins(tab, [50, 50, 50])
+    tab.click("Hang up")
+  }
+
+  start_call(tab, "Uncle Monty")
+  tab.click("Hang up")
   tab.click("All your calls")
   expect tab.is_visible("From 20 calls saved in this browser.")
   expect tab.count(css(".spread circle")) == 60
 }
 
 test "the bill still comes if the storage is damaged or full" {
-  tab = connected()
+  tab = open_tab("/")
+  start_call(tab)
   tab.store(:local, "account", `{"calls":[[{"activity":"gossip","felt_ms":5,"real_ms":0}]]}`)
   tab.set_storage_full(each(false, true))
-  play(tab, uneven_call)
+  play_coins(tab, uneven_call)
   expect tab.texts(css(".stopwatch")) == ["75 s", "63 s", "100 s"]
   tab.click("All your calls")
   expect tab.count(css(".spread circle")) == 9
@@ -62,11 +66,11 @@ test "the bill still comes if the storage is damaged or full" {
 
 test "two tabs that are open together each add their call once" {
   other = open_tab("/")
-  tab = connected()
-  play(tab, [50, 50, 50])
-  other.click("Call Uncle Monty")
-  other.press("space")
-  play(other, [50, 50, 50])
+  tab = open_tab("/")
+  start_call(tab)
+  play_coins(tab, [50, 50, 50])
+  start_call(other, "Uncle Monty")
+  play_coins(other, [50, 50, 50])
   for each_tab in [tab, other] { each_tab.click("Hang up") }
   for each_tab in [tab, other] {
     each_tab.click("All your calls")
@@ -76,21 +80,23 @@ test "two tabs that are open together each add their call once" {
 }
 
 test "a hint becomes a pattern when an earlier call agrees with it" {
-  tab = connected()
+  tab = open_tab("/")
+  start_call(tab)
   earlier = [("gossip", 8000), ("questions", 9500), ("silence", 6000)].flat_map(((name, ms)) => {
     List.filled(3, `{"activity":"` + name + `","felt_ms":10000,"real_ms":` + "{ms}}")
   })
 
   tab.store(:local, "account", `{"calls":[[` + earlier.join(",") + "]]}")
-  play(tab, uneven_call)
+  play_coins(tab, uneven_call)
   expect tab.has_text(css(".caveat"), "only a hint")
   tab.click("All your calls")
   expect tab.has_text(css(".caveat"), "unlikely to be chance")
 }
 
 test "a reload during the last coin keeps the eight that were measured" {
-  tab = connected()
-  play(tab, uneven_call[..8])
+  tab = open_tab("/")
+  start_call(tab)
+  play_coins(tab, uneven_call[..8])
   tab.reload()
   tab.click("See your inner clock so far")
   expect tab.texts(css(".findings li")) == ["Gossip 3 of 3", "Questions 2 of 3", "Silence 3 of 3"]
@@ -108,7 +114,8 @@ fn saved_times(tab: BrowserTab) -> List<List<(Int, Int)>> {
 test "however calls go and end, each measured coin is saved at once, and only once" {
   set_time_limit(120s)
   moves: List<Move> = [:press_late, each(Move.all), each(Move.all), :press_soon]
-  var tab = connected(), calls: List<List<(Int, Int)>> = [[]]
+  var tab = open_tab("/"), calls: List<List<(Int, Int)>> = [[]]
+  start_call(tab)
   for move in moves {
     paid_ms = 1000 * seconds_bought(tab)
     match move {
@@ -126,10 +133,7 @@ test "however calls go and end, each measured coin is saved at once, and only on
         tab.hide()
         tab.show()
       }
-      :hang_up => {
-        tab.click("Hang up")
-        tab.click("Make another call")
-      }
+      :hang_up => tab.click("Hang up")
       :reload => tab.reload()
       :close => {
         tab.close()
@@ -138,7 +142,7 @@ test "however calls go and end, each measured coin is saved at once, and only on
     }
 
     if move is :hang_up | :reload | :close {
-      tab.click("Call Aunt Dot")
+      dial(tab)
       calls.push([])
     }
 
@@ -148,9 +152,9 @@ test "however calls go and end, each measured coin is saved at once, and only on
 }
 
 test "calls in two tabs stay apart when their coins take turns" {
-  tabs = [connected(), open_tab("/")]
-  tabs[1].click("Call Uncle Monty")
-  tabs[1].press("space")
+  tabs = [open_tab("/"), open_tab("/")]
+  start_call(tabs[0])
+  start_call(tabs[1], "Uncle Monty")
   var times: List<List<(Int, Int)>> = [[], []]
   for _ in 0..3 {
     wait(1s)
@@ -164,22 +168,24 @@ test "calls in two tabs stay apart when their coins take turns" {
 }
 
 test "full storage doesn't interrupt a call, which is saved whole if room is found" {
-  tab = connected()
-  play(tab, uneven_call[..2])
+  tab = open_tab("/")
+  start_call(tab)
+  play_coins(tab, uneven_call[..2])
   tab.set_storage_full(true)
-  play(tab, uneven_call[2..5])
+  play_coins(tab, uneven_call[2..5])
   expect not tab.screen().contains("couldn")
 
   stays_full = each(false, true)
   tab.set_storage_full(stays_full)
-  play(tab, uneven_call[5..])
+  play_coins(tab, uneven_call[5..])
   expect tab.screen().contains("couldn") == stays_full
   expect saved_times(tab).map(call => call.size) == [if stays_full { 2 } else { 9 }]
 }
 
 test "a player is told if their calls couldn't be forgotten" {
-  tab = connected()
-  play(tab, [50])
+  tab = open_tab("/")
+  start_call(tab)
+  play_coins(tab, [50])
   tab.reload()
   tab.click("See your inner clock so far")
   tab.set_storage_full(true)
@@ -189,8 +195,9 @@ test "a player is told if their calls couldn't be forgotten" {
 }
 
 test "a call is saved unfinished up to its last reading, and whole once it has its bill" {
-  tab = connected()
-  play(tab, [90, 50])
+  tab = open_tab("/")
+  start_call(tab)
+  play_coins(tab, [90, 50])
   tab.hide()
   tab.show()
   is_finished = each(false, true)
@@ -323,8 +330,8 @@ test "however a book is damaged, the page says so until a save works, and sets t
   expect tab.is_visible(fresh_start) and tab.stored(:local, "account") == damaged
 
   tab.set_storage_full(false)
-  ring(tab)
-  play(tab, [90])
+  start_call(tab)
+  play_coins(tab, [90])
   tab.click("Hang up")
   tab.click("Make another call")
   expect not tab.is_visible(fresh_start) and bills(tab).size == 1

@@ -1,5 +1,7 @@
 import test_tabs { css, open_tab, wait }
-import ./player { add_caller, choose_caller, connected, dialed, play, seconds_bought }
+import ./player {
+  add_caller, choose_caller, dial, is_muted, play_coins, seconds_bought, start_call,
+}
 
 with test_tabs
 
@@ -10,7 +12,8 @@ test "the phone states what each coin buys" {
 }
 
 test "coins leave the shelf in order, and each buys what's stamped on it" {
-  tab = dialed()
+  tab = open_tab("/")
+  dial(tab)
   shelf = tab.texts(css(".purse text"))
   expect shelf.size == 9 and "{seconds_bought(tab)}" == shelf[0]
   tab.click("Drop the coin")
@@ -24,7 +27,8 @@ test "coins leave the shelf in order, and each buys what's stamped on it" {
 }
 
 test "time starts with the coin, and the line dies when it has run out" {
-  tab = dialed()
+  tab = open_tab("/")
+  dial(tab)
   wait(1m)
   tab.click("Drop the coin")
   wait(1s * seconds_bought(tab) - 1ms)
@@ -34,7 +38,8 @@ test "time starts with the coin, and the line dies when it has run out" {
 }
 
 test "a press that comes too late takes no coin, and doesn't answer the operator" {
-  tab = connected()
+  tab = open_tab("/")
+  start_call(tab)
   wait(1s * seconds_bought(tab) + 100ms)
   tab.press("space")
   tab.press("enter")
@@ -44,7 +49,8 @@ test "a press that comes too late takes no coin, and doesn't answer the operator
 }
 
 test "a double click or a held key drops one coin" {
-  tab = connected()
+  tab = open_tab("/")
+  start_call(tab)
   wait(2s)
   tab.double_click("Drop the next coin")
   expect tab.is_visible("7 coins left")
@@ -60,7 +66,8 @@ test "a double click or a held key drops one coin" {
 }
 
 test "leaving the tab voids the running coin, each time" {
-  tab = dialed()
+  tab = open_tab("/")
+  dial(tab)
   for _ in 0..2 {
     tab.press("space")
     wait(3s)
@@ -73,21 +80,22 @@ test "leaving the tab voids the running coin, each time" {
 }
 
 test "hanging up before the first coin goes back to the start" {
-  tab = dialed()
+  tab = open_tab("/")
+  dial(tab)
   tab.click("Hang up")
   expect tab.is_visible("Before the Coins Run Out")
 }
 
 test "the sound can be muted, and stays so" {
   tab = open_tab("/")
-  tab.click("Call Aunt Dot")
+  dial(tab, mutes: false)
   tab.press("space")
   wait(21s)  // By now each of the sounds has played.
-  expect tab.attribute("Mute", "aria-pressed") == "false"
+  expect not is_muted(tab)
   tab.click("Mute")
   tab.reload()
-  tab.click("Call Aunt Dot")
-  expect tab.attribute("Mute", "aria-pressed") == "true"
+  dial(tab, mutes: false)
+  expect is_muted(tab)
 }
 
 test "every screen fits a small phone, and the coin's button keeps its place" {
@@ -95,7 +103,7 @@ test "every screen fits a small phone, and the coin's button keeps its place" {
   tab = open_tab("/")
   tab.resize(340, 600)
   expect not tab.overflows_horizontally(css("html"))
-  tab.click("Call Grandpa Len")
+  dial(tab, "Grandpa Len", mutes: false)
   place = tab.bounding_box(css(".drop"))
   expect place.y + place.height <= 600.0
   for _ in 0..9 {
@@ -111,13 +119,16 @@ test "every screen fits a small phone, and the coin's button keeps its place" {
 
 test "clicking about at random breaks nothing" {
   set_time_limit(120s)
-  connected().run_random_steps(60)
+  tab = open_tab("/")
+  start_call(tab)
+  tab.run_random_steps(60)
 }
 
 test "clicking about the phone book and the bills at random breaks nothing" {
   set_time_limit(120s)
-  tab = connected()
-  play(tab, [90, 50])
+  tab = open_tab("/")
+  start_call(tab)
+  play_coins(tab, [90, 50])
   tab.click("Hang up")
   add_caller(tab, "Sam")
   choose_caller(tab, "Me")
@@ -126,13 +137,15 @@ test "clicking about the phone book and the bills at random breaks nothing" {
 }
 
 test "a coin can be picked straight off the shelf" {
-  tab = dialed()
+  tab = open_tab("/")
+  dial(tab)
   tab.click(css(".purse g:first-child"))
   expect tab.is_visible("8 coins left")
 }
 
 test "a click on the shelf drops the coin that was clicked, or none" {
-  tab = dialed()
+  tab = open_tab("/")
+  dial(tab)
   for _ in 0..9 {
     shelf = tab.texts(css(".purse text"))
     for place in 2..=shelf.size {
@@ -149,10 +162,10 @@ test "a click on the shelf drops the coin that was clicked, or none" {
 test "muting the sound in one tab mutes it in another" {
   tabs = [open_tab("/"), open_tab("/")]
   for tab in tabs {
-    tab.click("Call Aunt Dot")
-    expect tab.attribute("Mute", "aria-pressed") == "false"
+    dial(tab, mutes: false)
+    expect not is_muted(tab)
   }
 
   tabs[0].click("Mute")
-  for tab in tabs { expect tab.attribute("Mute", "aria-pressed") == "true" }
+  for tab in tabs { expect is_muted(tab) }
 }

@@ -1,5 +1,5 @@
-import test_tabs { BrowserTab, css, wait }
-import ./player { connected, dialed, seconds_bought }
+import test_tabs { BrowserTab, css, open_tab, wait }
+import ./player { seconds_bought, start_call }
 
 with test_tabs
 
@@ -14,7 +14,8 @@ DesertedWindow is WindowEvents {
 
 // Leaves during two coins in a row, since a page could listen only once.
 fn expect_voided_by(leave: fn(BrowserTab)) {
-  tab = dialed()
+  tab = open_tab("/")
+  player.dial(tab)
   for _ in 0..2 {
     tab.press("space")
     leave(tab)
@@ -39,14 +40,16 @@ test "leaving for another page voids the running coin" {
 }
 
 test "moving the focus within the page voids nothing" {
-  tab = connected()
+  tab = open_tab("/")
+  start_call(tab)
   tab.focus("Hang up")
   tab.focus("Mute")
   expect tab.is_visible("8 coins left") and tab.is_visible("Drop the next coin")
 }
 
 test "leaving while no coin runs voids neither the last coin nor the next" {
-  tab = dialed()
+  tab = open_tab("/")
+  player.dial(tab)
   tab.hide()
   tab.show()
   tab.press("space")

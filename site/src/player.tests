@@ -1,19 +1,31 @@
 // Steps that the page tests share.
-import test_tabs { BrowserTab, css, open_tab, wait }
+import test_tabs { BrowserTab, css, wait }
 import ./rules/purse { Activity }
 import ./talk/relatives { Relative }
 
-pub fn dialed() -> BrowserTab {
-  tab = open_tab("/")
-  tab.click("Call Aunt Dot")
-  tab.click("Mute")  // Sound would move the test to Chromium, which is far slower.
-  tab
+// Goes from a new bill to the first screen, and does nothing if the tab is there already.
+fn go_to_first_screen(tab: BrowserTab) {
+  if tab.is_visible("Make another call") { tab.click("Make another call") }
 }
 
-pub fn connected() -> BrowserTab {
-  tab = dialed()
+// Chooses a relative, and drops no coin. Sound moves a test to Chromium, which is far slower, so
+// this mutes it unless it's told not to.
+pub fn dial(tab: BrowserTab, relative: Str = "Aunt Dot", mutes: Bool = true) {
+  go_to_first_screen(tab)
+  tab.click("Call {relative}")
+  if mutes and not is_muted(tab) { tab.click("Mute") }
+}
+
+// Dials, and drops the first coin.
+pub fn start_call(tab: BrowserTab, relative: Str = "Aunt Dot") {
+  dial(tab, relative)
   tab.click("Drop the coin")
-  tab
+}
+
+pub fn is_muted(tab: BrowserTab) -> Bool {
+  pressed = tab.attribute("Mute", "aria-pressed")
+  expect pressed == "true" or pressed == "false"
+  pressed == "true"
 }
 
 pub fn seconds_bought(tab: BrowserTab) -> Int {
@@ -26,17 +38,17 @@ pub fn press_with(tab: BrowserTab, margin: Duration) {
   tab.press("space")
 }
 
-// Plays a whole call, moving on from each coin once this percentage of it has gone.
-pub fn play(tab: BrowserTab, percents: [Int]) {
+// Plays one coin for each percentage, and moves on from it once that much of its time has gone.
+pub fn play_coins(tab: BrowserTab, percents: [Int]) {
   for percent in percents {
     press_with(tab, 10ms * seconds_bought(tab) * (100 - percent))
   }
 }
 
-// Plays a whole call to Aunt Dot, with a percentage for each kind of talk.
+// Plays nine coins to Aunt Dot, with a percentage for each kind of talk.
 pub fn play_by_talk(tab: BrowserTab, gossip: Int, questions: Int, silence: Int) {
   for _ in 0..9 {
-    play(tab, [[gossip, questions, silence][Int(activity_now(tab))]])
+    play_coins(tab, [[gossip, questions, silence][Int(activity_now(tab))]])
   }
 }
 
@@ -45,16 +57,8 @@ pub fn play_by_talk(tab: BrowserTab, gossip: Int, questions: Int, silence: Int) 
 // 100, 120 and 93.8.
 pub const uneven_call = [80, 96, 60, 75, 50, 98, 64, 90, 95]
 
-// Starts another call, from the first screen or a bill.
-pub fn ring(tab: BrowserTab, relative: Str = "Aunt Dot") {
-  if tab.is_visible("Make another call") { tab.click("Make another call") }
-  tab.click("Call {relative}")
-  if tab.attribute("Mute", "aria-pressed") == "false" { tab.click("Mute") }
-  tab.click("Drop the coin")
-}
-
 pub fn in_phone_book(tab: BrowserTab, steps: fn()) {
-  if tab.is_visible("Make another call") { tab.click("Make another call") }
+  go_to_first_screen(tab)
   tab.click("Phone book")
   steps()
   tab.click("Close")

@@ -1,5 +1,5 @@
 import test_tabs { BrowserTab, css, open_blank_tab, open_tab, role, wait }
-import ../player { add_caller, connected, dialed, play, seconds_bought }
+import ../player { add_caller, dial, is_muted, play_coins, seconds_bought, start_call }
 
 with test_tabs
 
@@ -18,8 +18,9 @@ fn expect_no_way_to_hang_up(tab: BrowserTab) {
 
 test "a last coin that runs out can't be hung up on, and its answer completes the call" {
   set_time_limit(120s)
-  tab = connected()
-  play(tab, [90; 8])
+  tab = open_tab("/")
+  start_call(tab)
+  play_coins(tab, [90; 8])
   expect tab.is_enabled("Say goodbye")
   expect_no_way_to_hang_up(tab)
   wait(1s * seconds_bought(tab))
@@ -32,15 +33,16 @@ test "a last coin that runs out can't be hung up on, and its answer completes th
 }
 
 test "if the last coin is voided, the player can hang up until its spare drops" {
-  tab = connected()
-  play(tab, [90; 8])
+  tab = open_tab("/")
+  start_call(tab)
+  play_coins(tab, [90; 8])
   wait(3s)
   tab.hide()
   tab.show()
   expect tab.is_enabled("Hang up")
   tab.click("Drop the coin")
   expect tab.is_disabled("Hang up")
-  play(tab, [90])
+  play_coins(tab, [90])
   expect tab.texts(css(".receipt tbody tr"))[8..] == [
     "9. Questions void 15.000 15.000 0.000 –",
     "10. Questions well timed 15.000 1.500 13.500 15.000",
@@ -49,41 +51,45 @@ test "if the last coin is voided, the player can hang up until its spare drops" 
 }
 
 test "the ninth coin can be hung up on while a spare is still to come" {
-  tab = connected()
+  tab = open_tab("/")
+  start_call(tab)
   tab.hide()
   tab.show()
   tab.press("space")
-  play(tab, [90; 7])
+  play_coins(tab, [90; 7])
   wait(each(3s, 20s))
   tab.click("Hang up")
   expect tab.count(css(".receipt tbody tr")) == 9
 }
 
 test "with the focus on Mute or Hang up, Space drops a coin and Enter works the button" {
-  tab = connected()
+  tab = open_tab("/")
+  start_call(tab)
   for button in ["Mute", "Hang up"] {
     tab.focus(button)
-    play(tab, [90])
+    play_coins(tab, [90])
   }
 
-  expect tab.is_visible("6 coins left") and tab.attribute("Mute", "aria-pressed") == "true"
+  expect tab.is_visible("6 coins left") and is_muted(tab)
   tab.press_in("Mute", "enter")
-  expect tab.attribute("Mute", "aria-pressed") == "false"
+  expect not is_muted(tab)
   tab.press_in("Hang up", "enter")
   expect tab.count(css(".receipt tbody tr")) == 3
 }
 
 test "if Hang up has the focus as the last coin drops, Enter does nothing and Space says goodbye" {
-  tab = connected()
+  tab = open_tab("/")
+  start_call(tab)
   tab.focus("Hang up")
-  play(tab, [90; 8])
+  play_coins(tab, [90; 8])
   tab.press("enter")
-  play(tab, [90])
+  play_coins(tab, [90])
   expect tab.texts(css(".receipt dl div")).has("Well timed 9 of 9")
 }
 
 test "Tab goes on from the brass button to Mute, and Shift+Tab goes back" {
-  tab = dialed()
+  tab = open_tab("/")
+  dial(tab)
   tab.focus("Drop the coin")
   tab.press("space")
   tab.press("tab")
@@ -106,14 +112,14 @@ fn controls(tab: BrowserTab) -> List<Text> {
 // Presses Tab ten times and Shift+Tab ten times. Each press but the first has to go to the next
 // control round.
 fn expect_to_go_round(tab: BrowserTab, is_back_first: Bool) {
-  ring = controls(tab)
+  stops = controls(tab)
   var last: Int? = none
   for is_back in List.filled(10, is_back_first) + List.filled(10, not is_back_first) {
     tab.press(if is_back { "shift+tab" } else { "tab" })
-    at = ring.find_where(control => tab.is_focused(control))
+    at = stops.find_where(control => tab.is_focused(control))
     expect at is not none and tab.count(css(".operator")) == 0
     if last is some(was) {
-      expect at == (was + if is_back { -1 } else { 1 }).floor_mod(ring.size)
+      expect at == (was + if is_back { -1 } else { 1 }).floor_mod(stops.size)
     }
 
     last = at
@@ -125,10 +131,11 @@ type Start = as_dropped | on_hang_up | on_the_heading | on_the_coins_worth | on_
 test "wherever the focus starts, Tab and Shift+Tab go round the controls, and void nothing" {
   set_time_limit(120s)
   (coins_before, start) = (each(1, 8), each(Start.all))
-  tab = connected()
-  play(tab, List.filled(coins_before - 1, 90))
+  tab = open_tab("/")
+  start_call(tab)
+  play_coins(tab, List.filled(coins_before - 1, 90))
   if start == :on_hang_up { tab.focus("Hang up") }
-  play(tab, [90])
+  play_coins(tab, [90])
 
   // The second coin and the last are both questions, which have replies.
   wait(6s)
@@ -148,14 +155,16 @@ test "wherever the focus starts, Tab and Shift+Tab go round the controls, and vo
 }
 
 test "going to another tab or page after presses of Tab still voids the coin" {
-  tab = connected()
+  tab = open_tab("/")
+  start_call(tab)
   expect_to_go_round(tab, false)
   if each(false, true) { tab.fire_event(css("body"), "pagehide") } else { tab.hide() }
   expect tab.is_visible("That coin is void.")
 }
 
 test "while no coin runs, Tab and Shift+Tab can leave the page" {
-  tab = dialed()
+  tab = open_tab("/")
+  dial(tab)
   if each(false, true) {
     tab.press("space")
     wait(30s)
@@ -178,7 +187,7 @@ test "on a phone whose storage is full, Mute works without a warning, and costs 
   wait(1s)
   tab.tap("Drop the coin")
   tab.tap("Mute")
-  expect tab.attribute("Mute", "aria-pressed") == "true" and not tab.screen().contains("couldn")
+  expect is_muted(tab) and not tab.screen().contains("couldn")
   wait(900ms * seconds_bought(tab))
   tab.tap("Drop the next coin")
   tab.tap("Hang up")
@@ -189,8 +198,8 @@ test "on a phone whose storage is full, Mute works without a warning, and costs 
   tab.click("Make another call")
   tab.hide()
   tab.show()
-  tab.click("Call Aunt Dot")
-  expect tab.attribute("Mute", "aria-pressed") == "true"
+  dial(tab, mutes: false)
+  expect is_muted(tab)
 }
 
 // Has Stet quote a name that was being typed, in a notice that stays until it's dismissed.
@@ -226,7 +235,7 @@ test "no notice covers a call's controls or the coin's seconds, and none is lost
   expect_nothing_covered(tab)
   tab.press("space")
   tab.click("Mute")
-  play(tab, [90])
+  play_coins(tab, [90])
   wait(6s)
   expect_nothing_covered(tab)
   tab.click("Hang up")
@@ -234,7 +243,8 @@ test "no notice covers a call's controls or the coin's seconds, and none is lost
 }
 
 test "a held Tab goes on round the controls, and voids nothing" {
-  tab = connected()
+  tab = open_tab("/")
+  start_call(tab)
   expect tab.count(css(".replies button")) == 0
   tab.focus("Mute")
   tab.key_down("tab")
@@ -249,14 +259,16 @@ test "a held Tab goes on round the controls, and voids nothing" {
 }
 
 test "Tab with Ctrl or Alt is left to the browser, even while a coin runs" {
-  tab = connected()
+  tab = open_tab("/")
+  start_call(tab)
   tab.focus("Drop the next coin")
   tab.press(each("ctrl+tab", "alt+tab"))
   expect not tab.is_focused("Mute")
 }
 
 test "on a dead line Space works the button that has the focus, and a held key works none" {
-  tab = connected()
+  tab = open_tab("/")
+  start_call(tab)
   tab.key_down("enter")
   wait(1s * seconds_bought(tab))
   tab.focus("None")
@@ -268,7 +280,8 @@ test "on a dead line Space works the button that has the focus, and a held key w
 }
 
 test "before a call and after it, Space works the button that has the focus" {
-  tab = connected()
+  tab = open_tab("/")
+  start_call(tab)
   tab.click("Hang up")
   tab.press_in("Make another call", "space")
   tab.press_in("Call Uncle Monty", "space")

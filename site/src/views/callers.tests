@@ -1,5 +1,5 @@
 import test_tabs { BrowserTab, css, open_tab, role }
-import ../player { add_caller, choose_caller, connected, play, ring, who_is_calling }
+import ../player { add_caller, choose_caller, play_coins, start_call, who_is_calling }
 
 with test_tabs
 
@@ -28,8 +28,8 @@ test "a refused name says why and changes nothing, and a renamed caller keeps th
   expect tab.is_disabled("Remove Me")
   add(tab, "Sam")
   tab.click("Close")
-  ring(tab)
-  play(tab, [90; 9])
+  start_call(tab)
+  play_coins(tab, [90; 9])
   tab.click("Make another call")
   tab.click("Phone book")
   before = tab.stored(:local, "account")
@@ -68,8 +68,9 @@ test "there's room for eight callers" {
 }
 
 test "a caller is removed only after a yes, and then the earliest one left is chosen" {
-  tab = connected()
-  play(tab, [90])
+  tab = open_tab("/")
+  start_call(tab)
+  play_coins(tab, [90])
   tab.click("Hang up")
   for name in ["Bo", "Cy", "Di", "Ed"] { add_caller(tab, name) }
   tab.click("Phone book")
@@ -118,7 +119,7 @@ test "the phone book, and so its field's caret, is out of reach during a call" {
   tab.click("Phone book")
   expect tab.count(css("dialog input")) == 1
   tab.click("Close")
-  ring(tab)
+  start_call(tab)
   expect not tab.is_visible("Phone book") and tab.count(css("dialog, input")) == 0
 }
 

@@ -1,5 +1,5 @@
 import test_tabs { BrowserTab, becomes_true, css, open_tab, wait }
-import ../player { connected, seconds_bought }
+import ../player { dial, seconds_bought, start_call }
 import ../talk/relatives { Relative }
 
 with test_tabs
@@ -13,14 +13,15 @@ fn wait_for_replies(tab: BrowserTab) -> List<Text> {
 
 test "the relative who was called is the one who answers" {
   tab = open_tab("/")
-  tab.click("Call Grandpa Len")
+  dial(tab, "Grandpa Len")
   expect tab.texts(css("h1")) == ["Grandpa Len"] and lines(tab).is_empty()
   tab.click("Drop the coin")
   expect lines(tab)[0].starts_with("Who’s that?")
 }
 
 test "a reply is said once, by its button or its number" {
-  tab = connected()
+  tab = open_tab("/")
+  start_call(tab)
   offered = wait_for_replies(tab)
   if each(true, false) { tab.click(offered[1]) } else { tab.press("2") }
   tab.press("2")
@@ -28,14 +29,16 @@ test "a reply is said once, by its button or its number" {
 }
 
 test "space drops a coin, even while a reply has the focus" {
-  tab = connected()
+  tab = open_tab("/")
+  start_call(tab)
   wait(1s)
   tab.press_in(wait_for_replies(tab)[0], "space")
   expect tab.is_visible("7 coins left") and tab.count(css(".from-caller")) == 0
 }
 
 test "nobody can speak on a dead line" {
-  tab = connected()
+  tab = open_tab("/")
+  start_call(tab)
   wait(1s * seconds_bought(tab))
   before = lines(tab)
   tab.press("1")
@@ -45,7 +48,8 @@ test "nobody can speak on a dead line" {
 
 test "while a coin runs, only the conversation changes, and it keeps no beat" {
   set_time_limit(120s)
-  tab = connected()
+  tab = open_tab("/")
+  start_call(tab)
   var gaps_seen = 0
   for _ in 0..9 {
     surroundings = tab.texts(css("header, footer, .booth"))
@@ -66,7 +70,8 @@ test "while a coin runs, only the conversation changes, and it keeps no beat" {
 }
 
 test "the bill names the kind of talk that each coin really paid for" {
-  tab = connected()
+  tab = open_tab("/")
+  start_call(tab)
   manner = Relative.dot.manner()
   var heard = List<Text>()
   for number in 1..=9 {
@@ -89,7 +94,8 @@ test "the bill names the kind of talk that each coin really paid for" {
 // The rhythm's own checks would miss a page that waited by some timer of its own.
 test "the gaps between the lines on screen have many lengths, and none is common" {
   set_time_limit(120s)
-  tab = connected()
+  tab = open_tab("/")
+  start_call(tab)
   var gaps = List<Int>()
   for _ in 0..9 {
     var shown = lines(tab), changed_at = 0
@@ -110,7 +116,8 @@ test "the gaps between the lines on screen have many lengths, and none is common
 }
 
 test "a number that no reply has says nothing, and leaves the replies showing" {
-  tab = connected()
+  tab = open_tab("/")
+  start_call(tab)
   offered = wait_for_replies(tab)
   before = lines(tab)
   expect offered.size == 2

@@ -1,12 +1,13 @@
 import json
 import test_tabs { css, open_tab, wait }
-import ../player { activity_now, connected, play, seconds_bought, uneven_call }
+import ../player { activity_now, play_coins, seconds_bought, start_call, uneven_call }
 
 with test_tabs
 
 test "the bill says what stretched time and what shrank it" {
-  tab = connected()
-  play(tab, uneven_call)
+  tab = open_tab("/")
+  start_call(tab)
+  play_coins(tab, uneven_call)
   expect tab.texts(css(".findings h2"))
     == ["Time passed more slowly during silence than during tricky questions."]
   expect tab.has_text(css(".caveat"), "only a hint")
@@ -22,14 +23,13 @@ test "two calls show a pattern with a score of 2.88, and only a hint with 2.72" 
     ([95, 80, 60], "only a hint", "unlikely to be chance"),
     ([70, 80, 75], "your coins disagree", "only a hint"),
   )
-  tab = connected()
-  play(tab, [95, 80, 60, 95, 60, 80, 60, 95, 80])
-  tab.click("Make another call")
-  tab.click("Call Aunt Dot")
-  tab.press("space")
+  tab = open_tab("/")
+  start_call(tab)
+  play_coins(tab, [95, 80, 60, 95, 60, 80, 60, 95, 80])
+  start_call(tab)
   for _ in 0..9 {
     percents = if seconds_bought(tab) == 10 { short_coins } else { [95, 80, 60] }
-    play(tab, [percents[Int(activity_now(tab))]])
+    play_coins(tab, [percents[Int(activity_now(tab))]])
   }
 
   expect tab.has_text(css(".caveat"), alone)
@@ -42,8 +42,9 @@ test "two calls show a pattern with a score of 2.88, and only a hint with 2.72" 
 }
 
 test "the charts draw each coin, and each median" {
-  tab = connected()
-  play(tab, uneven_call)
+  tab = open_tab("/")
+  start_call(tab)
+  play_coins(tab, uneven_call)
   expect tab.attribute(css(".during-silence .lap[r='55']"), "stroke-dasharray") == "40000 60000"
   expect tab.name_of(css(".spread"))
     == "Gossip: 67, 75, 80 seconds. Questions: 61, 63, 63 seconds. Silence: 94, 100, 120 seconds."
@@ -56,8 +57,9 @@ test "the charts draw each coin, and each median" {
 }
 
 test "a steady player is told of no effect, despite one fumble" {
-  tab = connected()
-  play(tab, [10, 90, 90, 90, 90, 90, 90, 90, 90])
+  tab = open_tab("/")
+  start_call(tab)
+  play_coins(tab, [10, 90, 90, 90, 90, 90, 90, 90, 90])
   expect tab.is_visible("No kind of talk clearly moved your inner clock.")
   expect tab.texts(css(".findings li p")) == ["no change", "no change", "no change"]
   expect tab.texts(css(".tick")).last() == "160+"
@@ -66,8 +68,9 @@ test "a steady player is told of no effect, despite one fumble" {
 }
 
 test "nothing is compared if the player hangs up with the ninth coin still on the shelf" {
-  tab = connected()
-  play(tab, uneven_call[..7])
+  tab = open_tab("/")
+  start_call(tab)
+  play_coins(tab, uneven_call[..7])
   wait(1s * seconds_bought(tab))
   tab.click("None")
   tab.click("Hang up")
@@ -76,18 +79,20 @@ test "nothing is compared if the player hangs up with the ninth coin still on th
 }
 
 test "a voided coin is left out, and its spare takes its place" {
-  tab = connected()
+  tab = open_tab("/")
+  start_call(tab)
   wait(2s)
   tab.hide()
   tab.show()
   tab.press("space")
-  play(tab, uneven_call[1..])
-  play(tab, uneven_call[..1])
+  play_coins(tab, uneven_call[1..])
+  play_coins(tab, uneven_call[..1])
   expect tab.name_of(css(".spread")).starts_with("Gossip: 67, 75, 80 seconds.")
 }
 
 test "a player who is always cut off has minutes that fall short of a lap" {
-  tab = connected()
+  tab = open_tab("/")
+  start_call(tab)
   for _ in 0..9 {
     seconds = seconds_bought(tab)
     wait(1s * seconds)
@@ -102,9 +107,10 @@ test "a player who is always cut off has minutes that fall short of a lap" {
 
 test "a double click on the goodbye doesn't throw the bill away" {
   set_time_limit(120s)
-  tab = connected()
+  tab = open_tab("/")
+  start_call(tab)
   tab.resize(1000, 738)  // At this size, the bill's button appears where the goodbye was.
-  play(tab, uneven_call[..8])
+  play_coins(tab, uneven_call[..8])
   wait(5s)
   tab.point_at("Say goodbye", 10.0, 30.0)
   tab.double_click("Say goodbye")
@@ -112,8 +118,9 @@ test "a double click on the goodbye doesn't throw the bill away" {
 }
 
 test "when two activities felt the same, neither is called the fastest" {
-  tab = connected()
-  play(tab, [90, 90, 60, 90, 60, 90, 60, 90, 90])
+  tab = open_tab("/")
+  start_call(tab)
+  play_coins(tab, [90, 90, 60, 90, 60, 90, 60, 90, 90])
   expect tab.texts(css(".stopwatch")) == ["67 s", "67 s", "100 s"]
   expect tab.has_text(css(".findings h2"), "silence")
   expect not tab.has_text(css(".findings h2"), "fastest")

@@ -1,6 +1,6 @@
 import test_tabs { BrowserTab, css, open_tab, wait }
 import ../player {
-  add_caller, bills, cards, choose_caller, connected, in_phone_book, play, pooled, ring,
+  add_caller, bills, cards, choose_caller, in_phone_book, play_coins, pooled, start_call,
   who_is_calling,
 }
 
@@ -9,15 +9,16 @@ with test_tabs
 const one_call = "From 1 call saved in this browser."
 
 test "each caller has their own findings, and forgets only their own" {
-  tab = connected()
-  play(tab, [90; 9])
+  tab = open_tab("/")
+  start_call(tab)
+  play_coins(tab, [90; 9])
   tab.click("Make another call")
   my_cards = cards(tab)
   expect my_cards[0] > 0
   add_caller(tab, " Sam ")
   tab.reload()
-  ring(tab)
-  play(tab, [60; 9])
+  start_call(tab)
+  play_coins(tab, [60; 9])
   tab.click("All your calls")
   expect tab.texts(css(".whose, .stopwatch")) == ["Caller: Sam", "100 s", "100 s", "100 s"]
   expect tab.is_visible(one_call)
@@ -33,11 +34,12 @@ test "each caller has their own findings, and forgets only their own" {
 }
 
 test "a yes forgets the caller who was asked about, even if another tab chooses someone else" {
-  tab = connected()
-  play(tab, [90; 9])
+  tab = open_tab("/")
+  start_call(tab)
+  play_coins(tab, [90; 9])
   add_caller(tab, "Sam")
-  ring(tab)
-  play(tab, [60])
+  start_call(tab)
+  play_coins(tab, [60])
   tab.reload()
   tab.click("See your inner clock so far")
   tab.click("Forget my calls")
@@ -54,15 +56,15 @@ test "a yes forgets the caller who was asked about, even if another tab chooses 
 fn interrupted_call(meanwhile: fn(BrowserTab)) -> (BrowserTab, BrowserTab) {
   tab = open_tab("/")
   add_caller(tab, "Sam")
-  ring(tab)
-  play(tab, [90; 3])
+  start_call(tab)
+  play_coins(tab, [90; 3])
   wait(3s)
   tab.hide()
   other = open_tab("/")
   in_phone_book(other, () => meanwhile(other))
   tab.show()
   tab.press("space")
-  play(tab, [90; 6])
+  play_coins(tab, [90; 6])
   expect tab.count(css(".receipt tbody tr")) == 10
   expect tab.texts(css(".receipt dl div")).has("Well timed 9 of 9")
   (tab, other)
@@ -102,10 +104,11 @@ test "a removed caller's call ends in a bill that isn't saved, even for a namesa
 }
 
 test "two callers whose coins take turns in two tabs each get their own call" {
-  tab = connected()
+  tab = open_tab("/")
+  start_call(tab)
   other = open_tab("/")
   add_caller(other, "Sam")
-  ring(other)
+  start_call(other)
   for _ in 0..9 {
     wait(2s)
     for each_tab in [tab, other] { each_tab.press("space") }
@@ -120,8 +123,9 @@ test "two callers whose coins take turns in two tabs each get their own call" {
 }
 
 test "a call that another tab forgets is kept whole from its next reading" {
-  tab = connected()
-  play(tab, [90, 90])
+  tab = open_tab("/")
+  start_call(tab)
+  play_coins(tab, [90, 90])
   tab.hide()
   other = open_tab("/")
   other.click("See your inner clock so far")
@@ -131,6 +135,6 @@ test "a call that another tab forgets is kept whole from its next reading" {
   tab.show()
   tab.press("space")
   expect bills(other).is_empty()
-  play(tab, [50])
+  play_coins(tab, [50])
   expect bills(other) == ["Aunt Dot Unfinished Mar 1, 2027 Well timed 2 of 3"]
 }

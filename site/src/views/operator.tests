@@ -1,11 +1,12 @@
-import test_tabs { css, wait }
-import ../player { dialed, seconds_bought }
+import test_tabs { css, open_tab, wait }
+import ../player { dial, seconds_bought }
 
 with test_tabs
 
 test "on a phone held sideways, a late click on a reply doesn't answer the operator" {
   set_time_limit(120s)
-  tab = dialed()
+  tab = open_tab("/")
+  dial(tab)
   tab.resize(740, 340)
   tab.click("Drop the coin")
   wait(1s * seconds_bought(tab) - 100ms)
@@ -25,7 +26,8 @@ test "on a phone held sideways, a late click on a reply doesn't answer the opera
 
 test "in a window of any shape, a line that dies moves no control, and its card covers none" {
   set_time_limit(180s)
-  tab = dialed()
+  tab = open_tab("/")
+  dial(tab)
   width = each(320, 568, 740, 915, 1280)
   controls = css("header button, .replies, .drop")
   for height in [260, 300, 340, 390, 450, 510, 520, 600, 800] {

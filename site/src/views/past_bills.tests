@@ -1,7 +1,7 @@
 import test_tabs { BrowserTab, becomes_true, css, open_blank_tab, open_tab, wait }
 import ../player {
-  add_caller, bills, choose_caller, connected, costliest_rows, dialed, play, play_by_talk, pooled,
-  ring, seconds_bought,
+  add_caller, bills, choose_caller, costliest_rows, dial, play_by_talk, play_coins, pooled,
+  seconds_bought, start_call,
 }
 import ../talk/relatives { Relative }
 
@@ -23,8 +23,9 @@ fn reopen_newest(tab: BrowserTab) {
 fn bill_and_findings(tab: BrowserTab) -> List<Text> { tab.texts(css(".receipt, .findings")) }
 
 test "a whole call is listed after a reload, and opens as it first showed" {
-  tab = connected()
-  play(tab, [90; 9])
+  tab = open_tab("/")
+  start_call(tab)
+  play_coins(tab, [90; 9])
   first_shown = bill_and_findings(tab)
   reopen_newest(tab)
   expect tab.texts(css(".calls tbody tr")) == ["Aunt Dot {today} Well timed 9 of 9"]
@@ -35,7 +36,8 @@ test "a whole call is listed after a reload, and opens as it first showed" {
 }
 
 test "a reopened bill has its right answers, and the coins after its last reading" {
-  tab = connected()
+  tab = open_tab("/")
+  start_call(tab)
   for _ in 0..5 {
     for _ in 1..seconds_bought(tab) {
       wait(1001ms)
@@ -60,8 +62,8 @@ test "a reopened bill has its right answers, and the coins after its last readin
   first_shown = bill_and_findings(tab)
   expect first_shown[0].contains("Right answers") and tab.count(css(".receipt tbody tr")) == 8
 
-  ring(tab, "Uncle Monty")
-  play(tab, [50])
+  start_call(tab, "Uncle Monty")
+  play_coins(tab, [50])
   tab.reload()
   tab.click("Your bills")
   open_bill(tab, 2)
@@ -102,7 +104,7 @@ test "a reopened bill names its costliest talk, even if it was saved before bill
   if is_old {
     tab.store(:local, "account", saved_before_costliest_talk)
   } else {
-    ring(tab)
+    start_call(tab)
     play_by_talk(tab, gossip: 90, questions: 80, silence: 60)
   }
 
@@ -126,8 +128,8 @@ test "an unfinished bill of eight lines names no talk, whichever page saved it" 
     eight = saved_before_costliest_talk.replace(ninth, "")
     tab.store(:local, "account", eight.replace(`"is_finished":true`, `"is_finished":false`))
   } else {
-    ring(tab)
-    play(tab, [90; 8])
+    start_call(tab)
+    play_coins(tab, [90; 8])
   }
 
   reopen_newest(tab)
@@ -146,7 +148,8 @@ fn expect_timings_beside_their_talk(tab: BrowserTab, bill: Str) {
 
 test "at 1280 by 800 each coin's timing is beside its talk, on a new bill and a reopened one" {
   set_time_limit(120s)
-  tab = connected()
+  tab = open_tab("/")
+  start_call(tab)
 
   // The second call has the longest line, which is "Questions well timed".
   play_by_talk(tab, gossip: 90, questions: each(80, 90), silence: 60)
@@ -160,8 +163,9 @@ test "at 1280 by 800 each coin's timing is beside its talk, on a new bill and a 
 }
 
 test "a reloaded call is unfinished, and one with no reading isn't listed" {
-  tab = connected()
-  play(tab, [90, 90])
+  tab = open_tab("/")
+  start_call(tab)
+  play_coins(tab, [90, 90])
   wait(3s)
   reopen_newest(tab)
   listed: List<Text> = ["Aunt Dot Unfinished {today} Well timed 2 of 2"]
@@ -173,7 +177,7 @@ test "a reloaded call is unfinished, and one with no reading isn't listed" {
 
   tab.click("Back to your bills")
   tab.click("Close")
-  ring(tab)
+  start_call(tab)
   wait(3s)
   tab.click("Hang up")
   tab.click("Your bills")
@@ -198,13 +202,13 @@ test "twenty earlier calls are Me's, and make way only for Me's new ones" {
   expect pooled(tab) == as_before and bills(tab) == earlier_rows
 
   add_caller(tab, "Sam")
-  ring(tab)
-  play(tab, [90; 9])
+  start_call(tab)
+  play_coins(tab, [90; 9])
   choose_caller(tab, "Me")
   expect pooled(tab) == as_before and bills(tab) == earlier_rows
 
-  ring(tab, "Grandpa Len")
-  play(tab, [90; 9])
+  start_call(tab, "Grandpa Len")
+  play_coins(tab, [90; 9])
   tab.click("Your bills")
   rows = tab.texts(css(".calls tbody tr"))
   expect rows[0] == "Grandpa Len {today} Well timed 9 of 9" and rows[1..] == earlier_rows[1..]
@@ -220,8 +224,8 @@ test "twenty earlier calls are Me's, and make way only for Me's new ones" {
 test "the list is newest first, and the chart oldest first" {
   tab = open_tab("/")
   for percents in [[90; 9], [60; 9], [90, 90, 90, 90, 90, 90, 50, 50, 50]] {
-    ring(tab)
-    play(tab, percents)
+    start_call(tab)
+    play_coins(tab, percents)
   }
 
   tab.click("Your bills")
@@ -235,8 +239,8 @@ test "the list is newest first, and the chart oldest first" {
 test "two bills make a chart, even if neither is finished" {
   tab = open_tab("/")
   for percents in [[90, 50, 50], [90, 90, 50]] {
-    ring(tab)
-    play(tab, percents)
+    start_call(tab)
+    play_coins(tab, percents)
     tab.reload()
   }
 
@@ -250,13 +254,13 @@ test "the phone book, twenty bills and an opened one each fit a small phone" {
   long_name = "W".repeat(20)
   add_caller(tab, long_name)
   for _ in 0..19 {
-    ring(tab, "Uncle Monty")
-    play(tab, [10])
+    start_call(tab, "Uncle Monty")
+    play_coins(tab, [10])
     tab.click("Hang up")
   }
 
-  ring(tab, "Grandpa Len")
-  play(tab, [90; 9])
+  start_call(tab, "Grandpa Len")
+  play_coins(tab, [90; 9])
   tab.resize(320, 568)
   boxes = css("html, dialog, .calls, .items, [role=tablist]")
   tab.click("Your bills")
@@ -285,23 +289,24 @@ test "a call is dated by its first reading, in the player's own time zone" {
   tab = open_blank_tab()
   tab.set_time_zone("Pacific/Honolulu")
   tab.visit("/")
-  ring(tab)
-  play(tab, [90])
+  start_call(tab)
+  play_coins(tab, [90])
   tab.hide()
   wait(48h)
   tab.show()
   tab.press("space")
-  play(tab, [50])
+  play_coins(tab, [50])
   tab.click("Hang up")
   tab.click("Make another call")
   expect bills(tab) == ["Aunt Dot Feb 28, 2027 Well timed 1 of 2"]
 }
 
 test "a bill opens and closes by keyboard, and none can be opened during a call" {
-  tab = dialed()
+  tab = open_tab("/")
+  dial(tab)
   expect not tab.is_visible("Your bills")
   tab.press("space")
-  play(tab, [90])
+  play_coins(tab, [90])
   tab.reload()
   tab.press_in("Your bills", "enter")
   tab.press_in("Aunt Dot", "space")
@@ -319,22 +324,23 @@ test "a caller with no calls is told how to get a bill" {
 }
 
 test "a bill is stamped by how most of its coins were timed, and keeps its stamp" {
-  tab = connected()
+  tab = open_tab("/")
+  start_call(tab)
   expected = each("Itchy fingers", "Carried away", "Only human", "Wrong number?")
   match expected {
-    "Itchy fingers" => play(tab, [50; 9])
+    "Itchy fingers" => play_coins(tab, [50; 9])
     "Carried away" => for _ in 0..9 {
       wait(1s * seconds_bought(tab))
       tab.click("None")
       tab.press("space")
     }
     "Only human" => {
-      play(tab, [90, 90, 90, 90, 50, 50, 50, 50])
+      play_coins(tab, [90, 90, 90, 90, 50, 50, 50, 50])
       wait(1s * seconds_bought(tab))
       tab.click("None")
     }
     else => {
-      play(tab, [90, 90])
+      play_coins(tab, [90, 90])
       tab.click("Hang up")
     }
   }
@@ -345,8 +351,9 @@ test "a bill is stamped by how most of its coins were timed, and keeps its stamp
 }
 
 test "an unfinished bill leaves out the answers since its last reading, which its end brings in" {
-  tab = connected()
-  play(tab, [90])
+  tab = open_tab("/")
+  start_call(tab)
+  play_coins(tab, [90])
   var right = 0, wrong = 0
   while right + wrong == 0 {
     expect becomes_true(9s, () => tab.count(css(".replies button")) > 0)
@@ -374,8 +381,9 @@ test "an unfinished bill leaves out the answers since its last reading, which it
 }
 
 test "a reload while the operator asks about the last coin leaves a bill of the other eight" {
-  tab = connected()
-  play(tab, [90; 8])
+  tab = open_tab("/")
+  start_call(tab)
+  play_coins(tab, [90; 8])
   wait(1s * seconds_bought(tab))
   expect tab.is_visible("The line has gone dead.")
   reopen_newest(tab)
@@ -384,14 +392,15 @@ test "a reload while the operator asks about the last coin leaves a bill of the 
 }
 
 test "a reopened bill of two pages has all its lines, and the totals of them all" {
-  tab = connected()
+  tab = open_tab("/")
+  start_call(tab)
   for _ in 0..27 {
     tab.hide()
     tab.show()
     tab.press("space")
   }
 
-  play(tab, [90; 9])
+  play_coins(tab, [90; 9])
   reopen_newest(tab)
   expect tab.count(css(".receipt tbody tr")) == 25
   tab.click("Next page")
@@ -412,14 +421,14 @@ test "a call from before the phone book is listed, but has no part in the chart"
   tab = open_blank_tab()
   tab.store(:local, "account", saved_before_phone_book)
   tab.visit("/")
-  ring(tab)
-  play(tab, [90])
+  start_call(tab)
+  play_coins(tab, [90])
   tab.click("Hang up")
   tab.click("Your bills")
   expect tab.count(css(".calls tbody tr")) == 2 and tab.count(css(".shares")) == 0
 
-  ring(tab)
-  play(tab, [90, 50])
+  start_call(tab)
+  play_coins(tab, [90, 50])
   tab.click("Hang up")
   tab.click("Your bills")
   expect tab.count(css(".calls tbody tr")) == 3 and tab.texts(css(".shares g")) == ["100%", "50%"]

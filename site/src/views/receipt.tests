@@ -1,6 +1,6 @@
-import test_tabs { BrowserTab, css, wait }
+import test_tabs { BrowserTab, css, open_tab, wait }
 import ../player {
-  activity_now, connected, costliest_rows, play, play_by_talk, press_with, ring, seconds_bought,
+  activity_now, costliest_rows, play_by_talk, play_coins, press_with, seconds_bought, start_call,
 }
 import ../talk/relatives { Relative }
 
@@ -8,7 +8,8 @@ with test_tabs
 
 // A test's coins are always dealt in the same order, which begins 15, 20, 10, 20, 15.
 fn call_with_every_ending() -> BrowserTab {
-  tab = connected()
+  tab = open_tab("/")
+  start_call(tab)
   press_with(tab, 1007ms)
   press_with(tab, 6500ms)
   wait(45s)
@@ -44,8 +45,9 @@ test "each coin has its line, and the totals add up to the millisecond" {
 }
 
 test "a cut-off coin is judged even if the operator isn't answered, and a hung-up coin never is" {
-  tab = connected()
-  play(tab, [90, 50])
+  tab = open_tab("/")
+  start_call(tab)
+  play_coins(tab, [90, 50])
   wait(1s * seconds_bought(tab))
   goes_on = each(false, true)
   if goes_on {
@@ -60,7 +62,8 @@ test "a cut-off coin is judged even if the operator isn't answered, and a hung-u
 }
 
 test "with no coin to judge, the totals don't say how many were well timed" {
-  tab = connected()
+  tab = open_tab("/")
+  start_call(tab)
   wait(3s)
   tab.click("Hang up")
   expect tab.texts(css(".receipt tbody tr")) == ["1. Gossip hung up 15.000 12.000 3.000 –"]
@@ -82,7 +85,8 @@ test "the bars are drawn from the same figures" {
 }
 
 test "a bill with a great many voided coins still accounts for them all" {
-  tab = connected()
+  tab = open_tab("/")
+  start_call(tab)
   for _ in 0..27 {
     tab.hide()
     tab.show()
@@ -97,7 +101,8 @@ test "a bill with a great many voided coins still accounts for them all" {
 }
 
 test "the right answers on the bill are those that were praised" {
-  tab = connected()
+  tab = open_tab("/")
+  start_call(tab)
   manner = Relative.dot.manner()
   var praised = 0, corrected = 0, last_words = ""
   for _ in 0..9 {
@@ -128,7 +133,8 @@ fn waste_rows(tab: BrowserTab) -> List<Text> {
 }
 
 test "the costliest talk is named just above how many were well timed, and is explained" {
-  tab = connected()
+  tab = open_tab("/")
+  start_call(tab)
   play_by_talk(tab, gossip: 90, questions: 80, silence: 60)
   expect tab.texts(css(".receipt dl div")) == [
     "Used 103.500 s",
@@ -142,10 +148,11 @@ test "the costliest talk is named just above how many were well timed, and is ex
 }
 
 test "a talk's well timed coins count along with its early ones" {
-  tab = connected()
+  tab = open_tab("/")
+  start_call(tab)
   for _ in 0..9 {
     is_hasty = activity_now(tab) == :questions and seconds_bought(tab) == 20
-    play(tab, [if is_hasty { 50 } else { 90 }])
+    play_coins(tab, [if is_hasty { 50 } else { 90 }])
   }
 
   expect waste_rows(tab) == ["Wasted 21.500 s", "Costliest talk Questions, 12.500 s"]
@@ -153,7 +160,8 @@ test "a talk's well timed coins count along with its early ones" {
 
 test "two talks that tie are both named, and can be read on a phone" {
   set_time_limit(120s)
-  tab = connected()
+  tab = open_tab("/")
+  start_call(tab)
   play_by_talk(tab, gossip: 80, questions: 90, silence: 80)
   expect waste_rows(tab) == ["Wasted 22.500 s", "Costliest talk Gossip and Silence, 9.000 s each"]
   for is_reopened in [false, true] {
@@ -175,23 +183,26 @@ test "two talks that tie are both named, and can be read on a phone" {
 }
 
 test "no talk is named if all three tie" {
-  tab = connected()
-  play(tab, [90; 9])
+  tab = open_tab("/")
+  start_call(tab)
+  play_coins(tab, [90; 9])
   expect waste_rows(tab) == ["Wasted 13.500 s"]
 }
 
 test "one millisecond decides the costliest talk" {
-  tab = connected()
+  tab = open_tab("/")
+  start_call(tab)
   for _ in 0..9 {
     is_hasty = activity_now(tab) == :silence and seconds_bought(tab) == 10
-    if is_hasty { press_with(tab, 1001ms) } else { play(tab, [90]) }
+    if is_hasty { press_with(tab, 1001ms) } else { play_coins(tab, [90]) }
   }
 
   expect waste_rows(tab) == ["Wasted 13.501 s", "Costliest talk Silence, 4.501 s"]
 }
 
 test "a void coin isn't held against its talk" {
-  tab = connected()
+  tab = open_tab("/")
+  start_call(tab)
   var has_left = false
   for _ in 0..10 {
     activity = activity_now(tab)
@@ -202,7 +213,7 @@ test "a void coin isn't held against its talk" {
       tab.press("space")
       has_left = true
     } else {
-      play(tab, [if activity == :questions { 80 } else { 90 }])
+      play_coins(tab, [if activity == :questions { 80 } else { 90 }])
     }
   }
 
@@ -219,12 +230,13 @@ fn get_cut_off(tab: BrowserTab) {
 }
 
 test "a cut-off coin costs its talk nothing, and is one of its three readings" {
-  tab = connected()
+  tab = open_tab("/")
+  start_call(tab)
   for _ in 0..9 {
     match activity_now(tab) {
       :gossip => get_cut_off(tab)
-      :questions => play(tab, [95])
-      :silence => play(tab, [90])
+      :questions => play_coins(tab, [95])
+      :silence => play_coins(tab, [90])
     }
   }
 
@@ -236,13 +248,15 @@ test "a cut-off coin costs its talk nothing, and is one of its three readings" {
 }
 
 test "no talk is named if every coin was cut off" {
-  tab = connected()
+  tab = open_tab("/")
+  start_call(tab)
   for _ in 0..9 { get_cut_off(tab) }
   expect waste_rows(tab) == ["Wasted 0.000 s"]
 }
 
 test "the costliest talk counts the lines on a bill's second page" {
-  tab = connected()
+  tab = open_tab("/")
+  start_call(tab)
   for _ in 0..27 {
     tab.hide()
     tab.show()
@@ -255,28 +269,30 @@ test "the costliest talk counts the lines on a bill's second page" {
 }
 
 test "no talk is named after one coin or seven, even if the caller has made a whole call before" {
-  tab = connected()
+  tab = open_tab("/")
+  start_call(tab)
   if each(false, true) {
     play_by_talk(tab, gossip: 90, questions: 80, silence: 60)
-    ring(tab)
+    start_call(tab)
   }
 
   (coins, percent) = each((1, 95), (7, 90))
-  play(tab, List.filled(coins, percent))
+  play_coins(tab, List.filled(coins, percent))
   tab.click("Hang up")
   expect tab.texts(css(".receipt dl div")).has("Well timed {coins} of {coins}")
   expect costliest_rows(tab) == [] and tab.is_visible("It’s too soon to compare.")
 }
 
 test "with the ninth coin void, no talk is named unless its spare is played" {
-  tab = connected()
-  play(tab, [90; 8])
+  tab = open_tab("/")
+  start_call(tab)
+  play_coins(tab, [90; 8])
   ninth = activity_now(tab)
   tab.hide()
   tab.show()
   if each(false, true) {
     tab.press("space")
-    play(tab, [50])
+    play_coins(tab, [50])
     expect ninth == :questions and costliest_rows(tab) == ["Costliest talk Questions, 10.500 s"]
   } else {
     tab.click("Hang up")
@@ -287,7 +303,8 @@ test "with the ninth coin void, no talk is named unless its spare is played" {
 }
 
 test "one millisecond decides whether a coin is well timed, and whether a second press counts" {
-  tab = connected()
+  tab = open_tab("/")
+  start_call(tab)
   for pause in [12_750ms, 16_999ms, 999ms, 1ms] {
     wait(pause)
     tab.press("space")

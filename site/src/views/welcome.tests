@@ -1,7 +1,7 @@
 import json
 import test_tabs { BrowserTab, css, open_tab, wait }
 import ../player {
-  activity_now, add_caller, bills, cards, choose_caller, connected, play, ring, seconds_bought,
+  activity_now, add_caller, bills, cards, choose_caller, play_coins, seconds_bought, start_call,
 }
 import ../rules/phone_book { PhoneBook }
 import ../talk/gossip
@@ -40,7 +40,7 @@ fn hear(tab: BrowserTab, count: Int) -> (Text, List<Text>) {
 
     if tab.is_visible("1 coin left") {
       tab.click("Hang up")
-      ring(tab)
+      start_call(tab)
     } else {
       tab.press("space")
     }
@@ -51,7 +51,8 @@ fn texts_of(story: Story) -> List<Text> { story.beats.map(beat => beat.text) }
 
 test "a broken-off story waits for its caller, who then hears all eight before any again" {
   set_time_limit(120s)
-  tab = connected()
+  tab = open_tab("/")
+  start_call(tab)
   (_, first_lines) = hear(tab, 2)
   tab.click("Hang up")
   tab.reload()
@@ -59,13 +60,13 @@ test "a broken-off story waits for its caller, who then hears all eight before a
   expect first_lines == texts_of(first)[..2] and cards(tab) == [0, 0, 0]
 
   add_caller(tab, "Sam")
-  ring(tab)
+  start_call(tab)
   (lead_in, sams_lines) = hear(tab, 1)
   expect not lead_in.contains("Where was I?") and sams_lines == texts_of(broken_off(tab))[..1]
   tab.reload()
 
   choose_caller(tab, "Me")
-  ring(tab)
+  start_call(tab)
   (reminder, rest) = hear(tab, 2)
   expect reminder.ends_with("Oh yes, {first.topic}.") and rest == texts_of(first)[2..]
 
@@ -73,12 +74,12 @@ test "a broken-off story waits for its caller, who then hears all eight before a
   for finished in 1..=9 {
     tab.reload()
     expect cards(tab) == [min(finished, 8), 0, 0]
-    ring(tab)
+    start_call(tab)
     (_, start) = hear(tab, 3)
     story = broken_off(tab)
     tab.reload()
     expect cards(tab) == [min(finished, 8), 0, 0]
-    ring(tab)
+    start_call(tab)
     expect start + hear(tab, 1).1 == texts_of(story)
     topics.push(story.topic)
   }
@@ -88,7 +89,8 @@ test "a broken-off story waits for its caller, who then hears all eight before a
 }
 
 test "a line counts on a void coin of a call that isn't kept, and can be forgotten" {
-  tab = connected()
+  tab = open_tab("/")
+  start_call(tab)
   _ = hear(tab, 1)
   tab.hide()
   tab.show()
@@ -104,27 +106,29 @@ test "a line counts on a void coin of a call that isn't kept, and can be forgott
     tab.click("Close")
   }
 
-  ring(tab)
+  start_call(tab)
   (lead_in, lines) = hear(tab, 1)
   expect lead_in.contains(story.topic) == not is_forgotten
   expect lines[0] == if is_forgotten { broken_off(tab).beats[0].text } else { story.beats[1].text }
 }
 
 test "a story waits for its own relative" {
-  tab = connected()
+  tab = open_tab("/")
+  start_call(tab)
   _ = hear(tab, 1)
   tab.reload()
   story = broken_off(tab)
-  ring(tab, "Grandpa Len")
-  play(tab, [95; 9])
+  start_call(tab, "Grandpa Len")
+  play_coins(tab, [95; 9])
   tab.click("Make another call")
   expect cards(tab)[0] == 0 and cards(tab)[1] > 0 and cards(tab)[2] == 0
-  ring(tab)
+  start_call(tab)
   expect hear(tab, 3).1 == texts_of(story)[1..]
 }
 
 test "a call that's under way doesn't bring back stories that another tab has forgotten" {
-  tab = connected()
+  tab = open_tab("/")
+  start_call(tab)
   _ = hear(tab, 5)
   tab.hide()
   other = open_tab("/")
@@ -140,11 +144,12 @@ test "a call that's under way doesn't bring back stories that another tab has fo
 }
 
 test "a call that's come back to doesn't undo what its caller heard in another tab" {
-  tab = connected()
+  tab = open_tab("/")
+  start_call(tab)
   _ = hear(tab, 1)
   tab.hide()
   other = open_tab("/")
-  ring(other)
+  start_call(other)
   _ = hear(other, 8)
   other.reload()
   story = broken_off(other)
@@ -164,7 +169,7 @@ test "a story that was saved by this version goes on as it began" {
   book = `{"callers":[` + caller + `],"chosen_id":4,"next_id":5}`
   tab.store(:local, "account", `{"stet_version":2,"book":` + book + "}")
   expect cards(tab) == [2, 0, 0]
-  ring(tab)
+  start_call(tab)
   (reminder, lines) = hear(tab, 1)
   expect reminder == "Oh, so you’re alive, pet. Where was I? Oh yes, the séance."
   expect lines == ["It’s only Old Wilf, stuck in the chimney since the last party."]
