@@ -9,7 +9,7 @@ STEPS = """tab = open_tab("/"); start_call(tab);
 play_by_talk(tab, gossip: 90, questions: 80, silence: 60);
 tab.resize(1280, 800); line = css(".receipt tbody tr:nth-child(3)");
 ["new", "reopened"].map(bill => {
-  if bill == "reopened" { tab.reload(); tab.click("Your bills"); tab.click("Aunt Dot") };
+  if bill == "reopened" { reopen_bill(tab) };
   tab.hover(line); wait(1s); tab.screenshot("paper-{bill}");
   tab.bounding_boxes(css(".receipt, .receipt tbody tr:hover")).map(it =>
     (it.x, it.y, it.width, it.height))

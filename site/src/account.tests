@@ -1,7 +1,7 @@
 import test_tabs { BrowserTab, TabStorageArea, css, open_blank_tab, open_tab, wait }
 import ./player {
-  add_caller, bills, cards, choose_caller, dial, play_coins, seconds_bought, start_call,
-  uneven_call, who_is_calling,
+  add_caller, bills, cards, choose_caller, dial, forget_calls, get_cut_off, leave_tab, play_coins,
+  seconds_bought, start_call, uneven_call, who_is_calling,
 }
 
 with test_tabs
@@ -28,8 +28,7 @@ test "calls outlast a reload, until the player agrees to forget them" {
   tab.click("Forget my calls")
   tab.click("Cancel")
   expect tab.texts(css(".stopwatch")) == ["75 s", "63 s", "100 s"]
-  tab.click("Forget my calls")
-  tab.click("Forget")
+  forget_calls(tab)
   expect tab.texts(css(".findings li p")) == ["0 of 3", "0 of 3", "0 of 3"]
   tab.reload()
   expect not tab.is_visible("See your inner clock so far")
@@ -125,14 +124,10 @@ test "however calls go and end, each measured coin is saved at once, and only on
         calls[calls.size - 1].push((paid_ms, real_ms))
       }
       :be_cut_off => {
-        wait(1ms * paid_ms)
-        tab.click("2 s")
+        get_cut_off(tab, "2 s")
         calls[calls.size - 1].push((paid_ms - 2000, paid_ms))
       }
-      :look_away => {
-        tab.hide()
-        tab.show()
-      }
+      :look_away => leave_tab(tab)
       :hang_up => tab.click("Hang up")
       :reload => tab.reload()
       :close => {
@@ -189,8 +184,7 @@ test "a player is told if their calls couldn't be forgotten" {
   tab.reload()
   tab.click("See your inner clock so far")
   tab.set_storage_full(true)
-  tab.click("Forget my calls")
-  tab.click("Forget")
+  forget_calls(tab)
   expect saved_times(tab).size == 1 and tab.has_text(css("dialog"), "couldn’t save")
 }
 
@@ -198,8 +192,7 @@ test "a call is saved unfinished up to its last reading, and whole once it has i
   tab = open_tab("/")
   start_call(tab)
   play_coins(tab, [90, 50])
-  tab.hide()
-  tab.show()
+  leave_tab(tab)
   is_finished = each(false, true)
   if is_finished { tab.click("Hang up") }
   tab.reload()
@@ -250,9 +243,7 @@ test "a book that an older page saved carries over, and what's forgotten of it s
   choose_caller(tab, "Ann")
   expect tab.stored(:local, "account") == older_book
 
-  tab.click("See your inner clock so far")
-  tab.click("Forget my calls")
-  tab.click("Forget")
+  forget_calls(tab)
   tab.reload()
   expect who_is_calling(tab) == "Ann" and cards(tab) == [0, 0, 0] and bills(tab) == []
   for area in [TabStorageArea.local, :unsent] {

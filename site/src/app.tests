@@ -1,6 +1,6 @@
 import test_tabs { css, open_tab, wait }
 import ./player {
-  add_caller, choose_caller, dial, is_muted, play_coins, seconds_bought, start_call,
+  add_caller, choose_caller, dial, is_muted, leave_tab, play_coins, seconds_bought, start_call,
 }
 
 with test_tabs
@@ -72,9 +72,7 @@ test "leaving the tab voids the running coin, each time" {
     tab.press("space")
     wait(3s)
     expect tab.is_visible("8 coins left") and not tab.is_visible("That coin is void.")
-    tab.hide()
-    wait(1m)
-    tab.show()
+    leave_tab(tab, away_for: 1m)
     expect tab.is_visible("9 coins left") and tab.is_visible("That coin is void.")
   }
 }

@@ -1,5 +1,5 @@
 import test_tabs { BrowserTab, css, open_tab, wait }
-import ./player { seconds_bought, start_call }
+import ./player { leave_tab, let_coin_run_out, start_call }
 
 with test_tabs
 
@@ -50,12 +50,10 @@ test "moving the focus within the page voids nothing" {
 test "leaving while no coin runs voids neither the last coin nor the next" {
   tab = open_tab("/")
   player.dial(tab)
-  tab.hide()
-  tab.show()
+  leave_tab(tab)
   tab.press("space")
-  wait(1s * seconds_bought(tab))
-  tab.hide()
-  tab.show()
+  let_coin_run_out(tab)
+  leave_tab(tab)
   tab.click("None")
   tab.click("Hang up")
   expect tab.texts(css(".receipt tbody tr")) == ["1. Gossip cut off 15.000 0.000 15.000 15.000"]

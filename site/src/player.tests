@@ -1,5 +1,5 @@
 // Steps that the page tests share.
-import test_tabs { BrowserTab, css, wait }
+import test_tabs { BrowserTab, css, open_tab, wait }
 import ./rules/purse { Activity }
 import ./talk/relatives { Relative }
 
@@ -56,6 +56,59 @@ pub fn play_by_talk(tab: BrowserTab, gossip: Int, questions: Int, silence: Int) 
 // feels like 75, 80 and 66.7 seconds, of questions like 62.5, 61.2 and 63.2, and of silence like
 // 100, 120 and 93.8.
 pub const uneven_call = [80, 96, 60, 75, 50, 98, 64, 90, 95]
+
+pub fn let_coin_run_out(tab: BrowserTab) { wait(1s * seconds_bought(tab)) }
+
+// Lets a coin that has just dropped run out, and answers the operator. It drops no other coin.
+pub fn get_cut_off(tab: BrowserTab, answer: Str) {
+  let_coin_run_out(tab)
+  tab.click(answer)
+}
+
+// Leaves the tab, and comes back.
+pub fn leave_tab(tab: BrowserTab, away_for: Duration = 0s) {
+  tab.hide()
+  wait(away_for)
+  tab.show()
+}
+
+// Leaves the tab to take steps in a new one, and comes back. It returns the new tab.
+pub fn in_another_tab(tab: BrowserTab, steps: fn(BrowserTab)) -> BrowserTab {
+  tab.hide()
+  other = open_tab("/")
+  steps(other)
+  tab.show()
+  other
+}
+
+// Leaves the tab during this many coins in a row, and drops the next coin each time.
+pub fn void_coins(tab: BrowserTab, count: Int) {
+  for _ in 0..count {
+    leave_tab(tab)
+    tab.press("space")
+  }
+}
+
+// Opens a row of "Your bills", which has to be showing. The newest is row 1.
+pub fn open_bill(tab: BrowserTab, row: Int) {
+  tab.click(css(".calls tbody tr:nth-child({row}) button"))
+}
+
+// Reloads the page, and opens a bill from what was saved.
+pub fn reopen_bill(tab: BrowserTab, row: Int = 1) {
+  tab.reload()
+  tab.click("Your bills")
+  open_bill(tab, row)
+}
+
+// Says yes to "Forget my calls". If that isn't showing, it opens the dialog and closes it again.
+pub fn forget_calls(tab: BrowserTab) {
+  is_showing = tab.is_visible("Forget my calls")
+  if not is_showing { tab.click("See your inner clock so far") }
+  tab.click("Forget my calls")
+  tab.click("Forget")
+  if not is_showing { tab.click("Close") }
+}
 
 pub fn in_phone_book(tab: BrowserTab, steps: fn()) {
   go_to_first_screen(tab)

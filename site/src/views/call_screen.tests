@@ -1,5 +1,8 @@
 import test_tabs { BrowserTab, css, open_blank_tab, open_tab, role, wait }
-import ../player { add_caller, dial, is_muted, play_coins, seconds_bought, start_call }
+import ../player {
+  add_caller, dial, is_muted, leave_tab, let_coin_run_out, play_coins, seconds_bought, start_call,
+  void_coins,
+}
 
 with test_tabs
 
@@ -23,7 +26,7 @@ test "a last coin that runs out can't be hung up on, and its answer completes th
   play_coins(tab, [90; 8])
   expect tab.is_enabled("Say goodbye")
   expect_no_way_to_hang_up(tab)
-  wait(1s * seconds_bought(tab))
+  let_coin_run_out(tab)
   expect tab.is_visible("The line has gone dead.")
   expect_no_way_to_hang_up(tab)
   tab.click("None")
@@ -37,8 +40,7 @@ test "if the last coin is voided, the player can hang up until its spare drops" 
   start_call(tab)
   play_coins(tab, [90; 8])
   wait(3s)
-  tab.hide()
-  tab.show()
+  leave_tab(tab)
   expect tab.is_enabled("Hang up")
   tab.click("Drop the coin")
   expect tab.is_disabled("Hang up")
@@ -53,9 +55,7 @@ test "if the last coin is voided, the player can hang up until its spare drops" 
 test "the ninth coin can be hung up on while a spare is still to come" {
   tab = open_tab("/")
   start_call(tab)
-  tab.hide()
-  tab.show()
-  tab.press("space")
+  void_coins(tab, 1)
   play_coins(tab, [90; 7])
   wait(each(3s, 20s))
   tab.click("Hang up")
@@ -196,8 +196,7 @@ test "on a phone whose storage is full, Mute works without a warning, and costs 
     == ["This browser couldn’t save the latest change to the phone book."]
 
   tab.click("Make another call")
-  tab.hide()
-  tab.show()
+  leave_tab(tab)
   dial(tab, mutes: false)
   expect is_muted(tab)
 }
@@ -270,7 +269,7 @@ test "on a dead line Space works the button that has the focus, and a held key w
   tab = open_tab("/")
   start_call(tab)
   tab.key_down("enter")
-  wait(1s * seconds_bought(tab))
+  let_coin_run_out(tab)
   tab.focus("None")
   tab.key_repeat("enter")
   tab.key_up("enter")

@@ -1,5 +1,5 @@
 import test_tabs { BrowserTab, becomes_true, css, open_tab, wait }
-import ../player { dial, seconds_bought, start_call }
+import ../player { dial, let_coin_run_out, seconds_bought, start_call }
 import ../talk/relatives { Relative }
 
 with test_tabs
@@ -39,7 +39,7 @@ test "space drops a coin, even while a reply has the focus" {
 test "nobody can speak on a dead line" {
   tab = open_tab("/")
   start_call(tab)
-  wait(1s * seconds_bought(tab))
+  let_coin_run_out(tab)
   before = lines(tab)
   tab.press("1")
   wait(1m)

@@ -1,6 +1,9 @@
 import json
 import test_tabs { css, open_tab, wait }
-import ../player { activity_now, play_coins, seconds_bought, start_call, uneven_call }
+import ../player {
+  activity_now, get_cut_off, let_coin_run_out, play_coins, seconds_bought, start_call, uneven_call,
+  void_coins,
+}
 
 with test_tabs
 
@@ -71,8 +74,7 @@ test "nothing is compared if the player hangs up with the ninth coin still on th
   tab = open_tab("/")
   start_call(tab)
   play_coins(tab, uneven_call[..7])
-  wait(1s * seconds_bought(tab))
-  tab.click("None")
+  get_cut_off(tab, "None")
   tab.click("Hang up")
   expect tab.texts(css(".findings li")) == ["Gossip 3 of 3", "Questions 2 of 3", "Silence 3 of 3"]
   expect tab.count(css(".findings svg")) == 0
@@ -82,9 +84,7 @@ test "a voided coin is left out, and its spare takes its place" {
   tab = open_tab("/")
   start_call(tab)
   wait(2s)
-  tab.hide()
-  tab.show()
-  tab.press("space")
+  void_coins(tab, 1)
   play_coins(tab, uneven_call[1..])
   play_coins(tab, uneven_call[..1])
   expect tab.name_of(css(".spread")).starts_with("Gossip: 67, 75, 80 seconds.")
@@ -95,7 +95,7 @@ test "a player who is always cut off has minutes that fall short of a lap" {
   start_call(tab)
   for _ in 0..9 {
     seconds = seconds_bought(tab)
-    wait(1s * seconds)
+    let_coin_run_out(tab)
     expect tab.texts(css(".guesses button")).last() == (if seconds == 10 { "8 s" } else { "12 s" })
     tab.click("{seconds / 5} s")
     tab.press("space")

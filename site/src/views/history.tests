@@ -1,7 +1,7 @@
 import test_tabs { BrowserTab, css, open_tab, wait }
 import ../player {
-  add_caller, bills, cards, choose_caller, in_phone_book, play_coins, pooled, start_call,
-  who_is_calling,
+  add_caller, bills, cards, choose_caller, forget_calls, in_another_tab, in_phone_book, play_coins,
+  pooled, start_call, who_is_calling,
 }
 
 with test_tabs
@@ -22,8 +22,7 @@ test "each caller has their own findings, and forgets only their own" {
   tab.click("All your calls")
   expect tab.texts(css(".whose, .stopwatch")) == ["Caller: Sam", "100 s", "100 s", "100 s"]
   expect tab.is_visible(one_call)
-  tab.click("Forget my calls")
-  tab.click("Forget")
+  forget_calls(tab)
   tab.click("Make another call")
   expect who_is_calling(tab) == "Sam" and pooled(tab).is_empty() and bills(tab).is_empty()
   expect cards(tab) == [0, 0, 0]
@@ -59,10 +58,7 @@ fn interrupted_call(meanwhile: fn(BrowserTab)) -> (BrowserTab, BrowserTab) {
   start_call(tab)
   play_coins(tab, [90; 3])
   wait(3s)
-  tab.hide()
-  other = open_tab("/")
-  in_phone_book(other, () => meanwhile(other))
-  tab.show()
+  other = in_another_tab(tab, it => in_phone_book(it, () => meanwhile(it)))
   tab.press("space")
   play_coins(tab, [90; 6])
   expect tab.count(css(".receipt tbody tr")) == 10
@@ -126,13 +122,7 @@ test "a call that another tab forgets is kept whole from its next reading" {
   tab = open_tab("/")
   start_call(tab)
   play_coins(tab, [90, 90])
-  tab.hide()
-  other = open_tab("/")
-  other.click("See your inner clock so far")
-  other.click("Forget my calls")
-  other.click("Forget")
-  other.click("Close")
-  tab.show()
+  other = in_another_tab(tab, forget_calls)
   tab.press("space")
   expect bills(other).is_empty()
   play_coins(tab, [50])

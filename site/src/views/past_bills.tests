@@ -1,7 +1,7 @@
 import test_tabs { BrowserTab, becomes_true, css, open_blank_tab, open_tab, wait }
 import ../player {
-  add_caller, bills, choose_caller, costliest_rows, dial, play_by_talk, play_coins, pooled,
-  seconds_bought, start_call,
+  add_caller, bills, choose_caller, costliest_rows, dial, get_cut_off, leave_tab, let_coin_run_out,
+  open_bill, play_by_talk, play_coins, pooled, reopen_bill, seconds_bought, start_call, void_coins,
 }
 import ../talk/relatives { Relative }
 
@@ -10,16 +10,6 @@ with test_tabs
 // A test's clock starts at 9:00 UTC on this day.
 const today = "Mar 1, 2027"
 
-fn open_bill(tab: BrowserTab, row: Int) {
-  tab.click(css(".calls tbody tr:nth-child({row}) button"))
-}
-
-fn reopen_newest(tab: BrowserTab) {
-  tab.reload()
-  tab.click("Your bills")
-  open_bill(tab, 1)
-}
-
 fn bill_and_findings(tab: BrowserTab) -> List<Text> { tab.texts(css(".receipt, .findings")) }
 
 test "a whole call is listed after a reload, and opens as it first showed" {
@@ -27,7 +17,7 @@ test "a whole call is listed after a reload, and opens as it first showed" {
   start_call(tab)
   play_coins(tab, [90; 9])
   first_shown = bill_and_findings(tab)
-  reopen_newest(tab)
+  reopen_bill(tab)
   expect tab.texts(css(".calls tbody tr")) == ["Aunt Dot {today} Well timed 9 of 9"]
   expect tab.count(css(".shares")) == 0
   expect bill_and_findings(tab) == first_shown and tab.count(css(".receipt tbody tr")) == 9
@@ -54,9 +44,7 @@ test "a reopened bill has its right answers, and the coins after its last readin
 
   tab.click("3 s")
   tab.press("space")
-  tab.hide()
-  tab.show()
-  tab.press("space")
+  void_coins(tab, 1)
   wait(each(2s, 30s))
   tab.click("Hang up")
   first_shown = bill_and_findings(tab)
@@ -64,9 +52,7 @@ test "a reopened bill has its right answers, and the coins after its last readin
 
   start_call(tab, "Uncle Monty")
   play_coins(tab, [50])
-  tab.reload()
-  tab.click("Your bills")
-  open_bill(tab, 2)
+  reopen_bill(tab, row: 2)
   expect bill_and_findings(tab) == first_shown
 }
 
@@ -108,7 +94,7 @@ test "a reopened bill names its costliest talk, even if it was saved before bill
     play_by_talk(tab, gossip: 90, questions: 80, silence: 60)
   }
 
-  reopen_newest(tab)
+  reopen_bill(tab)
   expect tab.texts(css(".receipt dl div")) == [
     "Used 103.500 s",
     "Wasted 31.500 s",
@@ -132,7 +118,7 @@ test "an unfinished bill of eight lines names no talk, whichever page saved it" 
     play_coins(tab, [90; 8])
   }
 
-  reopen_newest(tab)
+  reopen_bill(tab)
   expect tab.has_text(css(".receipt"), "Unfinished") and tab.count(css(".receipt tbody tr")) == 8
   expect costliest_rows(tab) == []
 }
@@ -158,7 +144,7 @@ test "at 1280 by 800 each coin's timing is beside its talk, on a new bill and a 
   tab.click("Your bills")
   open_bill(tab, 1)
   expect_timings_beside_their_talk(tab, "dialog")
-  reopen_newest(tab)
+  reopen_bill(tab)
   expect_timings_beside_their_talk(tab, "dialog")
 }
 
@@ -167,7 +153,7 @@ test "a reloaded call is unfinished, and one with no reading isn't listed" {
   start_call(tab)
   play_coins(tab, [90, 90])
   wait(3s)
-  reopen_newest(tab)
+  reopen_bill(tab)
   listed: List<Text> = ["Aunt Dot Unfinished {today} Well timed 2 of 2"]
   expect tab.texts(css(".calls tbody tr")) == listed
   expect tab.has_text(css(".receipt"), "Unfinished") and tab.count(css(".receipt tbody tr")) == 2
@@ -291,9 +277,7 @@ test "a call is dated by its first reading, in the player's own time zone" {
   tab.visit("/")
   start_call(tab)
   play_coins(tab, [90])
-  tab.hide()
-  wait(48h)
-  tab.show()
+  leave_tab(tab, away_for: 48h)
   tab.press("space")
   play_coins(tab, [50])
   tab.click("Hang up")
@@ -330,14 +314,12 @@ test "a bill is stamped by how most of its coins were timed, and keeps its stamp
   match expected {
     "Itchy fingers" => play_coins(tab, [50; 9])
     "Carried away" => for _ in 0..9 {
-      wait(1s * seconds_bought(tab))
-      tab.click("None")
+      get_cut_off(tab, "None")
       tab.press("space")
     }
     "Only human" => {
       play_coins(tab, [90, 90, 90, 90, 50, 50, 50, 50])
-      wait(1s * seconds_bought(tab))
-      tab.click("None")
+      get_cut_off(tab, "None")
     }
     else => {
       play_coins(tab, [90, 90])
@@ -346,7 +328,7 @@ test "a bill is stamped by how most of its coins were timed, and keeps its stamp
   }
 
   expect tab.texts(css(".stamp")) == [expected]
-  reopen_newest(tab)
+  reopen_bill(tab)
   expect tab.texts(css(".stamp")) == [expected]
 }
 
@@ -372,7 +354,7 @@ test "an unfinished bill leaves out the answers since its last reading, which it
   expect not other.has_text(css(".receipt"), "Right answers")
 
   tab.click("Hang up")
-  reopen_newest(other)
+  reopen_bill(other)
   for each_tab in [tab, other] {
     expect each_tab.texts(css(".summary b")) == ["1. Gossip", "2. Questions"]
     expect each_tab.texts(css(".receipt dl div")).last()
@@ -384,9 +366,9 @@ test "a reload while the operator asks about the last coin leaves a bill of the 
   tab = open_tab("/")
   start_call(tab)
   play_coins(tab, [90; 8])
-  wait(1s * seconds_bought(tab))
+  let_coin_run_out(tab)
   expect tab.is_visible("The line has gone dead.")
-  reopen_newest(tab)
+  reopen_bill(tab)
   expect tab.texts(css(".calls tbody tr")) == ["Aunt Dot Unfinished {today} Well timed 8 of 8"]
   expect tab.count(css(".receipt tbody tr")) == 8 and tab.is_visible("It’s too soon to compare.")
 }
@@ -394,14 +376,9 @@ test "a reload while the operator asks about the last coin leaves a bill of the 
 test "a reopened bill of two pages has all its lines, and the totals of them all" {
   tab = open_tab("/")
   start_call(tab)
-  for _ in 0..27 {
-    tab.hide()
-    tab.show()
-    tab.press("space")
-  }
-
+  void_coins(tab, 27)
   play_coins(tab, [90; 9])
-  reopen_newest(tab)
+  reopen_bill(tab)
   expect tab.count(css(".receipt tbody tr")) == 25
   tab.click("Next page")
   expect tab.count(css(".receipt tbody tr")) == 11

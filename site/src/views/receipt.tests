@@ -1,6 +1,7 @@
 import test_tabs { BrowserTab, css, open_tab, wait }
 import ../player {
-  activity_now, costliest_rows, play_by_talk, play_coins, press_with, seconds_bought, start_call,
+  activity_now, costliest_rows, get_cut_off, leave_tab, let_coin_run_out, play_by_talk, play_coins,
+  press_with, reopen_bill, seconds_bought, start_call, void_coins,
 }
 import ../talk/relatives { Relative }
 
@@ -17,9 +18,7 @@ fn call_with_every_ending() -> BrowserTab {
   wait(45s)
   tab.press("space")
   wait(4s)
-  tab.hide()
-  tab.show()
-  tab.press("space")
+  void_coins(tab, 1)
   wait(2250ms)
   tab.click("Hang up")
   tab
@@ -48,7 +47,7 @@ test "a cut-off coin is judged even if the operator isn't answered, and a hung-u
   tab = open_tab("/")
   start_call(tab)
   play_coins(tab, [90, 50])
-  wait(1s * seconds_bought(tab))
+  let_coin_run_out(tab)
   goes_on = each(false, true)
   if goes_on {
     tab.click("None")
@@ -87,12 +86,7 @@ test "the bars are drawn from the same figures" {
 test "a bill with a great many voided coins still accounts for them all" {
   tab = open_tab("/")
   start_call(tab)
-  for _ in 0..27 {
-    tab.hide()
-    tab.show()
-    tab.press("space")
-  }
-
+  void_coins(tab, 27)
   tab.click("Hang up")
   expect tab.texts(css(".receipt dl div"))[..3]
     == ["Used 0.000 s", "Wasted 420.000 s", "Total paid 420.000 s"]
@@ -165,11 +159,7 @@ test "two talks that tie are both named, and can be read on a phone" {
   play_by_talk(tab, gossip: 80, questions: 90, silence: 80)
   expect waste_rows(tab) == ["Wasted 22.500 s", "Costliest talk Gossip and Silence, 9.000 s each"]
   for is_reopened in [false, true] {
-    if is_reopened {
-      tab.reload()
-      tab.click("Your bills")
-      tab.click("Aunt Dot")
-    }
+    if is_reopened { reopen_bill(tab) }
 
     for width in [390, 320] {
       tab.resize(width, 800)
@@ -208,9 +198,7 @@ test "a void coin isn't held against its talk" {
     activity = activity_now(tab)
     if activity == :gossip and seconds_bought(tab) == 20 and not has_left {
       wait(4s)
-      tab.hide()
-      tab.show()
-      tab.press("space")
+      void_coins(tab, 1)
       has_left = true
     } else {
       play_coins(tab, [if activity == :questions { 80 } else { 90 }])
@@ -222,47 +210,40 @@ test "a void coin isn't held against its talk" {
   expect waste_rows(tab) == ["Wasted 38.000 s", "Costliest talk Questions, 9.000 s"]
 }
 
-// Lets the line die, answers the operator, and drops the next coin if there is one.
-fn get_cut_off(tab: BrowserTab) {
-  wait(45s)
-  tab.click("3 s")
-  if tab.is_visible("Drop the coin") { tab.click("Drop the coin") }
-}
-
 test "a cut-off coin costs its talk nothing, and is one of its three readings" {
   tab = open_tab("/")
   start_call(tab)
   for _ in 0..9 {
     match activity_now(tab) {
-      :gossip => get_cut_off(tab)
+      :gossip => {
+        get_cut_off(tab, "3 s")
+        tab.press("space")
+      }
       :questions => play_coins(tab, [95])
       :silence => play_coins(tab, [90])
     }
   }
 
   expect waste_rows(tab) == ["Wasted 6.750 s", "Costliest talk Silence, 4.500 s"]
-  tab.reload()
-  tab.click("Your bills")
-  tab.click("Aunt Dot")
+  reopen_bill(tab)
   expect waste_rows(tab) == ["Wasted 6.750 s", "Costliest talk Silence, 4.500 s"]
 }
 
 test "no talk is named if every coin was cut off" {
   tab = open_tab("/")
   start_call(tab)
-  for _ in 0..9 { get_cut_off(tab) }
+  for _ in 0..9 {
+    get_cut_off(tab, "3 s")
+    tab.press("space")
+  }
+
   expect waste_rows(tab) == ["Wasted 0.000 s"]
 }
 
 test "the costliest talk counts the lines on a bill's second page" {
   tab = open_tab("/")
   start_call(tab)
-  for _ in 0..27 {
-    tab.hide()
-    tab.show()
-    tab.press("space")
-  }
-
+  void_coins(tab, 27)
   play_by_talk(tab, gossip: 90, questions: 80, silence: 60)
   expect tab.is_visible("Next page")
   expect waste_rows(tab) == ["Wasted 436.500 s", "Costliest talk Silence, 18.000 s"]
@@ -288,8 +269,7 @@ test "with the ninth coin void, no talk is named unless its spare is played" {
   start_call(tab)
   play_coins(tab, [90; 8])
   ninth = activity_now(tab)
-  tab.hide()
-  tab.show()
+  leave_tab(tab)
   if each(false, true) {
     tab.press("space")
     play_coins(tab, [50])

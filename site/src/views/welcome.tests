@@ -1,7 +1,8 @@
 import json
 import test_tabs { BrowserTab, css, open_tab, wait }
 import ../player {
-  activity_now, add_caller, bills, cards, choose_caller, play_coins, seconds_bought, start_call,
+  activity_now, add_caller, bills, cards, choose_caller, forget_calls, in_another_tab, leave_tab,
+  play_coins, seconds_bought, start_call,
 }
 import ../rules/phone_book { PhoneBook }
 import ../talk/gossip
@@ -92,19 +93,13 @@ test "a line counts on a void coin of a call that isn't kept, and can be forgott
   tab = open_tab("/")
   start_call(tab)
   _ = hear(tab, 1)
-  tab.hide()
-  tab.show()
+  leave_tab(tab)
   tab.reload()
   story = broken_off(tab)
   expect bills(tab).is_empty()
 
   is_forgotten = each(false, true)
-  if is_forgotten {
-    tab.click("See your inner clock so far")
-    tab.click("Forget my calls")
-    tab.click("Forget")
-    tab.click("Close")
-  }
+  if is_forgotten { forget_calls(tab) }
 
   start_call(tab)
   (lead_in, lines) = hear(tab, 1)
@@ -130,14 +125,11 @@ test "a call that's under way doesn't bring back stories that another tab has fo
   tab = open_tab("/")
   start_call(tab)
   _ = hear(tab, 5)
-  tab.hide()
-  other = open_tab("/")
-  expect cards(other) == [1, 0, 0]
-  other.click("See your inner clock so far")
-  other.click("Forget my calls")
-  other.click("Forget")
-  other.click("Close")
-  tab.show()
+  other = in_another_tab(tab, it => {
+    expect cards(it) == [1, 0, 0]
+    forget_calls(it)
+  })
+
   tab.press("space")
   (_, lines) = hear(tab, 3)
   expect lines == texts_of(broken_off(tab))[..3] and cards(other) == [0, 0, 0]
@@ -147,13 +139,13 @@ test "a call that's come back to doesn't undo what its caller heard in another t
   tab = open_tab("/")
   start_call(tab)
   _ = hear(tab, 1)
-  tab.hide()
-  other = open_tab("/")
-  start_call(other)
-  _ = hear(other, 8)
-  other.reload()
+  other = in_another_tab(tab, it => {
+    start_call(it)
+    _ = hear(it, 8)
+    it.reload()
+  })
+
   story = broken_off(other)
-  tab.show()
   tab.press("space")
   (reminder, lines) = hear(tab, 3)
   expect reminder.contains(story.topic) and lines == texts_of(story)[1..]
