@@ -1,7 +1,7 @@
 import test_tabs { BrowserTab, TabStorageArea, css, open_blank_tab, open_tab, wait }
 import ./player {
-  add_caller, bills, cards, choose_caller, dial, forget_calls, get_cut_off, leave_tab, play_coins,
-  seconds_bought, start_call, uneven_call, who_is_calling,
+  add_caller, bill_lines, bills, cards, choose_caller, dial, felt_minutes, forget_calls,
+  get_cut_off, leave_tab, play_coins, seconds_bought, start_call, uneven_call, who_is_calling,
 }
 
 with test_tabs
@@ -13,10 +13,10 @@ test "calls are pooled, while each bill stands alone" {
   start_call(tab, "Uncle Monty")
   play_coins(tab, [50, 50, 50])
   tab.click("Hang up")
-  expect tab.count(css(".receipt tbody tr")) == 4 and tab.is_visible("It’s too soon to compare.")
+  expect bill_lines(tab).size == 4 and tab.is_visible("It’s too soon to compare.")
   tab.click("All your calls")
   expect tab.is_visible("From 2 calls saved in this browser.")
-  expect tab.texts(css(".stopwatch")) == ["78 s", "63 s", "110 s"]
+  expect felt_minutes(tab) == ["78 s", "63 s", "110 s"]
 }
 
 test "calls outlast a reload, until the player agrees to forget them" {
@@ -27,7 +27,7 @@ test "calls outlast a reload, until the player agrees to forget them" {
   tab.click("See your inner clock so far")
   tab.click("Forget my calls")
   tab.click("Cancel")
-  expect tab.texts(css(".stopwatch")) == ["75 s", "63 s", "100 s"]
+  expect felt_minutes(tab) == ["75 s", "63 s", "100 s"]
   forget_calls(tab)
   expect tab.texts(css(".findings li p")) == ["0 of 3", "0 of 3", "0 of 3"]
   tab.reload()
@@ -58,7 +58,7 @@ test "the bill still comes if the storage is damaged or full" {
   tab.store(:local, "account", `{"calls":[[{"activity":"gossip","felt_ms":5,"real_ms":0}]]}`)
   tab.set_storage_full(each(false, true))
   play_coins(tab, uneven_call)
-  expect tab.texts(css(".stopwatch")) == ["75 s", "63 s", "100 s"]
+  expect felt_minutes(tab) == ["75 s", "63 s", "100 s"]
   tab.click("All your calls")
   expect tab.count(css(".spread circle")) == 9
 }

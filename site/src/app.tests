@@ -17,8 +17,8 @@ test "coins leave the shelf in order, and each buys what's stamped on it" {
   shelf = tab.texts(css(".purse text"))
   expect shelf.size == 9 and "{seconds_bought(tab)}" == shelf[0]
   tab.click("Drop the coin")
-  for i, stamp in shelf {
-    expect "{seconds_bought(tab)}" == stamp and tab.texts(css(".purse text")) == shelf[i + 1..]
+  for i, worth in shelf {
+    expect "{seconds_bought(tab)}" == worth and tab.texts(css(".purse text")) == shelf[i + 1..]
     wait(2s)
     tab.click(if i < 8 { "Drop the next coin" } else { "Say goodbye" })
   }

@@ -1,5 +1,5 @@
 import test_tabs { BrowserTab, css, open_tab, wait }
-import ./player { leave_tab, let_coin_run_out, start_call }
+import ./player { bill_lines, leave_tab, let_coin_run_out, start_call }
 
 with test_tabs
 
@@ -23,7 +23,7 @@ fn expect_voided_by(leave: fn(BrowserTab)) {
   }
 
   tab.click("Hang up")
-  expect tab.texts(css(".receipt tbody tr"))
+  expect bill_lines(tab)
     == ["1. Gossip void 15.000 15.000 0.000 –", "2. Questions void 20.000 20.000 0.000 –"]
 }
 
@@ -56,5 +56,5 @@ test "leaving while no coin runs voids neither the last coin nor the next" {
   leave_tab(tab)
   tab.click("None")
   tab.click("Hang up")
-  expect tab.texts(css(".receipt tbody tr")) == ["1. Gossip cut off 15.000 0.000 15.000 15.000"]
+  expect bill_lines(tab) == ["1. Gossip cut off 15.000 0.000 15.000 15.000"]
 }

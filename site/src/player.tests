@@ -1,7 +1,9 @@
-// Steps that the page tests share.
-import test_tabs { BrowserTab, css, open_tab, wait }
+// What a player does, and then what they see, for all the page tests to share.
+import test_tabs { BrowserTab, becomes_true, css, open_tab, wait }
 import ./rules/purse { Activity }
 import ./talk/relatives { Relative }
+
+// What a player does.
 
 // Goes from a new bill to the first screen, and does nothing if the tab is there already.
 fn go_to_first_screen(tab: BrowserTab) {
@@ -20,16 +22,6 @@ pub fn dial(tab: BrowserTab, relative: Str = "Aunt Dot", mutes: Bool = true) {
 pub fn start_call(tab: BrowserTab, relative: Str = "Aunt Dot") {
   dial(tab, relative)
   tab.click("Drop the coin")
-}
-
-pub fn is_muted(tab: BrowserTab) -> Bool {
-  pressed = tab.attribute("Mute", "aria-pressed")
-  expect pressed == "true" or pressed == "false"
-  pressed == "true"
-}
-
-pub fn seconds_bought(tab: BrowserTab) -> Int {
-  tab.texts(css(".worth strong"))[0].cut(' ').0.to_int() else panic("no seconds are stated")
 }
 
 // Lets the running coin get to within `margin` of its end, and then moves on.
@@ -128,9 +120,65 @@ pub fn choose_caller(tab: BrowserTab, name: Str) {
   in_phone_book(tab, () => tab.click("Call as {name}"))
 }
 
+// What they see during a call.
+
+pub fn is_muted(tab: BrowserTab) -> Bool {
+  pressed = tab.attribute("Mute", "aria-pressed")
+  expect pressed == "true" or pressed == "false"
+  pressed == "true"
+}
+
+pub fn seconds_bought(tab: BrowserTab) -> Int {
+  tab.texts(css(".worth strong"))[0].cut(' ').0.to_int() else panic("no seconds are stated")
+}
+
+pub fn transcript(tab: BrowserTab) -> List<Text> { tab.texts(css(".transcript p")) }
+
+pub fn last_said(tab: BrowserTab) -> Text { transcript(tab).last() else "" }
+
+// The kind of talk that a coin to Aunt Dot has just begun with.
+pub fn activity_now(tab: BrowserTab) -> Activity {
+  (manner, words) = (Relative.dot.manner(), last_said(tab))
+  if manner.errands.any(errand => words.ends_with(errand.excuse)) { return :silence }
+  if manner.question_leads.any(lead => words.ends_with(lead)) { :questions } else { :gossip }
+}
+
+pub fn replies(tab: BrowserTab) -> List<Text> { tab.texts(css(".replies button span")) }
+
+pub fn wait_for_replies(tab: BrowserTab) -> List<Text> {
+  expect becomes_true(9s, () => not replies(tab).is_empty())
+  replies(tab)
+}
+
+// What they see on a bill, and beside it.
+
+pub fn stamp(tab: BrowserTab) -> Text { tab.texts(css(".stamp")).join("") }
+
+// The coins on the page of the bill that's showing.
+pub fn bill_lines(tab: BrowserTab) -> List<Text> { tab.texts(css(".receipt tbody tr")) }
+
+// The rows under the coins, such as "Wasted 13.500 s".
+pub fn totals(tab: BrowserTab) -> List<Text> { tab.texts(css(".receipt dl div")) }
+
+// The figure in the row that has this label, if the bill has that row.
+pub fn total(tab: BrowserTab, label: Str) -> Text? {
+  rows = totals(tab)
+  figures = rows.filter_map(row => Text(try row.strip_prefix("{label} ")))
+  expect not rows.is_empty() and figures.size <= 1
+  figures.first()
+}
+
+// How long a real minute felt during gossip, questions and silence.
+pub fn felt_minutes(tab: BrowserTab) -> List<Text> { tab.texts(css(".stopwatch")) }
+
+// The rows of "Your bills", which has to be showing.
+pub fn listed_calls(tab: BrowserTab) -> List<Text> { tab.texts(css(".calls tbody tr")) }
+
+// What they see on the first screen, or in a dialog that's opened from it and closed again.
+
 pub fn who_is_calling(tab: BrowserTab) -> Text { tab.texts(css(".calling strong")).join("") }
 
-// The caller's name, how many calls are pooled and their felt minutes, from the first screen.
+// The caller's name, how many calls are pooled and their felt minutes.
 pub fn pooled(tab: BrowserTab) -> List<Text> {
   if not tab.is_visible("See your inner clock so far") { return [] }
   tab.click("See your inner clock so far")
@@ -139,17 +187,12 @@ pub fn pooled(tab: BrowserTab) -> List<Text> {
   shown
 }
 
-// The rows of "Your bills", from the first screen.
+// The rows of "Your bills".
 pub fn bills(tab: BrowserTab) -> List<Text> {
   tab.click("Your bills")
-  rows = tab.texts(css(".calls tbody tr"))
+  rows = listed_calls(tab)
   tab.click("Close")
   rows
-}
-
-// The bill's row for the costliest talk, if it has one.
-pub fn costliest_rows(tab: BrowserTab) -> List<Text> {
-  tab.texts(css(".receipt dl div")).filter(row => row.starts_with("Costliest talk"))
 }
 
 // How many stories each relative's card says have been heard.
@@ -157,11 +200,4 @@ pub fn cards(tab: BrowserTab) -> List<Int> {
   tab.texts(css(".relatives .heard")).map(text => {
     (text.strip_suffix(" of 8 stories heard") else text).to_int() else panic("a card says {text}")
   })
-}
-
-// The kind of talk that a coin to Aunt Dot has just begun with.
-pub fn activity_now(tab: BrowserTab) -> Activity {
-  (manner, words) = (Relative.dot.manner(), tab.texts(css(".transcript p")).last() else "")
-  if manner.errands.any(errand => words.ends_with(errand.excuse)) { return :silence }
-  if manner.question_leads.any(lead => words.ends_with(lead)) { :questions } else { :gossip }
 }

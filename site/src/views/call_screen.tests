@@ -1,7 +1,7 @@
 import test_tabs { BrowserTab, css, open_blank_tab, open_tab, role, wait }
 import ../player {
-  add_caller, dial, is_muted, leave_tab, let_coin_run_out, play_coins, seconds_bought, start_call,
-  void_coins,
+  add_caller, bill_lines, dial, felt_minutes, is_muted, leave_tab, let_coin_run_out, play_coins,
+  replies, seconds_bought, start_call, total, void_coins,
 }
 
 with test_tabs
@@ -30,9 +30,9 @@ test "a last coin that runs out can't be hung up on, and its answer completes th
   expect tab.is_visible("The line has gone dead.")
   expect_no_way_to_hang_up(tab)
   tab.click("None")
-  expect tab.count(css(".receipt tbody tr")) == 9
-  expect tab.texts(css(".receipt dl div")).has("Well timed 8 of 9")
-  expect tab.texts(css(".stopwatch")) == ["67 s", "67 s", "67 s"]
+  expect bill_lines(tab).size == 9
+  expect total(tab, "Well timed") == "8 of 9"
+  expect felt_minutes(tab) == ["67 s", "67 s", "67 s"]
 }
 
 test "if the last coin is voided, the player can hang up until its spare drops" {
@@ -45,11 +45,11 @@ test "if the last coin is voided, the player can hang up until its spare drops" 
   tab.click("Drop the coin")
   expect tab.is_disabled("Hang up")
   play_coins(tab, [90])
-  expect tab.texts(css(".receipt tbody tr"))[8..] == [
+  expect bill_lines(tab)[8..] == [
     "9. Questions void 15.000 15.000 0.000 –",
     "10. Questions well timed 15.000 1.500 13.500 15.000",
   ]
-  expect tab.texts(css(".receipt dl div")).has("Well timed 9 of 9")
+  expect total(tab, "Well timed") == "9 of 9"
 }
 
 test "the ninth coin can be hung up on while a spare is still to come" {
@@ -59,7 +59,7 @@ test "the ninth coin can be hung up on while a spare is still to come" {
   play_coins(tab, [90; 7])
   wait(each(3s, 20s))
   tab.click("Hang up")
-  expect tab.count(css(".receipt tbody tr")) == 9
+  expect bill_lines(tab).size == 9
 }
 
 test "with the focus on Mute or Hang up, Space drops a coin and Enter works the button" {
@@ -74,7 +74,7 @@ test "with the focus on Mute or Hang up, Space drops a coin and Enter works the 
   tab.press_in("Mute", "enter")
   expect not is_muted(tab)
   tab.press_in("Hang up", "enter")
-  expect tab.count(css(".receipt tbody tr")) == 3
+  expect bill_lines(tab).size == 3
 }
 
 test "if Hang up has the focus as the last coin drops, Enter does nothing and Space says goodbye" {
@@ -84,7 +84,7 @@ test "if Hang up has the focus as the last coin drops, Enter does nothing and Sp
   play_coins(tab, [90; 8])
   tab.press("enter")
   play_coins(tab, [90])
-  expect tab.texts(css(".receipt dl div")).has("Well timed 9 of 9")
+  expect total(tab, "Well timed") == "9 of 9"
 }
 
 test "Tab goes on from the brass button to Mute, and Shift+Tab goes back" {
@@ -102,9 +102,7 @@ test "Tab goes on from the brass button to Mute, and Shift+Tab goes back" {
 fn controls(tab: BrowserTab) -> List<Text> {
   var found: List<Text> = ["Mute"]
   if tab.is_enabled("Hang up") { found.push("Hang up") }
-  for place in 1..=tab.count(css(".replies button")) {
-    found.push(css(".replies button:nth-of-type({place})"))
-  }
+  for place in 1..=replies(tab).size { found.push(css(".replies button:nth-of-type({place})")) }
 
   found + [css(".drop")]
 }
@@ -139,7 +137,7 @@ test "wherever the focus starts, Tab and Shift+Tab go round the controls, and vo
 
   // The second coin and the last are both questions, which have replies.
   wait(6s)
-  expect tab.count(css(".replies button")) >= 2
+  expect replies(tab).size >= 2
   match start {
     :as_dropped | :on_hang_up => {}
     :on_the_heading => tab.click(css("h1"))
@@ -151,7 +149,7 @@ test "wherever the focus starts, Tab and Shift+Tab go round the controls, and vo
   wait(900ms * seconds_bought(tab) - 6s)
   tab.press("space")
   if coins_before < 8 { tab.click("Hang up") }
-  expect tab.texts(css(".receipt tbody tr"))[coins_before].contains("Questions well timed")
+  expect bill_lines(tab)[coins_before].contains("Questions well timed")
 }
 
 test "going to another tab or page after presses of Tab still voids the coin" {
@@ -191,7 +189,7 @@ test "on a phone whose storage is full, Mute works without a warning, and costs 
   wait(900ms * seconds_bought(tab))
   tab.tap("Drop the next coin")
   tab.tap("Hang up")
-  expect tab.texts(css(".receipt tbody tr"))[0].contains("well timed")
+  expect bill_lines(tab)[0].contains("well timed")
   expect tab.texts(role(:alert))
     == ["This browser couldn’t save the latest change to the phone book."]
 
@@ -244,7 +242,7 @@ test "no notice covers a call's controls or the coin's seconds, and none is lost
 test "a held Tab goes on round the controls, and voids nothing" {
   tab = open_tab("/")
   start_call(tab)
-  expect tab.count(css(".replies button")) == 0
+  expect replies(tab).is_empty()
   tab.focus("Mute")
   tab.key_down("tab")
   expect tab.is_focused("Hang up")

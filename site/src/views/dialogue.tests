@@ -1,22 +1,17 @@
-import test_tabs { BrowserTab, becomes_true, css, open_tab, wait }
-import ../player { dial, let_coin_run_out, seconds_bought, start_call }
-import ../talk/relatives { Relative }
+import test_tabs { css, open_tab, wait }
+import ../player {
+  activity_now, dial, let_coin_run_out, replies, seconds_bought, start_call, transcript,
+  wait_for_replies,
+}
 
 with test_tabs
-
-fn lines(tab: BrowserTab) -> List<Text> { tab.texts(css(".transcript p")) }
-
-fn wait_for_replies(tab: BrowserTab) -> List<Text> {
-  expect becomes_true(9s, () => tab.count(css(".replies button")) > 0)
-  tab.texts(css(".replies span"))
-}
 
 test "the relative who was called is the one who answers" {
   tab = open_tab("/")
   dial(tab, "Grandpa Len")
-  expect tab.texts(css("h1")) == ["Grandpa Len"] and lines(tab).is_empty()
+  expect tab.texts(css("h1")) == ["Grandpa Len"] and transcript(tab).is_empty()
   tab.click("Drop the coin")
-  expect lines(tab)[0].starts_with("Who’s that?")
+  expect transcript(tab)[0].starts_with("Who’s that?")
 }
 
 test "a reply is said once, by its button or its number" {
@@ -40,10 +35,10 @@ test "nobody can speak on a dead line" {
   tab = open_tab("/")
   start_call(tab)
   let_coin_run_out(tab)
-  before = lines(tab)
+  before = transcript(tab)
   tab.press("1")
   wait(1m)
-  expect lines(tab) == before and tab.count(css(".replies button")) == 0
+  expect transcript(tab) == before and replies(tab).is_empty()
 }
 
 test "while a coin runs, only the conversation changes, and it keeps no beat" {
@@ -53,13 +48,13 @@ test "while a coin runs, only the conversation changes, and it keeps no beat" {
   var gaps_seen = 0
   for _ in 0..9 {
     surroundings = tab.texts(css("header, footer, .booth"))
-    var shown = lines(tab), changed_at = 0, last_gap = 0
+    var shown = transcript(tab), changed_at = 0, last_gap = 0
     for step in 1..5 * seconds_bought(tab) {
       wait(200ms)
       expect tab.texts(css("header, footer, .booth")) == surroundings
-      if lines(tab) == shown { continue }
+      if transcript(tab) == shown { continue }
       expect step - changed_at != last_gap
-      (shown, changed_at, last_gap) = (lines(tab), step, step - changed_at)
+      (shown, changed_at, last_gap) = (transcript(tab), step, step - changed_at)
       gaps_seen += 1
     }
 
@@ -72,18 +67,9 @@ test "while a coin runs, only the conversation changes, and it keeps no beat" {
 test "the bill names the kind of talk that each coin really paid for" {
   tab = open_tab("/")
   start_call(tab)
-  manner = Relative.dot.manner()
   var heard = List<Text>()
   for number in 1..=9 {
-    words = lines(tab).last() else ""
-    if manner.errands.any(errand => words.ends_with(errand.excuse)) {
-      heard.push("{number}. Silence")
-    } else if manner.question_leads.any(lead => words.ends_with(lead)) {
-      heard.push("{number}. Questions")
-    } else {
-      heard.push("{number}. Gossip")
-    }
-
+    heard.push("{number}. {activity_now(tab).title}")
     wait(5s)
     tab.press("space")
   }
@@ -98,12 +84,12 @@ test "the gaps between the lines on screen have many lengths, and none is common
   start_call(tab)
   var gaps = List<Int>()
   for _ in 0..9 {
-    var shown = lines(tab), changed_at = 0
+    var shown = transcript(tab), changed_at = 0
     for step in 1..10 * seconds_bought(tab) {
       wait(100ms)
-      if lines(tab) == shown { continue }
+      if transcript(tab) == shown { continue }
       gaps.push(step - changed_at)
-      (shown, changed_at) = (lines(tab), step)
+      (shown, changed_at) = (transcript(tab), step)
     }
 
     tab.press("space")
@@ -119,8 +105,8 @@ test "a number that no reply has says nothing, and leaves the replies showing" {
   tab = open_tab("/")
   start_call(tab)
   offered = wait_for_replies(tab)
-  before = lines(tab)
+  before = transcript(tab)
   expect offered.size == 2
   tab.press("3")
-  expect lines(tab) == before and tab.texts(css(".replies span")) == offered
+  expect transcript(tab) == before and replies(tab) == offered
 }

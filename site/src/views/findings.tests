@@ -1,8 +1,8 @@
 import json
 import test_tabs { css, open_tab, wait }
 import ../player {
-  activity_now, get_cut_off, let_coin_run_out, play_coins, seconds_bought, start_call, uneven_call,
-  void_coins,
+  activity_now, felt_minutes, get_cut_off, let_coin_run_out, play_coins, seconds_bought, stamp,
+  start_call, uneven_call, void_coins,
 }
 
 with test_tabs
@@ -38,7 +38,7 @@ test "two calls show a pattern with a score of 2.88, and only a hint with 2.72" 
   expect tab.has_text(css(".caveat"), alone)
 
   tab.click("All your calls")
-  expect tab.texts(css(".stopwatch")) == ["63 s", "75 s", "100 s"]
+  expect felt_minutes(tab) == ["63 s", "75 s", "100 s"]
   expect tab.texts(css(".findings h2"))
     == ["Time passed more slowly during silence than during gossip."]
   expect tab.has_text(css(".caveat"), pooled)
@@ -67,7 +67,7 @@ test "a steady player is told of no effect, despite one fumble" {
   expect tab.texts(css(".findings li p")) == ["no change", "no change", "no change"]
   expect tab.texts(css(".tick")).last() == "160+"
   expect tab.attribute(css(".spread .during-gossip circle:last-of-type"), "cx") == "426"
-  expect tab.texts(css(".stamp"))[0].lower_ascii() == "speaking clock"
+  expect stamp(tab).lower_ascii() == "speaking clock"
 }
 
 test "nothing is compared if the player hangs up with the ninth coin still on the shelf" {
@@ -101,7 +101,7 @@ test "a player who is always cut off has minutes that fall short of a lap" {
     tab.press("space")
   }
 
-  expect tab.texts(css(".stopwatch")) == ["48 s", "48 s", "48 s"]
+  expect felt_minutes(tab) == ["48 s", "48 s", "48 s"]
   expect tab.attribute(css(".during-gossip .lap"), "stroke-dasharray") == "48000 60000"
 }
 
@@ -121,7 +121,7 @@ test "when two activities felt the same, neither is called the fastest" {
   tab = open_tab("/")
   start_call(tab)
   play_coins(tab, [90, 90, 60, 90, 60, 90, 60, 90, 90])
-  expect tab.texts(css(".stopwatch")) == ["67 s", "67 s", "100 s"]
+  expect felt_minutes(tab) == ["67 s", "67 s", "100 s"]
   expect tab.has_text(css(".findings h2"), "silence")
   expect not tab.has_text(css(".findings h2"), "fastest")
 }

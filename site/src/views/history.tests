@@ -1,7 +1,7 @@
 import test_tabs { BrowserTab, css, open_tab, wait }
 import ../player {
-  add_caller, bills, cards, choose_caller, forget_calls, in_another_tab, in_phone_book, play_coins,
-  pooled, start_call, who_is_calling,
+  add_caller, bill_lines, bills, cards, choose_caller, felt_minutes, forget_calls, in_another_tab,
+  in_phone_book, play_coins, pooled, start_call, total, who_is_calling,
 }
 
 with test_tabs
@@ -61,8 +61,8 @@ fn interrupted_call(meanwhile: fn(BrowserTab)) -> (BrowserTab, BrowserTab) {
   other = in_another_tab(tab, it => in_phone_book(it, () => meanwhile(it)))
   tab.press("space")
   play_coins(tab, [90; 6])
-  expect tab.count(css(".receipt tbody tr")) == 10
-  expect tab.texts(css(".receipt dl div")).has("Well timed 9 of 9")
+  expect bill_lines(tab).size == 10
+  expect total(tab, "Well timed") == "9 of 9"
   (tab, other)
 }
 
@@ -92,7 +92,7 @@ test "a removed caller's call ends in a bill that isn't saved, even for a namesa
   })
 
   expect tab.has_text(css(".receipt"), "wasn’t saved") and not tab.is_visible("All your calls")
-  expect tab.texts(css(".stopwatch")) == ["67 s", "67 s", "67 s"]
+  expect felt_minutes(tab) == ["67 s", "67 s", "67 s"]
   for name in ["Sam", "Me"] {
     choose_caller(other, name)
     expect pooled(other).is_empty() and bills(other).is_empty() and cards(other) == [0, 0, 0]

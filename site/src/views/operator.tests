@@ -1,5 +1,5 @@
 import test_tabs { css, open_tab, wait }
-import ../player { dial, seconds_bought }
+import ../player { dial, replies, seconds_bought }
 
 with test_tabs
 
@@ -12,7 +12,7 @@ test "on a phone held sideways, a late click on a reply doesn't answer the opera
   wait(1s * seconds_bought(tab) - 100ms)
 
   // Not every line invites a reply, so it goes on to a coin that ends on one that does.
-  while tab.count(css(".replies button")) == 0 {
+  while replies(tab).is_empty() {
     tab.press("space")
     wait(1s * seconds_bought(tab) - 100ms)
   }

@@ -1,7 +1,8 @@
 import test_tabs { BrowserTab, becomes_true, css, open_blank_tab, open_tab, wait }
 import ../player {
-  add_caller, bills, choose_caller, costliest_rows, dial, get_cut_off, leave_tab, let_coin_run_out,
-  open_bill, play_by_talk, play_coins, pooled, reopen_bill, seconds_bought, start_call, void_coins,
+  add_caller, bill_lines, bills, choose_caller, dial, get_cut_off, last_said, leave_tab,
+  let_coin_run_out, listed_calls, open_bill, play_by_talk, play_coins, pooled, reopen_bill,
+  seconds_bought, stamp, start_call, total, totals, void_coins, wait_for_replies,
 }
 import ../talk/relatives { Relative }
 
@@ -18,11 +19,10 @@ test "a whole call is listed after a reload, and opens as it first showed" {
   play_coins(tab, [90; 9])
   first_shown = bill_and_findings(tab)
   reopen_bill(tab)
-  expect tab.texts(css(".calls tbody tr")) == ["Aunt Dot {today} Well timed 9 of 9"]
+  expect listed_calls(tab) == ["Aunt Dot {today} Well timed 9 of 9"]
   expect tab.count(css(".shares")) == 0
-  expect bill_and_findings(tab) == first_shown and tab.count(css(".receipt tbody tr")) == 9
-  expect tab.texts(css(".receipt dl div"))[..3]
-    == ["Used 121.500 s", "Wasted 13.500 s", "Total paid 135.000 s"]
+  expect bill_and_findings(tab) == first_shown and bill_lines(tab).size == 9
+  expect totals(tab)[..3] == ["Used 121.500 s", "Wasted 13.500 s", "Total paid 135.000 s"]
 }
 
 test "a reopened bill has its right answers, and the coins after its last reading" {
@@ -48,7 +48,7 @@ test "a reopened bill has its right answers, and the coins after its last readin
   wait(each(2s, 30s))
   tab.click("Hang up")
   first_shown = bill_and_findings(tab)
-  expect first_shown[0].contains("Right answers") and tab.count(css(".receipt tbody tr")) == 8
+  expect first_shown[0].contains("Right answers") and bill_lines(tab).size == 8
 
   start_call(tab, "Uncle Monty")
   play_coins(tab, [50])
@@ -95,7 +95,7 @@ test "a reopened bill names its costliest talk, even if it was saved before bill
   }
 
   reopen_bill(tab)
-  expect tab.texts(css(".receipt dl div")) == [
+  expect totals(tab) == [
     "Used 103.500 s",
     "Wasted 31.500 s",
     "Total paid 135.000 s",
@@ -119,8 +119,8 @@ test "an unfinished bill of eight lines names no talk, whichever page saved it" 
   }
 
   reopen_bill(tab)
-  expect tab.has_text(css(".receipt"), "Unfinished") and tab.count(css(".receipt tbody tr")) == 8
-  expect costliest_rows(tab) == []
+  expect tab.has_text(css(".receipt"), "Unfinished") and bill_lines(tab).size == 8
+  expect total(tab, "Costliest talk") is none
 }
 
 fn expect_timings_beside_their_talk(tab: BrowserTab, bill: Str) {
@@ -155,11 +155,10 @@ test "a reloaded call is unfinished, and one with no reading isn't listed" {
   wait(3s)
   reopen_bill(tab)
   listed: List<Text> = ["Aunt Dot Unfinished {today} Well timed 2 of 2"]
-  expect tab.texts(css(".calls tbody tr")) == listed
-  expect tab.has_text(css(".receipt"), "Unfinished") and tab.count(css(".receipt tbody tr")) == 2
-  expect tab.texts(css(".receipt dl div"))[..3]
-    == ["Used 31.500 s", "Wasted 3.500 s", "Total paid 35.000 s"]
-  expect costliest_rows(tab) == [] and tab.is_visible("It’s too soon to compare.")
+  expect listed_calls(tab) == listed
+  expect tab.has_text(css(".receipt"), "Unfinished") and bill_lines(tab).size == 2
+  expect totals(tab)[..3] == ["Used 31.500 s", "Wasted 3.500 s", "Total paid 35.000 s"]
+  expect total(tab, "Costliest talk") is none and tab.is_visible("It’s too soon to compare.")
 
   tab.click("Back to your bills")
   tab.click("Close")
@@ -167,7 +166,7 @@ test "a reloaded call is unfinished, and one with no reading isn't listed" {
   wait(3s)
   tab.click("Hang up")
   tab.click("Your bills")
-  expect tab.count(css(".receipt tbody tr")) == 1 and tab.texts(css(".calls tbody tr")) == listed
+  expect bill_lines(tab).size == 1 and listed_calls(tab) == listed
 }
 
 test "twenty earlier calls are Me's, and make way only for Me's new ones" {
@@ -196,7 +195,7 @@ test "twenty earlier calls are Me's, and make way only for Me's new ones" {
   start_call(tab, "Grandpa Len")
   play_coins(tab, [90; 9])
   tab.click("Your bills")
-  rows = tab.texts(css(".calls tbody tr"))
+  rows = listed_calls(tab)
   expect rows[0] == "Grandpa Len {today} Well timed 9 of 9" and rows[1..] == earlier_rows[1..]
   expect tab.count(css(".shares")) == 0
   for (row, minute) in [(2, "87 s"), (20, "33 s")] {
@@ -327,9 +326,9 @@ test "a bill is stamped by how most of its coins were timed, and keeps its stamp
     }
   }
 
-  expect tab.texts(css(".stamp")) == [expected]
+  expect stamp(tab) == expected
   reopen_bill(tab)
-  expect tab.texts(css(".stamp")) == [expected]
+  expect stamp(tab) == expected
 }
 
 test "an unfinished bill leaves out the answers since its last reading, which its end brings in" {
@@ -338,10 +337,10 @@ test "an unfinished bill leaves out the answers since its last reading, which it
   play_coins(tab, [90])
   var right = 0, wrong = 0
   while right + wrong == 0 {
-    expect becomes_true(9s, () => tab.count(css(".replies button")) > 0)
+    _ = wait_for_replies(tab)
     tab.press("1")
     expect becomes_true(9s, () => tab.count(css(".from-caller:last-child")) == 0)
-    verdict = tab.texts(css(".transcript p")).last() else ""
+    verdict = last_said(tab)
     if Relative.dot.manner().praise.has(verdict) { right += 1 }
     if verdict.contains("You mean") { wrong += 1 }
   }
@@ -349,16 +348,14 @@ test "an unfinished bill leaves out the answers since its last reading, which it
   other = open_tab("/")
   other.click("Your bills")
   open_bill(other, 1)
-  expect other.texts(css(".receipt tbody tr"))
-    == ["1. Gossip well timed 15.000 1.500 13.500 15.000"]
-  expect not other.has_text(css(".receipt"), "Right answers")
+  expect bill_lines(other) == ["1. Gossip well timed 15.000 1.500 13.500 15.000"]
+  expect total(other, "Right answers") is none
 
   tab.click("Hang up")
   reopen_bill(other)
   for each_tab in [tab, other] {
     expect each_tab.texts(css(".summary b")) == ["1. Gossip", "2. Questions"]
-    expect each_tab.texts(css(".receipt dl div")).last()
-      == "Right answers {right} of {right + wrong}"
+    expect totals(each_tab).last() == "Right answers {right} of {right + wrong}"
   }
 }
 
@@ -369,8 +366,8 @@ test "a reload while the operator asks about the last coin leaves a bill of the 
   let_coin_run_out(tab)
   expect tab.is_visible("The line has gone dead.")
   reopen_bill(tab)
-  expect tab.texts(css(".calls tbody tr")) == ["Aunt Dot Unfinished {today} Well timed 8 of 8"]
-  expect tab.count(css(".receipt tbody tr")) == 8 and tab.is_visible("It’s too soon to compare.")
+  expect listed_calls(tab) == ["Aunt Dot Unfinished {today} Well timed 8 of 8"]
+  expect bill_lines(tab).size == 8 and tab.is_visible("It’s too soon to compare.")
 }
 
 test "a reopened bill of two pages has all its lines, and the totals of them all" {
@@ -379,12 +376,11 @@ test "a reopened bill of two pages has all its lines, and the totals of them all
   void_coins(tab, 27)
   play_coins(tab, [90; 9])
   reopen_bill(tab)
-  expect tab.count(css(".receipt tbody tr")) == 25
+  expect bill_lines(tab).size == 25
   tab.click("Next page")
-  expect tab.count(css(".receipt tbody tr")) == 11
-  for row in ["Wasted 418.500 s", "Total paid 540.000 s", "Well timed 9 of 9"] {
-    expect tab.texts(css(".receipt dl div")).has(row)
-  }
+  expect bill_lines(tab).size == 11
+  expect total(tab, "Wasted") == "418.500 s" and total(tab, "Total paid") == "540.000 s"
+  expect total(tab, "Well timed") == "9 of 9"
 }
 
 // The page saved this before there was a phone book, for a call of three readings.
@@ -402,11 +398,11 @@ test "a call from before the phone book is listed, but has no part in the chart"
   play_coins(tab, [90])
   tab.click("Hang up")
   tab.click("Your bills")
-  expect tab.count(css(".calls tbody tr")) == 2 and tab.count(css(".shares")) == 0
+  expect listed_calls(tab).size == 2 and tab.count(css(".shares")) == 0
 
   start_call(tab)
   play_coins(tab, [90, 50])
   tab.click("Hang up")
   tab.click("Your bills")
-  expect tab.count(css(".calls tbody tr")) == 3 and tab.texts(css(".shares g")) == ["100%", "50%"]
+  expect listed_calls(tab).size == 3 and tab.texts(css(".shares g")) == ["100%", "50%"]
 }

@@ -1,7 +1,7 @@
 import test_tabs { BrowserTab, css, open_tab, wait }
 import ../player {
-  activity_now, costliest_rows, get_cut_off, leave_tab, let_coin_run_out, play_by_talk, play_coins,
-  press_with, reopen_bill, seconds_bought, start_call, void_coins,
+  activity_now, bill_lines, get_cut_off, last_said, leave_tab, let_coin_run_out, play_by_talk,
+  play_coins, press_with, reopen_bill, seconds_bought, start_call, total, totals, void_coins,
 }
 import ../talk/relatives { Relative }
 
@@ -27,14 +27,14 @@ fn call_with_every_ending() -> BrowserTab {
 test "each coin has its line, and the totals add up to the millisecond" {
   tab = call_with_every_ending()
   expect tab.texts(css(".receipt thead tr"))[0].lower_ascii() == "coin paid wasted used felt"
-  expect tab.texts(css(".receipt tbody tr")) == [
+  expect bill_lines(tab) == [
     "1. Gossip well timed 15.000 1.007 13.993 15.000",
     "2. Questions early 20.000 6.500 13.500 20.000",
     "3. Silence cut off 10.000 0.000 10.000 7.000",
     "4. Gossip void 20.000 20.000 0.000 –",
     "5. Silence hung up 15.000 12.750 2.250 –",
   ]
-  expect tab.texts(css(".receipt dl div")) == [
+  expect totals(tab) == [
     "Used 39.743 s",
     "Wasted 40.257 s",
     "Total paid 80.000 s",
@@ -56,8 +56,8 @@ test "a cut-off coin is judged even if the operator isn't answered, and a hung-u
   }
 
   tab.click("Hang up")
-  expect tab.count(css(".receipt tbody tr")) == (if goes_on { 4 } else { 3 })
-  expect tab.texts(css(".receipt dl div")).has("Well timed 1 of 3")
+  expect bill_lines(tab).size == (if goes_on { 4 } else { 3 })
+  expect total(tab, "Well timed") == "1 of 3"
 }
 
 test "with no coin to judge, the totals don't say how many were well timed" {
@@ -65,9 +65,8 @@ test "with no coin to judge, the totals don't say how many were well timed" {
   start_call(tab)
   wait(3s)
   tab.click("Hang up")
-  expect tab.texts(css(".receipt tbody tr")) == ["1. Gossip hung up 15.000 12.000 3.000 –"]
-  expect tab.texts(css(".receipt dl div"))
-    == ["Used 3.000 s", "Wasted 12.000 s", "Total paid 15.000 s"]
+  expect bill_lines(tab) == ["1. Gossip hung up 15.000 12.000 3.000 –"]
+  expect totals(tab) == ["Used 3.000 s", "Wasted 12.000 s", "Total paid 15.000 s"]
   expect tab.texts(css(".receipt dl")).size == 1  // No empty section is ruled off.
 }
 
@@ -88,10 +87,9 @@ test "a bill with a great many voided coins still accounts for them all" {
   start_call(tab)
   void_coins(tab, 27)
   tab.click("Hang up")
-  expect tab.texts(css(".receipt dl div"))[..3]
-    == ["Used 0.000 s", "Wasted 420.000 s", "Total paid 420.000 s"]
+  expect totals(tab)[..3] == ["Used 0.000 s", "Wasted 420.000 s", "Total paid 420.000 s"]
   tab.click("Next page")
-  expect tab.texts(css(".receipt tbody tr")).last() == "28. Gossip hung up 15.000 15.000 0.000 –"
+  expect bill_lines(tab).last() == "28. Gossip hung up 15.000 15.000 0.000 –"
 }
 
 test "the right answers on the bill are those that were praised" {
@@ -104,7 +102,7 @@ test "the right answers on the bill are those that were praised" {
       if seconds_left > 3 { tab.press("2") }
       for _ in 0..4 {
         wait(250ms)
-        words = tab.texts(css(".transcript p")).last() else ""
+        words = last_said(tab)
         if words == last_words { continue }
         if manner.praise.has(words) { praised += 1 }
         if words.contains("You mean") { corrected += 1 }
@@ -116,21 +114,14 @@ test "the right answers on the bill are those that were praised" {
   }
 
   expect praised > 0 and corrected > 0 and praised != corrected
-  expect tab.texts(css(".receipt dl div")).last()
-    == "Right answers {praised} of {praised + corrected}"
-}
-
-// The rows for the time wasted in all, and on the costliest talk.
-fn waste_rows(tab: BrowserTab) -> List<Text> {
-  tab.texts(css(".receipt dl div"))
-    .filter(row => row.starts_with("Wasted") or row.starts_with("Costliest talk"))
+  expect totals(tab).last() == "Right answers {praised} of {praised + corrected}"
 }
 
 test "the costliest talk is named just above how many were well timed, and is explained" {
   tab = open_tab("/")
   start_call(tab)
   play_by_talk(tab, gossip: 90, questions: 80, silence: 60)
-  expect tab.texts(css(".receipt dl div")) == [
+  expect totals(tab) == [
     "Used 103.500 s",
     "Wasted 31.500 s",
     "Total paid 135.000 s",
@@ -149,7 +140,8 @@ test "a talk's well timed coins count along with its early ones" {
     play_coins(tab, [if is_hasty { 50 } else { 90 }])
   }
 
-  expect waste_rows(tab) == ["Wasted 21.500 s", "Costliest talk Questions, 12.500 s"]
+  expect total(tab, "Wasted") == "21.500 s"
+    and total(tab, "Costliest talk") == "Questions, 12.500 s"
 }
 
 test "two talks that tie are both named, and can be read on a phone" {
@@ -157,7 +149,8 @@ test "two talks that tie are both named, and can be read on a phone" {
   tab = open_tab("/")
   start_call(tab)
   play_by_talk(tab, gossip: 80, questions: 90, silence: 80)
-  expect waste_rows(tab) == ["Wasted 22.500 s", "Costliest talk Gossip and Silence, 9.000 s each"]
+  expect total(tab, "Wasted") == "22.500 s"
+    and total(tab, "Costliest talk") == "Gossip and Silence, 9.000 s each"
   for is_reopened in [false, true] {
     if is_reopened { reopen_bill(tab) }
 
@@ -176,7 +169,7 @@ test "no talk is named if all three tie" {
   tab = open_tab("/")
   start_call(tab)
   play_coins(tab, [90; 9])
-  expect waste_rows(tab) == ["Wasted 13.500 s"]
+  expect total(tab, "Wasted") == "13.500 s" and total(tab, "Costliest talk") is none
 }
 
 test "one millisecond decides the costliest talk" {
@@ -187,7 +180,7 @@ test "one millisecond decides the costliest talk" {
     if is_hasty { press_with(tab, 1001ms) } else { play_coins(tab, [90]) }
   }
 
-  expect waste_rows(tab) == ["Wasted 13.501 s", "Costliest talk Silence, 4.501 s"]
+  expect total(tab, "Wasted") == "13.501 s" and total(tab, "Costliest talk") == "Silence, 4.501 s"
 }
 
 test "a void coin isn't held against its talk" {
@@ -205,9 +198,9 @@ test "a void coin isn't held against its talk" {
     }
   }
 
-  expect tab.count(css(".receipt tbody tr")) == 10
-  expect tab.texts(css(".receipt dl div")).has("Total paid 155.000 s")
-  expect waste_rows(tab) == ["Wasted 38.000 s", "Costliest talk Questions, 9.000 s"]
+  expect bill_lines(tab).size == 10
+  expect total(tab, "Total paid") == "155.000 s"
+  expect total(tab, "Wasted") == "38.000 s" and total(tab, "Costliest talk") == "Questions, 9.000 s"
 }
 
 test "a cut-off coin costs its talk nothing, and is one of its three readings" {
@@ -224,9 +217,9 @@ test "a cut-off coin costs its talk nothing, and is one of its three readings" {
     }
   }
 
-  expect waste_rows(tab) == ["Wasted 6.750 s", "Costliest talk Silence, 4.500 s"]
+  expect total(tab, "Wasted") == "6.750 s" and total(tab, "Costliest talk") == "Silence, 4.500 s"
   reopen_bill(tab)
-  expect waste_rows(tab) == ["Wasted 6.750 s", "Costliest talk Silence, 4.500 s"]
+  expect total(tab, "Wasted") == "6.750 s" and total(tab, "Costliest talk") == "Silence, 4.500 s"
 }
 
 test "no talk is named if every coin was cut off" {
@@ -237,7 +230,7 @@ test "no talk is named if every coin was cut off" {
     tab.press("space")
   }
 
-  expect waste_rows(tab) == ["Wasted 0.000 s"]
+  expect total(tab, "Wasted") == "0.000 s" and total(tab, "Costliest talk") is none
 }
 
 test "the costliest talk counts the lines on a bill's second page" {
@@ -246,7 +239,7 @@ test "the costliest talk counts the lines on a bill's second page" {
   void_coins(tab, 27)
   play_by_talk(tab, gossip: 90, questions: 80, silence: 60)
   expect tab.is_visible("Next page")
-  expect waste_rows(tab) == ["Wasted 436.500 s", "Costliest talk Silence, 18.000 s"]
+  expect total(tab, "Wasted") == "436.500 s" and total(tab, "Costliest talk") == "Silence, 18.000 s"
 }
 
 test "no talk is named after one coin or seven, even if the caller has made a whole call before" {
@@ -260,8 +253,8 @@ test "no talk is named after one coin or seven, even if the caller has made a wh
   (coins, percent) = each((1, 95), (7, 90))
   play_coins(tab, List.filled(coins, percent))
   tab.click("Hang up")
-  expect tab.texts(css(".receipt dl div")).has("Well timed {coins} of {coins}")
-  expect costliest_rows(tab) == [] and tab.is_visible("It’s too soon to compare.")
+  expect total(tab, "Well timed") == "{coins} of {coins}"
+  expect total(tab, "Costliest talk") is none and tab.is_visible("It’s too soon to compare.")
 }
 
 test "with the ninth coin void, no talk is named unless its spare is played" {
@@ -273,12 +266,11 @@ test "with the ninth coin void, no talk is named unless its spare is played" {
   if each(false, true) {
     tab.press("space")
     play_coins(tab, [50])
-    expect ninth == :questions and costliest_rows(tab) == ["Costliest talk Questions, 10.500 s"]
+    expect ninth == :questions and total(tab, "Costliest talk") == "Questions, 10.500 s"
   } else {
     tab.click("Hang up")
-    totals = tab.texts(css(".receipt dl div"))
-    expect totals.has("Total paid 135.000 s") and totals.has("Well timed 8 of 8")
-    expect tab.count(css(".receipt tbody tr")) == 9 and costliest_rows(tab) == []
+    expect total(tab, "Total paid") == "135.000 s" and total(tab, "Well timed") == "8 of 8"
+    expect bill_lines(tab).size == 9 and total(tab, "Costliest talk") is none
   }
 }
 
@@ -291,7 +283,7 @@ test "one millisecond decides whether a coin is well timed, and whether a second
   }
 
   tab.click("Hang up")
-  expect tab.texts(css(".receipt tbody tr")) == [
+  expect bill_lines(tab) == [
     "1. Gossip well timed 15.000 2.250 12.750 15.000",
     "2. Questions early 20.000 3.001 16.999 20.000",
     "3. Silence early 10.000 9.000 1.000 10.000",

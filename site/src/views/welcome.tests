@@ -1,16 +1,14 @@
 import json
-import test_tabs { BrowserTab, css, open_tab, wait }
+import test_tabs { BrowserTab, open_tab, wait }
 import ../player {
-  activity_now, add_caller, bills, cards, choose_caller, forget_calls, in_another_tab, leave_tab,
-  play_coins, seconds_bought, start_call,
+  activity_now, add_caller, bills, cards, choose_caller, forget_calls, in_another_tab, last_said,
+  leave_tab, play_coins, seconds_bought, start_call,
 }
 import ../rules/phone_book { PhoneBook }
 import ../talk/gossip
 import ../talk/script { Story }
 
 with test_tabs
-
-fn last_line(tab: BrowserTab) -> Text { tab.texts(css(".transcript p")).last() else "" }
 
 // The chosen caller's broken-off story, as it's told with the names and details that were saved.
 fn broken_off(tab: BrowserTab) -> Story {
@@ -25,13 +23,13 @@ fn broken_off(tab: BrowserTab) -> Story {
 fn hear(tab: BrowserTab, count: Int) -> (Text, List<Text>) {
   var lead_ins = List<Text>(), lines = List<Text>()
   loop {
-    var shown = last_line(tab)
+    var shown = last_said(tab)
     if activity_now(tab) == :gossip {
       lead_ins.push(shown)
       for _ in 1..seconds_bought(tab) {
         wait(1s)  // Lines are further apart than this.
-        if last_line(tab) == shown { continue }
-        shown = last_line(tab)
+        if last_said(tab) == shown { continue }
+        shown = last_said(tab)
         lines.push(shown)
         if lines.size == count { return (lead_ins[0], lines) }
       }
