@@ -126,16 +126,16 @@ def hear_gossip(browser):
     stop_the_coin(browser)
 
 
-def each_change_outlasts_a_crash(profile, changes, old_book=None):
+def each_change_outlasts_a_crash(profile, changes, first_book=None):
     """After each crash, the browser has to hold and show the book as it was, and hold no other."""
     with Browser(profile) as browser:
         browser.visit(ADDRESS + "coin.svg")
-        if old_book:
-            text = json.dumps({"stet_version": 2, "book": old_book}, separators=(",", ":"))
+        if first_book:
+            text = json.dumps({"stet_version": 2, "book": first_book}, separators=(",", ":"))
             browser.run(f"localStorage.account = {json.dumps(text)}")
         browser.quit()
 
-    book, lost = old_book, "The old book didn't carry over."
+    book, lost = first_book, "The first book didn't carry over."
     for change in changes + [None]:
         with Browser(profile) as browser:
             open_page(browser)
@@ -166,10 +166,10 @@ def a_save_with_no_room_for_its_copy_is_reported(profile):
         assert '"Bo"' in browser.run("localStorage.account")
 
 
-# As a page saved it before the phone book could outlast a crash.
-OLD_CALL = {"earlier": [{"activity": "gossip", "felt_ms": 10000, "real_ms": 9000}]}
-OLD_BOOK = {
-    "callers": [{"id": id, "name": name, "calls": [OLD_CALL], "gossip": []}
+# As the page saved it before it kept a copy for crashes. Its calls are from before the phone book.
+READINGS_ONLY = {"earlier": [{"activity": "gossip", "felt_ms": 10000, "real_ms": 9000}]}
+BOOK_BEFORE_CRASH_COPY = {
+    "callers": [{"id": id, "name": name, "calls": [READINGS_ONLY], "gossip": []}
                 for id, name in enumerate(["Me", "Ann"])],
     "chosen_id": 1,
     "next_id": 2,
@@ -178,7 +178,7 @@ OLD_BOOK = {
 for check, *arguments in [
     (a_finished_bill_outlasts_a_crash,),
     (each_change_outlasts_a_crash, [add, make_a_reading, hear_gossip, choose, rename, remove]),
-    (each_change_outlasts_a_crash, [forget], OLD_BOOK),
+    (each_change_outlasts_a_crash, [forget], BOOK_BEFORE_CRASH_COPY),
     (a_save_with_no_room_for_its_copy_is_reported,),
 ]:
     with tempfile.TemporaryDirectory(ignore_cleanup_errors=True) as folder:

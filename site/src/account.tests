@@ -1,8 +1,13 @@
-import test_tabs { BrowserTab, TabStorageArea, css, open_blank_tab, open_tab, wait }
-import ./player {
+import test_tabs { BrowserTab, TabStorageArea, css, open_tab, wait }
+import ./page_tests/past_saves {
+  as_saved_before_phone_book, damaged_before_phone_book, expect_anns_call, open_tab_on,
+  saved_before_crash_copy, saved_book, saved_text, store_text,
+}
+import ./page_tests/player {
   add_caller, bill_lines, bills, cards, choose_caller, dial, felt_minutes, forget_calls,
   get_cut_off, leave_tab, play_coins, seconds_bought, start_call, uneven_call, who_is_calling,
 }
+import ./rules/purse { Activity }
 
 with test_tabs
 
@@ -55,7 +60,7 @@ test "only the last twenty calls that measured something are kept" {
 test "the bill still comes if the storage is damaged or full" {
   tab = open_tab("/")
   start_call(tab)
-  tab.store(:local, "account", `{"calls":[[{"activity":"gossip","felt_ms":5,"real_ms":0}]]}`)
+  store_text(tab, damaged_before_phone_book)
   tab.set_storage_full(each(false, true))
   play_coins(tab, uneven_call)
   expect felt_minutes(tab) == ["75 s", "63 s", "100 s"]
@@ -78,14 +83,18 @@ test "two tabs that are open together each add their call once" {
   }
 }
 
-test "a hint becomes a pattern when an earlier call agrees with it" {
+test "a hint becomes a pattern when a call from before the phone book agrees with it" {
   tab = open_tab("/")
   start_call(tab)
-  earlier = [("gossip", 8000), ("questions", 9500), ("silence", 6000)].flat_map(((name, ms)) => {
-    List.filled(3, `{"activity":"` + name + `","felt_ms":10000,"real_ms":` + "{ms}}")
+  readings = Activity.all.flat_map(activity => {
+    List.filled(3, Reading {
+      activity,
+      felt_ms: 10_000,
+      real_ms: [8000, 9500, 6000][Int(activity)],
+    })
   })
 
-  tab.store(:local, "account", `{"calls":[[` + earlier.join(",") + "]]}")
+  store_text(tab, as_saved_before_phone_book([readings]))
   play_coins(tab, uneven_call)
   expect tab.has_text(css(".caveat"), "only a hint")
   tab.click("All your calls")
@@ -105,8 +114,8 @@ type Move = press_soon | press_late | be_cut_off | look_away | hang_up | reload 
 
 // Each saved call's felt and real times.
 fn saved_times(tab: BrowserTab) -> List<List<(Int, Int)>> {
-  account = json.decode_saved<Account>(tab.stored(:local, "account") else `{}`)
-  account.book.chosen().calls
+  saved_book(tab)
+    .chosen().calls
     .map(call => call.readings().map(it => (Int(it.felt_ms), Int(it.real_ms))))
 }
 
@@ -197,51 +206,19 @@ test "a call is saved unfinished up to its last reading, and whole once it has i
   if is_finished { tab.click("Hang up") }
   tab.reload()
 
-  account = json.decode_saved<Account>(tab.stored(:local, "account") else `{}`)
-  [:billed(call)] = account.book.chosen().calls else panic("one call should have been saved")
-  expect account.book.chosen().name == "Me" and call.bill.is_finished == is_finished
+  caller = saved_book(tab).chosen()
+  [:billed(call)] = caller.calls else panic("one call should have been saved")
+  expect caller.name == "Me" and call.bill.is_finished == is_finished
   expect call.bill.charges.map(it => it.used_ms)
     == if is_finished { [13_500, 10_000, 0] } else { [13_500, 10_000] }
 }
 
-// A page that kept no copy for crashes saved this, with two calls of Me's and one of Ann's.
-const older_book = concat([
-  `{"stet_version":2,"book":{"callers":[{"id":0,"name":"Me","calls":[`,
-  `{"billed":{"id":653884383304311,"at":"2027-02-01T09:00:13.500252Z","bill":{"relative":"dot",`,
-  `"charges":[{"turn":{"coin":"silver","activity":"gossip"},"ending":"in_time",`,
-  `"used_ms":13500,"wasted_ms":1500},{"turn":{"coin":"brass","activity":"questions"},`,
-  `"ending":"in_time","used_ms":10000,"wasted_ms":10000}],`,
-  `"right_answers":0,"wrong_answers":0,"is_finished":true}}},`,
-  `{"billed":{"id":496569571063251,"at":"2027-02-02T09:00:32.500252Z","bill":{"relative":"monty",`,
-  `"charges":[{"turn":{"coin":"copper","activity":"silence"},"ending":"in_time",`,
-  `"used_ms":9000,"wasted_ms":1000}],"right_answers":0,"wrong_answers":0,"is_finished":false}}}],`,
-  `"gossip":[["dot",{"not_begun":[0,1,2,4,5],"place":{"story":3,"line":3,"seed":1002068338919},`,
-  `"is_later_round":false}]]},{"id":1,"name":"Ann","calls":[`,
-  `{"billed":{"id":420862061630016,"at":"2027-02-03T09:00:46.750252Z","bill":{"relative":"len",`,
-  `"charges":[{"turn":{"coin":"silver","activity":"questions"},"ending":"in_time",`,
-  `"used_ms":14250,"wasted_ms":750}],"right_answers":0,"wrong_answers":0,"is_finished":true}}}],`,
-  `"gossip":[["len",{"not_begun":[0,1,3,4,5,6],"place":{"story":2,"line":2,"seed":1072414089505},`,
-  `"is_later_round":false}]]}],"chosen_id":1,"next_id":2}}`,
-]).utf8_lossy()
-
-fn opened_on(text: Str) -> BrowserTab {
-  tab = open_blank_tab()
-  tab.store(:local, "account", text)
-  tab.visit("/")
-  tab
-}
-
-fn expect_anns_old_call(tab: BrowserTab) {
-  expect who_is_calling(tab) == "Ann" and cards(tab) == [0, 1, 0]
-  expect bills(tab) == ["Grandpa Len Feb 3, 2027 Well timed 1 of 1"]
-}
-
-test "a book that an older page saved carries over, and what's forgotten of it stays gone" {
-  tab = opened_on(older_book)
-  expect_anns_old_call(tab)
+test "a book from before the crash copy carries over, and what's forgotten of it stays gone" {
+  tab = open_tab_on(saved_before_crash_copy)
+  expect_anns_call(tab)
   choose_caller(tab, "Me")
   choose_caller(tab, "Ann")
-  expect tab.stored(:local, "account") == older_book
+  expect saved_text(tab) == saved_before_crash_copy
 
   forget_calls(tab)
   tab.reload()
@@ -258,26 +235,26 @@ test "a book that an older page saved carries over, and what's forgotten of it s
     ]
 }
 
-test "an older page's book is left where it is until a change to it has been saved" {
-  tab = opened_on(older_book)
+test "a book from before the crash copy is left alone until a change to it has been saved" {
+  tab = open_tab_on(saved_before_crash_copy)
 
   // A copy made now could replace one that's on its way back.
   expect tab.stored_keys(:unsent) == []
   tab.set_storage_full(true)
   add_caller(tab, "Sam")
-  expect tab.stored(:local, "account") == older_book
+  expect saved_text(tab) == saved_before_crash_copy
   tab.set_storage_full(false)
   tab.reload()
-  expect_anns_old_call(tab)
+  expect_anns_call(tab)
 }
 
-test "two tabs that open on an older page's book each keep the other's changes" {
-  tabs = [opened_on(older_book), open_tab("/")]
+test "two tabs that open on a book from before the crash copy each keep the other's changes" {
+  tabs = [open_tab_on(saved_before_crash_copy), open_tab("/")]
   add_caller(tabs[0], "Bo")
   add_caller(tabs[1], "Cy")
   for tab in tabs {
     choose_caller(tab, "Ann")
-    expect_anns_old_call(tab)
+    expect_anns_call(tab)
     tab.click("Phone book")
     expect tab.texts(css(".name")) == ["Me", "Ann", "Bo", "Cy"]
   }
@@ -286,8 +263,8 @@ test "two tabs that open on an older page's book each keep the other's changes" 
 const fresh_start = "The saved phone book couldn't be read, so this is a new one."
 
 test "a book that's cut short is said to be unreadable, until a new one is saved" {
-  damaged = older_book.first_bytes(older_book.size - 3)
-  tab = opened_on(damaged)
+  damaged = saved_before_crash_copy.first_bytes(saved_before_crash_copy.size - 3)
+  tab = open_tab_on(damaged)
   expect tab.is_visible(fresh_start) and who_is_calling(tab) == "Me"
   tab.reload()
   expect tab.is_visible(fresh_start)
@@ -300,25 +277,29 @@ test "a book that's cut short is said to be unreadable, until a new one is saved
 
 // Text that's cut off at any point, isn't a book, or breaks one of the book's rules.
 fn damaged_books() -> List<Text> {
-  List.filled_by(12, part => Text(older_book.first_bytes(part * older_book.size / 12))) + [
-    "null",
-    "[]",
-    older_book.replace(`"chosen_id":1`, `"chosen_id":7`),
-    older_book.replace(`"wasted_ms":750`, `"wasted_ms":751`),
-    older_book.replace(`"monty"`, `"minty"`),
-    older_book.replace("stet_version", "stet_versiom"),
-    `{"calls":[[{"activity":"gossip","felt_ms":5,"real_ms":0}]]}`,
-  ]
+  List.filled_by(
+    12,
+    part => Text(saved_before_crash_copy.first_bytes(part * saved_before_crash_copy.size / 12)),
+  )
+    + [
+      "null",
+      "[]",
+      saved_before_crash_copy.replace(`"chosen_id":1`, `"chosen_id":7`),
+      saved_before_crash_copy.replace(`"wasted_ms":750`, `"wasted_ms":751`),
+      saved_before_crash_copy.replace(`"monty"`, `"minty"`),
+      saved_before_crash_copy.replace("stet_version", "stet_versiom"),
+      damaged_before_phone_book,
+    ]
 }
 
 test "however a book is damaged, the page says so until a save works, and sets the text aside" {
   set_time_limit(120s)
   damaged = each(damaged_books())
-  tab = opened_on(damaged)
+  tab = open_tab_on(damaged)
   expect tab.is_visible(fresh_start)
   tab.set_storage_full(true)
   add_caller(tab, "Ann")
-  expect tab.is_visible(fresh_start) and tab.stored(:local, "account") == damaged
+  expect tab.is_visible(fresh_start) and saved_text(tab) == damaged
 
   tab.set_storage_full(false)
   start_call(tab)
@@ -332,8 +313,8 @@ test "however a book is damaged, the page says so until a save works, and sets t
 test "a browser with nothing saved, or a book that can be read, isn't told of a damaged one" {
   tab = match each(0..3) {
     0 => open_tab("/")
-    1 => opened_on(`{"calls":[]}`)
-    else => opened_on(older_book)
+    1 => open_tab_on(as_saved_before_phone_book([]))
+    else => open_tab_on(saved_before_crash_copy)
   }
 
   expect not tab.is_visible(fresh_start)
@@ -344,12 +325,12 @@ test "a browser with nothing saved, or a book that can be read, isn't told of a 
   expect not tab.is_visible(fresh_start)
 }
 
-test "what an older page saves carries over, even after this one has saved" {
+test "what a page from before the crash copy saves carries over, even after this one has saved" {
   tab = open_tab("/")
   add_caller(tab, "Sam")
-  tab.store(:local, "account", older_book, is_heard: each(false, true))
+  store_text(tab, saved_before_crash_copy, is_heard: each(false, true))
   tab.reload()
-  expect_anns_old_call(tab)
+  expect_anns_call(tab)
 }
 
 // Takes steps, and then undoes their saves as a crash would. Stet puts back just those in :unsent,
@@ -374,26 +355,26 @@ fn crash_after(tab: BrowserTab, steps: fn()) {
 }
 
 test "a change comes back after a crash, and so does one after that" {
-  tab = opened_on(older_book)
+  tab = open_tab_on(saved_before_crash_copy)
   crash_after(tab, () => {
     for name in ["Bo", "Cy"] { add_caller(tab, name) }
   })
 
   expect who_is_calling(tab) == "Cy"
   crash_after(tab, () => choose_caller(tab, "Ann"))
-  expect_anns_old_call(tab)
+  expect_anns_call(tab)
 }
 
 test "a damaged book is still set aside if a crash undoes the new one's first save" {
-  tab = opened_on("\{")
+  tab = open_tab_on("\{")
   crash_after(tab, () => add_caller(tab, "Ann"))
   expect who_is_calling(tab) == "Ann" and not tab.is_visible(fresh_start)
   expect tab.stored(:local, "account.unread") == "\{"
 }
 
 test "a page that still has its book doesn't call it a new one when the saved text is damaged" {
-  tab = opened_on(older_book)
-  tab.store(:local, "account", "\{")
+  tab = open_tab_on(saved_before_crash_copy)
+  store_text(tab, "\{")
   expect who_is_calling(tab) == "Ann" and not tab.is_visible(fresh_start)
 }
 
@@ -405,18 +386,18 @@ test "a save writes the book, its count and its copy under their own keys, and n
     + `{"id":1,"name":"Sam","calls":[],"gossip":[]}],"chosen_id":1,"next_id":2}}`
   expect tab.stored_keys(:local) == ["account", "account.saves"]
   expect tab.stored_keys(:unsent) == ["account.copy"]
-  expect tab.stored(:local, "account") == text and tab.stored(:local, "account.saves") == "1"
+  expect saved_text(tab) == text and tab.stored(:local, "account.saves") == "1"
   expect tab.stored(:unsent, "account.copy") == "1 {text}"
 }
 
 test "a damaged book is still reported if there's no room to put back its copy" {
-  tab = opened_on("\{")
-  tab.store(:unsent, "account.copy", "1 {older_book}", is_heard: false)
+  tab = open_tab_on("\{")
+  tab.store(:unsent, "account.copy", "1 {saved_before_crash_copy}", is_heard: false)
   tab.set_storage_full(true)
   tab.reload()
   expect tab.is_visible(fresh_start)
   tab.set_storage_full(false)
   tab.reload()
   expect not tab.is_visible(fresh_start)
-  expect_anns_old_call(tab)
+  expect_anns_call(tab)
 }

@@ -1,5 +1,5 @@
 import test_tabs { css, open_tab, wait }
-import ./player {
+import ./page_tests/player {
   add_caller, choose_caller, dial, is_muted, leave_tab, play_coins, seconds_bought, start_call,
 }
 

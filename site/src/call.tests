@@ -1,5 +1,5 @@
 import test_tabs { BrowserTab, css, open_tab, wait }
-import ./player { bill_lines, leave_tab, let_coin_run_out, start_call }
+import ./page_tests/player { bill_lines, leave_tab, let_coin_run_out, start_call }
 
 with test_tabs
 

@@ -1,5 +1,6 @@
 import test_tabs { BrowserTab, css, open_blank_tab, open_tab, role, wait }
-import ../player {
+import ../page_tests/past_saves { saved_text, store_text }
+import ../page_tests/player {
   add_caller, bill_lines, dial, felt_minutes, is_muted, leave_tab, let_coin_run_out, play_coins,
   replies, seconds_bought, start_call, total, void_coins,
 }
@@ -202,12 +203,12 @@ test "on a phone whose storage is full, Mute works without a warning, and costs 
 // Has Stet quote a name that was being typed, in a notice that stays until it's dismissed.
 fn raise_a_notice(tab: BrowserTab) {
   add_caller(tab, "Bo")
-  without_ann = tab.stored(:local, "account")
+  without_ann = saved_text(tab)
   add_caller(tab, "Ann")
   tab.click("Phone book")
   tab.click("Rename Ann")
   tab.type("New name for Ann", "Annie")
-  tab.store(:local, "account", without_ann)  // As if another tab had removed her.
+  store_text(tab, without_ann)  // As if another tab had removed her.
   tab.press("x")
   tab.click("Close")
 }

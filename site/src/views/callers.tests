@@ -1,5 +1,6 @@
 import test_tabs { BrowserTab, css, open_tab, role }
-import ../player { add_caller, choose_caller, play_coins, start_call, who_is_calling }
+import ../page_tests/past_saves { saved_text }
+import ../page_tests/player { add_caller, choose_caller, play_coins, start_call, who_is_calling }
 
 with test_tabs
 
@@ -32,7 +33,7 @@ test "a refused name says why and changes nothing, and a renamed caller keeps th
   play_coins(tab, [90; 9])
   tab.click("Make another call")
   tab.click("Phone book")
-  before = tab.stored(:local, "account")
+  before = saved_text(tab)
   for (name, why) in [
     ("sam", "There’s already a caller named “Sam”."),
     ("   ", "A name needs at least one character that isn’t a space."),
@@ -47,7 +48,7 @@ test "a refused name says why and changes nothing, and a renamed caller keeps th
   tab.type("New name for Sam", "ME")
   tab.click("Save")
   expect tab.texts(role(:alert)) == ["There’s already a caller named “Me”."]
-  expect tab.stored(:local, "account") == before
+  expect saved_text(tab) == before
 
   tab.type("New name for Sam", "SAM")
   tab.click("Save")
@@ -81,7 +82,7 @@ test "a caller is removed only after a yes, and then the earliest one left is ch
   tab.click("Remove Me")
   tab.click("Remove")
   expect who_is_calling(tab) == "Ed"
-  expect not (tab.stored(:local, "account") else "").contains("used_ms")
+  expect not saved_text(tab).contains("used_ms")
   tab.click("Remove Ed")
   tab.click("Remove")
   expect names(tab) == ["Bo", "Cy", "Di"] and who_is_calling(tab) == "Bo"

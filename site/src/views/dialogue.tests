@@ -1,5 +1,5 @@
 import test_tabs { css, open_tab, wait }
-import ../player {
+import ../page_tests/player {
   activity_now, dial, let_coin_run_out, replies, seconds_bought, start_call, transcript,
   wait_for_replies,
 }

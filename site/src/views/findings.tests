@@ -1,6 +1,6 @@
-import json
 import test_tabs { css, open_tab, wait }
-import ../player {
+import ../page_tests/past_saves { as_saved_before_phone_book, store_text }
+import ../page_tests/player {
   activity_now, felt_minutes, get_cut_off, let_coin_run_out, play_coins, seconds_bought, stamp,
   start_call, uneven_call, void_coins,
 }
@@ -146,7 +146,7 @@ test "however the activities really rank, the headline states only a difference 
   }
 
   tab = open_tab("/")
-  tab.store(:local, "account", `{"calls":[` + json.encode(readings) + "]}")
+  store_text(tab, as_saved_before_phone_book([readings]))
   tab.click("See your inner clock so far")
   expect truths.has(tab.texts(css(".findings h2"))[0])
 }

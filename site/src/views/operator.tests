@@ -1,5 +1,5 @@
 import test_tabs { css, open_tab, wait }
-import ../player { dial, replies, seconds_bought }
+import ../page_tests/player { dial, replies, seconds_bought }
 
 with test_tabs
 

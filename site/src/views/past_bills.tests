@@ -1,9 +1,15 @@
 import test_tabs { BrowserTab, becomes_true, css, open_blank_tab, open_tab, wait }
-import ../player {
+import ../page_tests/past_saves {
+  as_saved_before_phone_book, open_tab_on, saved_before_costliest_talk, saved_before_phone_book,
+  store_text,
+}
+import ../page_tests/player {
   add_caller, bill_lines, bills, choose_caller, dial, get_cut_off, last_said, leave_tab,
   let_coin_run_out, listed_calls, open_bill, play_by_talk, play_coins, pooled, reopen_bill,
   seconds_bought, stamp, start_call, total, totals, void_coins, wait_for_replies,
 }
+import ../rules/inner_clock { Reading }
+import ../rules/purse { Activity }
 import ../talk/relatives { Relative }
 
 with test_tabs
@@ -56,39 +62,11 @@ test "a reopened bill has its right answers, and the coins after its last readin
   expect bill_and_findings(tab) == first_shown
 }
 
-// Gossip was pressed at 90%, questions at 80% and silence at 60%, and a page that had no row for
-// the costliest talk saved this.
-const saved_before_costliest_talk = concat([
-  `{"stet_version":2,"book":{"callers":[{"id":0,"name":"Me","calls":[{"billed":{`,
-  `"id":653884383304311,"at":"2027-03-01T09:00:13.500252Z","bill":{"relative":"dot","charges":[`,
-  `{"turn":{"coin":"silver","activity":"gossip"},"ending":"in_time",`,
-  `"used_ms":13500,"wasted_ms":1500},`,
-  `{"turn":{"coin":"brass","activity":"questions"},"ending":"in_time",`,
-  `"used_ms":16000,"wasted_ms":4000},`,
-  `{"turn":{"coin":"copper","activity":"silence"},"ending":"in_time",`,
-  `"used_ms":6000,"wasted_ms":4000},`,
-  `{"turn":{"coin":"brass","activity":"gossip"},"ending":"in_time",`,
-  `"used_ms":18000,"wasted_ms":2000},`,
-  `{"turn":{"coin":"silver","activity":"silence"},"ending":"in_time",`,
-  `"used_ms":9000,"wasted_ms":6000},`,
-  `{"turn":{"coin":"copper","activity":"questions"},"ending":"in_time",`,
-  `"used_ms":8000,"wasted_ms":2000},`,
-  `{"turn":{"coin":"brass","activity":"silence"},"ending":"in_time",`,
-  `"used_ms":12000,"wasted_ms":8000},`,
-  `{"turn":{"coin":"copper","activity":"gossip"},"ending":"in_time",`,
-  `"used_ms":9000,"wasted_ms":1000},`,
-  `{"turn":{"coin":"silver","activity":"questions"},"ending":"in_time",`,
-  `"used_ms":12000,"wasted_ms":3000}],`,
-  `"right_answers":0,"wrong_answers":0,"is_finished":true}}}],`,
-  `"gossip":[["dot",{"not_begun":[0,1,2,4,5,6],"place":{"story":7,"line":3,"seed":1002068338919},`,
-  `"is_later_round":false}]]}],"chosen_id":0,"next_id":1}}`,
-]).utf8_lossy()
-
 test "a reopened bill names its costliest talk, even if it was saved before bills did" {
   tab = open_tab("/")
-  is_old = each(false, true)
-  if is_old {
-    tab.store(:local, "account", saved_before_costliest_talk)
+  is_from_before_the_row = each(false, true)
+  if is_from_before_the_row {
+    store_text(tab, saved_before_costliest_talk)
   } else {
     start_call(tab)
     play_by_talk(tab, gossip: 90, questions: 80, silence: 60)
@@ -107,12 +85,12 @@ test "a reopened bill names its costliest talk, even if it was saved before bill
 
 test "an unfinished bill of eight lines names no talk, whichever page saved it" {
   tab = open_tab("/")
-  is_old = each(false, true)
-  if is_old {
+  is_from_before_the_row = each(false, true)
+  if is_from_before_the_row {
     ninth = `,{"turn":{"coin":"silver","activity":"questions"},"ending":"in_time",`
       + `"used_ms":12000,"wasted_ms":3000}`
     eight = saved_before_costliest_talk.replace(ninth, "")
-    tab.store(:local, "account", eight.replace(`"is_finished":true`, `"is_finished":false`))
+    store_text(tab, eight.replace(`"is_finished":true`, `"is_finished":false`))
   } else {
     start_call(tab)
     play_coins(tab, [90; 8])
@@ -169,19 +147,17 @@ test "a reloaded call is unfinished, and one with no reading isn't listed" {
   expect bill_lines(tab).size == 1 and listed_calls(tab) == listed
 }
 
-test "twenty earlier calls are Me's, and make way only for Me's new ones" {
-  // Call n has one reading of each activity, whose felt minute is 30 + 3n seconds.
-  earlier = List.filled_by(20, n => {
-    readings = ["gossip", "questions", "silence"].map(name => {
-      `{"activity":"` + name + `","felt_ms":` + "{5000 + 500 * n}" + `,"real_ms":10000}`
+test "twenty calls from before the phone book are Me's, and make way only for Me's new ones" {
+  // Call n has three readings of each activity, whose felt minute is 30 + 3n seconds.
+  calls = List.filled_by(20, n => {
+    readings = Activity.all.map(activity => {
+      Reading { activity, felt_ms: 5000 + 500 * n, real_ms: 10_000 }
     })
 
-    "[{(readings + readings + readings).join(",")}]"
+    readings + readings + readings
   })
 
-  tab = open_blank_tab()
-  tab.store(:local, "account", `{"calls":[` + earlier.join(",") + "]}")
-  tab.visit("/")
+  tab = open_tab_on(as_saved_before_phone_book(calls))
   as_before: List<Text> = ["Me", "59 s", "59 s", "59 s", "From 20 calls saved in this browser."]
   earlier_rows = List.filled(20, Text("Earlier call – No bill"))
   expect pooled(tab) == as_before and bills(tab) == earlier_rows
@@ -383,17 +359,8 @@ test "a reopened bill of two pages has all its lines, and the totals of them all
   expect total(tab, "Well timed") == "9 of 9"
 }
 
-// The page saved this before there was a phone book, for a call of three readings.
-const saved_before_phone_book = concat([
-  `{"calls":[[{"activity":"gossip","felt_ms":15000,"real_ms":13500},`,
-  `{"activity":"questions","felt_ms":20000,"real_ms":16000},`,
-  `{"activity":"silence","felt_ms":10000,"real_ms":6000}]]}`,
-]).utf8_lossy()
-
 test "a call from before the phone book is listed, but has no part in the chart" {
-  tab = open_blank_tab()
-  tab.store(:local, "account", saved_before_phone_book)
-  tab.visit("/")
+  tab = open_tab_on(saved_before_phone_book)
   start_call(tab)
   play_coins(tab, [90])
   tab.click("Hang up")

@@ -1,10 +1,9 @@
-import json
 import test_tabs { BrowserTab, open_tab, wait }
-import ../player {
+import ../page_tests/past_saves { saved_book, saved_mid_story, store_text }
+import ../page_tests/player {
   activity_now, add_caller, bills, cards, choose_caller, forget_calls, in_another_tab, last_said,
   leave_tab, play_coins, seconds_bought, start_call,
 }
-import ../rules/phone_book { PhoneBook }
 import ../talk/gossip
 import ../talk/script { Story }
 
@@ -12,8 +11,7 @@ with test_tabs
 
 // The chosen caller's broken-off story, as it's told with the names and details that were saved.
 fn broken_off(tab: BrowserTab) -> Story {
-  saved = json.parse(tab.stored(:local, "account") else "").at("book").decode<PhoneBook>()
-  place = saved.chosen().progress(:dot).broken_off() else panic("no story is broken off")
+  place = saved_book(tab).chosen().progress(:dot).broken_off() else panic("no story is broken off")
   gossip.story(:dot, place.story, place.seed)
 }
 
@@ -151,13 +149,9 @@ test "a call that's come back to doesn't undo what its caller heard in another t
 }
 
 // A saved story is only a number and a seed, so this fails if a change would alter one midway.
-test "a story that was saved by this version goes on as it began" {
+test "a story that was saved by the first page to keep stories goes on as it began" {
   tab = open_tab("/")
-  place = `"place":{"story":3,"line":2,"seed":1002068338919}`
-  progress = `{"not_begun":[0,2,5,6,7],` + place + `,"is_later_round":false}`
-  caller = `{"id":4,"name":"Jo","calls":[],"gossip":[["dot",` + progress + "]]}"
-  book = `{"callers":[` + caller + `],"chosen_id":4,"next_id":5}`
-  tab.store(:local, "account", `{"stet_version":2,"book":` + book + "}")
+  store_text(tab, saved_mid_story)
   expect cards(tab) == [2, 0, 0]
   start_call(tab)
   (reminder, lines) = hear(tab, 1)

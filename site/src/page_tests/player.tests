@@ -1,7 +1,7 @@
 // What a player does, and then what they see, for all the page tests to share.
 import test_tabs { BrowserTab, becomes_true, css, open_tab, wait }
-import ./rules/purse { Activity }
-import ./talk/relatives { Relative }
+import ../rules/purse { Activity }
+import ../talk/relatives { Relative }
 
 // What a player does.
 
