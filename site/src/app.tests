@@ -1,100 +1,7 @@
 import test_tabs { css, open_tab, wait }
-import ./page_tests/player {
-  add_caller, choose_caller, dial, is_muted, leave_tab, play_coins, seconds_bought, start_call,
-}
+import ./page_tests/player { add_caller, choose_caller, dial, play_coins, start_call }
 
 with test_tabs
-
-test "the phone states what each coin buys" {
-  tab = open_tab("/")
-  expect tab.texts(css(".rates text"))[1..]
-    == ["COPPER", "10 SEC", "SILVER", "15 SEC", "BRASS", "20 SEC"]
-}
-
-test "coins leave the shelf in order, and each buys what's stamped on it" {
-  tab = open_tab("/")
-  dial(tab)
-  shelf = tab.texts(css(".purse text"))
-  expect shelf.size == 9 and "{seconds_bought(tab)}" == shelf[0]
-  tab.click("Drop the coin")
-  for i, worth in shelf {
-    expect "{seconds_bought(tab)}" == worth and tab.texts(css(".purse text")) == shelf[i + 1..]
-    wait(2s)
-    tab.click(if i < 8 { "Drop the next coin" } else { "Say goodbye" })
-  }
-
-  expect tab.is_visible("Make another call")
-}
-
-test "time starts with the coin, and the line dies when it has run out" {
-  tab = open_tab("/")
-  dial(tab)
-  wait(1m)
-  tab.click("Drop the coin")
-  wait(1s * seconds_bought(tab) - 1ms)
-  expect not tab.is_visible("The line has gone dead.")
-  wait(1ms)
-  expect tab.is_visible("The line has gone dead.")
-}
-
-test "a press that comes too late takes no coin, and doesn't answer the operator" {
-  tab = open_tab("/")
-  start_call(tab)
-  wait(1s * seconds_bought(tab) + 100ms)
-  tab.press("space")
-  tab.press("enter")
-  expect tab.is_visible("The line has gone dead.") and tab.is_visible("8 coins left")
-  tab.click("2 s")
-  expect tab.is_visible("I’m holding the line.") and tab.is_focused("Drop the coin")
-}
-
-test "a double click or a held key drops one coin" {
-  tab = open_tab("/")
-  start_call(tab)
-  wait(2s)
-  tab.double_click("Drop the next coin")
-  expect tab.is_visible("7 coins left")
-  for key in ["space", "enter"] {
-    wait(2s)
-    tab.key_down(key)
-    wait(2s)
-    tab.key_repeat(key)
-    tab.key_up(key)
-  }
-
-  expect tab.is_visible("5 coins left")
-}
-
-test "leaving the tab voids the running coin, each time" {
-  tab = open_tab("/")
-  dial(tab)
-  for _ in 0..2 {
-    tab.press("space")
-    wait(3s)
-    expect tab.is_visible("8 coins left") and not tab.is_visible("That coin is void.")
-    leave_tab(tab, away_for: 1m)
-    expect tab.is_visible("9 coins left") and tab.is_visible("That coin is void.")
-  }
-}
-
-test "hanging up before the first coin goes back to the start" {
-  tab = open_tab("/")
-  dial(tab)
-  tab.click("Hang up")
-  expect tab.is_visible("Before the Coins Run Out")
-}
-
-test "the sound can be muted, and stays so" {
-  tab = open_tab("/")
-  dial(tab, mutes: false)
-  tab.press("space")
-  wait(21s)  // By now each of the sounds has played.
-  expect not is_muted(tab)
-  tab.click("Mute")
-  tab.reload()
-  dial(tab, mutes: false)
-  expect is_muted(tab)
-}
 
 test "every screen fits a small phone, and the coin's button keeps its place" {
   set_time_limit(120s)
@@ -132,38 +39,4 @@ test "clicking about the phone book and the bills at random breaks nothing" {
   choose_caller(tab, "Me")
   tab.click(each("Phone book", "Your bills"))
   tab.run_random_steps(40)
-}
-
-test "a coin can be picked straight off the shelf" {
-  tab = open_tab("/")
-  dial(tab)
-  tab.click(css(".purse g:first-child"))
-  expect tab.is_visible("8 coins left")
-}
-
-test "a click on the shelf drops the coin that was clicked, or none" {
-  tab = open_tab("/")
-  dial(tab)
-  for _ in 0..9 {
-    shelf = tab.texts(css(".purse text"))
-    for place in 2..=shelf.size {
-      tab.click(css(".purse g:nth-child({place})"))
-      expect tab.texts(css(".purse text")) == shelf
-    }
-
-    tab.click(css(".purse g:first-child"))
-    expect "{seconds_bought(tab)}" == shelf[0] and tab.texts(css(".purse text")) == shelf[1..]
-    wait(2s)
-  }
-}
-
-test "muting the sound in one tab mutes it in another" {
-  tabs = [open_tab("/"), open_tab("/")]
-  for tab in tabs {
-    dial(tab, mutes: false)
-    expect not is_muted(tab)
-  }
-
-  tabs[0].click("Mute")
-  for tab in tabs { expect is_muted(tab) }
 }

@@ -150,6 +150,32 @@ pub fn wait_for_replies(tab: BrowserTab) -> List<Text> {
   replies(tab)
 }
 
+// The call's available controls, in the order that they're shown.
+pub fn controls(tab: BrowserTab) -> List<Text> {
+  var found: List<Text> = ["Mute"]
+  if tab.is_enabled("Hang up") { found.push("Hang up") }
+  for place in 1..=replies(tab).size { found.push(css(".replies button:nth-of-type({place})")) }
+
+  found + [css(".drop")]
+}
+
+// Presses Tab ten times and Shift+Tab ten times. Each press but the first has to go to the next
+// control round.
+pub fn expect_to_go_round(tab: BrowserTab, is_back_first: Bool) {
+  stops = controls(tab)
+  var last: Int? = none
+  for is_back in List.filled(10, is_back_first) + List.filled(10, not is_back_first) {
+    tab.press(if is_back { "shift+tab" } else { "tab" })
+    at = stops.find_where(control => tab.is_focused(control))
+    expect at is not none and tab.count(css(".operator")) == 0
+    if last is some(was) {
+      expect at == (was + if is_back { -1 } else { 1 }).floor_mod(stops.size)
+    }
+
+    last = at
+  }
+}
+
 // What they see on a bill, and beside it.
 
 pub fn stamp(tab: BrowserTab) -> Text { tab.texts(css(".stamp")).join("") }

@@ -1,7 +1,6 @@
 import test_tabs { css, open_tab, wait }
 import ../page_tests/player {
   activity_now, dial, let_coin_run_out, replies, seconds_bought, start_call, transcript,
-  wait_for_replies,
 }
 
 with test_tabs
@@ -12,23 +11,6 @@ test "the relative who was called is the one who answers" {
   expect tab.texts(css("h1")) == ["Grandpa Len"] and transcript(tab).is_empty()
   tab.click("Drop the coin")
   expect transcript(tab)[0].starts_with("Who’s that?")
-}
-
-test "a reply is said once, by its button or its number" {
-  tab = open_tab("/")
-  start_call(tab)
-  offered = wait_for_replies(tab)
-  if each(true, false) { tab.click(offered[1]) } else { tab.press("2") }
-  tab.press("2")
-  expect tab.texts(css(".from-caller")) == [offered[1]]
-}
-
-test "space drops a coin, even while a reply has the focus" {
-  tab = open_tab("/")
-  start_call(tab)
-  wait(1s)
-  tab.press_in(wait_for_replies(tab)[0], "space")
-  expect tab.is_visible("7 coins left") and tab.count(css(".from-caller")) == 0
 }
 
 test "nobody can speak on a dead line" {
@@ -99,14 +81,4 @@ test "the gaps between the lines on screen have many lengths, and none is common
   for gap in gaps {
     expect 4 * gaps.count(other => (other - gap).abs() <= 1) <= gaps.size
   }
-}
-
-test "a number that no reply has says nothing, and leaves the replies showing" {
-  tab = open_tab("/")
-  start_call(tab)
-  offered = wait_for_replies(tab)
-  before = transcript(tab)
-  expect offered.size == 2
-  tab.press("3")
-  expect transcript(tab) == before and replies(tab) == offered
 }

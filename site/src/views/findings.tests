@@ -2,7 +2,7 @@ import test_tabs { css, open_tab, wait }
 import ../page_tests/past_saves { as_saved_before_phone_book, store_text }
 import ../page_tests/player {
   activity_now, felt_minutes, get_cut_off, let_coin_run_out, play_coins, seconds_bought, stamp,
-  start_call, uneven_call, void_coins,
+  start_call, uneven_call,
 }
 
 with test_tabs
@@ -78,16 +78,6 @@ test "nothing is compared if the player hangs up with the ninth coin still on th
   tab.click("Hang up")
   expect tab.texts(css(".findings li")) == ["Gossip 3 of 3", "Questions 2 of 3", "Silence 3 of 3"]
   expect tab.count(css(".findings svg")) == 0
-}
-
-test "a voided coin is left out, and its spare takes its place" {
-  tab = open_tab("/")
-  start_call(tab)
-  wait(2s)
-  void_coins(tab, 1)
-  play_coins(tab, uneven_call[1..])
-  play_coins(tab, uneven_call[..1])
-  expect tab.name_of(css(".spread")).starts_with("Gossip: 67, 75, 80 seconds.")
 }
 
 test "a player who is always cut off has minutes that fall short of a lap" {

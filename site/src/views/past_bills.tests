@@ -1,13 +1,6 @@
 import test_tabs { BrowserTab, becomes_true, css, open_blank_tab, open_tab, wait }
-import ../page_tests/past_saves {
-  as_saved_before_phone_book, open_tab_on, saved_before_costliest_talk, saved_before_phone_book,
-  store_text,
-}
-import ../page_tests/player {
-  add_caller, bill_lines, bills, choose_caller, dial, get_cut_off, last_said, leave_tab,
-  let_coin_run_out, listed_calls, open_bill, play_by_talk, play_coins, pooled, reopen_bill,
-  seconds_bought, stamp, start_call, total, totals, void_coins, wait_for_replies,
-}
+import ../page_tests/past_saves { as_saved_before_phone_book, open_tab_on, saved_before_costliest_talk, saved_before_phone_book, store_text }
+import ../page_tests/player { add_caller, bill_lines, bills, choose_caller, dial, get_cut_off, last_said, leave_tab, let_coin_run_out, listed_calls, open_bill, play_by_talk, play_coins, pooled, reopen_bill, seconds_bought, stamp, start_call, total, totals, void_coins, wait_for_replies }
 import ../rules/inner_clock { Reading }
 import ../rules/purse { Activity }
 import ../talk/relatives { Relative }
