@@ -1,6 +1,12 @@
 import test_tabs { BrowserTab, TabStorageArea, css, open_tab, wait }
-import ./page_tests/past_saves { as_saved_before_phone_book, damaged_before_phone_book, expect_anns_call, open_tab_on, saved_before_crash_copy, saved_book, saved_text, store_text }
-import ./page_tests/player { add_caller, bill_lines, bills, cards, choose_caller, dial, felt_minutes, forget_calls, get_cut_off, leave_tab, play_coins, seconds_bought, start_call, uneven_call, who_is_calling }
+import ./page_tests/past_saves {
+  as_saved_before_phone_book, damaged_before_phone_book, expect_anns_call, open_tab_on,
+  saved_before_crash_copy, saved_book, saved_text, store_text,
+}
+import ./page_tests/player {
+  add_caller, bill_lines, bills, cards, choose_caller, dial, felt_minutes, forget_calls,
+  get_cut_off, leave_tab, play_coins, seconds_bought, start_call, uneven_call, who_is_calling,
+}
 import ./rules/purse { Activity }
 
 with test_tabs

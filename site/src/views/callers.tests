@@ -115,15 +115,6 @@ test "the phone book works by keyboard" {
   expect tab.is_focused("Phone book") and who_is_calling(tab) == "Jo 2"
 }
 
-test "the phone book, and so its field's caret, is out of reach during a call" {
-  tab = open_tab("/")
-  tab.click("Phone book")
-  expect tab.count(css("dialog input")) == 1
-  tab.click("Close")
-  start_call(tab)
-  expect not tab.is_visible("Phone book") and tab.count(css("dialog, input")) == 0
-}
-
 test "a player is told if a caller couldn't be saved" {
   tab = open_tab("/")
   tab.set_storage_full(true)

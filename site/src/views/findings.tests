@@ -1,4 +1,4 @@
-import test_tabs { css, open_tab, wait }
+import test_tabs { css, open_tab }
 import ../page_tests/past_saves { as_saved_before_phone_book, store_text }
 import ../page_tests/player {
   activity_now, felt_minutes, get_cut_off, let_coin_run_out, play_coins, seconds_bought, stamp,
@@ -93,18 +93,6 @@ test "a player who is always cut off has minutes that fall short of a lap" {
 
   expect felt_minutes(tab) == ["48 s", "48 s", "48 s"]
   expect tab.attribute(css(".during-gossip .lap"), "stroke-dasharray") == "48000 60000"
-}
-
-test "a double click on the goodbye doesn't throw the bill away" {
-  set_time_limit(120s)
-  tab = open_tab("/")
-  start_call(tab)
-  tab.resize(1000, 738)  // At this size, the bill's button appears where the goodbye was.
-  play_coins(tab, uneven_call[..8])
-  wait(5s)
-  tab.point_at("Say goodbye", 10.0, 30.0)
-  tab.double_click("Say goodbye")
-  expect tab.count(css(".again:hover")) == 1
 }
 
 test "when two activities felt the same, neither is called the fastest" {

@@ -1,5 +1,8 @@
 import test_tabs { BrowserTab, css, open_tab, wait }
-import ../page_tests/player { add_caller, bill_lines, bills, cards, choose_caller, felt_minutes, forget_calls, in_another_tab, in_phone_book, play_coins, pooled, start_call, total, who_is_calling }
+import ../page_tests/player {
+  add_caller, bill_lines, bills, cards, choose_caller, felt_minutes, forget_calls, in_another_tab,
+  in_phone_book, play_coins, pooled, start_call, total, who_is_calling,
+}
 
 with test_tabs
 

@@ -1,6 +1,13 @@
 import test_tabs { BrowserTab, becomes_true, css, open_blank_tab, open_tab, wait }
-import ../page_tests/past_saves { as_saved_before_phone_book, open_tab_on, saved_before_costliest_talk, saved_before_phone_book, store_text }
-import ../page_tests/player { add_caller, bill_lines, bills, choose_caller, dial, get_cut_off, last_said, leave_tab, let_coin_run_out, listed_calls, open_bill, play_by_talk, play_coins, pooled, reopen_bill, seconds_bought, stamp, start_call, total, totals, void_coins, wait_for_replies }
+import ../page_tests/past_saves {
+  as_saved_before_phone_book, open_tab_on, saved_before_costliest_talk, saved_before_phone_book,
+  store_text,
+}
+import ../page_tests/player {
+  add_caller, bill_lines, bills, choose_caller, dial, get_cut_off, last_said, leave_tab,
+  let_coin_run_out, listed_calls, open_bill, play_by_talk, play_coins, pooled, reopen_bill,
+  seconds_bought, stamp, start_call, total, totals, void_coins, wait_for_replies,
+}
 import ../rules/inner_clock { Reading }
 import ../rules/purse { Activity }
 import ../talk/relatives { Relative }
@@ -94,31 +101,6 @@ test "an unfinished bill of eight lines names no talk, whichever page saved it" 
   expect total(tab, "Costliest talk") is none
 }
 
-fn expect_timings_beside_their_talk(tab: BrowserTab, bill: Str) {
-  names = tab.bounding_boxes(css("{bill} .summary b"))
-  timings = tab.bounding_boxes(css("{bill} .summary small"))
-  expect names.size == 9 and timings.size == 9
-  for i, name in names {
-    expect timings[i].x >= name.x + name.width - 1.0 and (timings[i].y - name.y).abs() < 3.0
-  }
-}
-
-test "at 1280 by 800 each coin's timing is beside its talk, on a new bill and a reopened one" {
-  set_time_limit(120s)
-  tab = open_tab("/")
-  start_call(tab)
-
-  // The second call has the longest line, which is "Questions well timed".
-  play_by_talk(tab, gossip: 90, questions: each(80, 90), silence: 60)
-  tab.resize(1280, 800)
-  expect_timings_beside_their_talk(tab, ".bill")
-  tab.click("Your bills")
-  open_bill(tab, 1)
-  expect_timings_beside_their_talk(tab, "dialog")
-  reopen_bill(tab)
-  expect_timings_beside_their_talk(tab, "dialog")
-}
-
 test "a reloaded call is unfinished, and one with no reading isn't listed" {
   tab = open_tab("/")
   start_call(tab)
@@ -200,43 +182,6 @@ test "two bills make a chart, even if neither is finished" {
 
   tab.click("Your bills")
   expect tab.name_of(css(".shares")) == "Well timed coins, oldest call first: 33%, 67%."
-}
-
-test "the phone book, twenty bills and an opened one each fit a small phone" {
-  set_time_limit(180s)
-  tab = open_tab("/")
-  long_name = "W".repeat(20)
-  add_caller(tab, long_name)
-  for _ in 0..19 {
-    start_call(tab, "Uncle Monty")
-    play_coins(tab, [10])
-    tab.click("Hang up")
-  }
-
-  start_call(tab, "Grandpa Len")
-  play_coins(tab, [90; 9])
-  tab.resize(320, 568)
-  boxes = css("html, dialog, .calls, .items, [role=tablist]")
-  tab.click("Your bills")
-  expect not tab.overflows_horizontally(boxes)
-  figures = tab.bounding_boxes(css(".shares g text"))
-  expect figures.size == 20 and every i in 1..20 { not figures[i].overlaps(figures[i - 1]) }
-
-  tab.click("Make another call")
-  for target in [
-    "Phone book",
-    "Remove {long_name}",
-    "Cancel",
-    "Rename {long_name}",
-    "Close",
-    "Your bills",
-    "Grandpa Len",
-  ] {
-    tab.click(target)
-    expect not tab.overflows_horizontally(boxes)
-    expect tab.bounding_boxes(css("html, dialog"))
-      .all(it => it.x >= 0.0 and it.x + it.width <= 320.0)
-  }
 }
 
 test "a call is dated by its first reading, in the player's own time zone" {

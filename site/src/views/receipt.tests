@@ -1,5 +1,8 @@
 import test_tabs { BrowserTab, css, open_tab, wait }
-import ../page_tests/player { activity_now, bill_lines, get_cut_off, last_said, leave_tab, let_coin_run_out, play_by_talk, play_coins, press_with, reopen_bill, seconds_bought, start_call, total, totals, void_coins }
+import ../page_tests/player {
+  activity_now, bill_lines, get_cut_off, last_said, leave_tab, let_coin_run_out, play_by_talk,
+  play_coins, press_with, reopen_bill, seconds_bought, start_call, total, totals, void_coins,
+}
 import ../talk/relatives { Relative }
 
 with test_tabs

@@ -1,6 +1,10 @@
+// Each caller hears each story through, and hears all eight before any comes again.
 import test_tabs { BrowserTab, open_tab, wait }
-import ../page_tests/past_saves { saved_book, saved_mid_story, store_text }
-import ../page_tests/player { activity_now, add_caller, bills, cards, choose_caller, forget_calls, in_another_tab, last_said, leave_tab, play_coins, seconds_bought, start_call }
+import ./past_saves { saved_book, saved_mid_story, store_text }
+import ./player {
+  activity_now, add_caller, bills, cards, choose_caller, forget_calls, in_another_tab, last_said,
+  leave_tab, play_coins, seconds_bought, start_call,
+}
 import ../talk/gossip
 import ../talk/script { Story }
 

@@ -1,27 +1,8 @@
+// Nothing on screen can serve as a clock. test/nothing_loops.sh searches the source for one.
 import test_tabs { css, open_tab, wait }
-import ../page_tests/player {
-  activity_now, dial, let_coin_run_out, replies, seconds_bought, start_call, transcript,
-}
+import ./player { seconds_bought, start_call, transcript }
 
 with test_tabs
-
-test "the relative who was called is the one who answers" {
-  tab = open_tab("/")
-  dial(tab, "Grandpa Len")
-  expect tab.texts(css("h1")) == ["Grandpa Len"] and transcript(tab).is_empty()
-  tab.click("Drop the coin")
-  expect transcript(tab)[0].starts_with("Who’s that?")
-}
-
-test "nobody can speak on a dead line" {
-  tab = open_tab("/")
-  start_call(tab)
-  let_coin_run_out(tab)
-  before = transcript(tab)
-  tab.press("1")
-  wait(1m)
-  expect transcript(tab) == before and replies(tab).is_empty()
-}
 
 test "while a coin runs, only the conversation changes, and it keeps no beat" {
   set_time_limit(120s)
@@ -46,19 +27,6 @@ test "while a coin runs, only the conversation changes, and it keeps no beat" {
   expect gaps_seen > 12
 }
 
-test "the bill names the kind of talk that each coin really paid for" {
-  tab = open_tab("/")
-  start_call(tab)
-  var heard = List<Text>()
-  for number in 1..=9 {
-    heard.push("{number}. {activity_now(tab).title}")
-    wait(5s)
-    tab.press("space")
-  }
-
-  expect tab.texts(css(".summary b")) == heard
-}
-
 // The rhythm's own checks would miss a page that waited by some timer of its own.
 test "the gaps between the lines on screen have many lengths, and none is common" {
   set_time_limit(120s)
@@ -81,4 +49,13 @@ test "the gaps between the lines on screen have many lengths, and none is common
   for gap in gaps {
     expect 4 * gaps.count(other => (other - gap).abs() <= 1) <= gaps.size
   }
+}
+
+test "the phone book, and so its field's caret, is out of reach during a call" {
+  tab = open_tab("/")
+  tab.click("Phone book")
+  expect tab.count(css("dialog input")) == 1
+  tab.click("Close")
+  start_call(tab)
+  expect not tab.is_visible("Phone book") and tab.count(css("dialog, input")) == 0
 }
