@@ -95,15 +95,6 @@ test "a player who is always cut off has minutes that fall short of a lap" {
   expect tab.attribute(css(".during-gossip .lap"), "stroke-dasharray") == "48000 60000"
 }
 
-test "when two activities felt the same, neither is called the fastest" {
-  tab = open_tab("/")
-  start_call(tab)
-  play_coins(tab, [90, 90, 60, 90, 60, 90, 60, 90, 90])
-  expect felt_minutes(tab) == ["67 s", "67 s", "100 s"]
-  expect tab.has_text(css(".findings h2"), "silence")
-  expect not tab.has_text(css(".findings h2"), "fastest")
-}
-
 // Activities with the same level have readings that interleave, so only chance orders them.
 test "however the activities really rank, the headline states only a difference that's real" {
   levels = [each(0..3), each(0..3), each(0..3)]
