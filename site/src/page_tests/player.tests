@@ -197,6 +197,9 @@ pub fn total(tab: BrowserTab, label: Str) -> Text? {
 // How long a real minute felt during gossip, questions and silence.
 pub fn felt_minutes(tab: BrowserTab) -> List<Text> { tab.texts(css(".stopwatch")) }
 
+// A test's clock starts at 9:00 UTC on this day.
+pub const today = "Mar 1, 2027"
+
 // The rows of "Your bills", which has to be showing.
 pub fn listed_calls(tab: BrowserTab) -> List<Text> { tab.texts(css(".calls tbody tr")) }
 

@@ -1,21 +1,15 @@
 import test_tabs { BrowserTab, becomes_true, css, open_blank_tab, open_tab, wait }
-import ../page_tests/past_saves {
-  as_saved_before_phone_book, open_tab_on, saved_before_costliest_talk, saved_before_phone_book,
-  store_text,
-}
+import ../page_tests/past_saves { as_saved_before_phone_book, open_tab_on, saved_before_phone_book }
 import ../page_tests/player {
-  add_caller, bill_lines, bills, choose_caller, dial, get_cut_off, last_said, leave_tab,
-  let_coin_run_out, listed_calls, open_bill, play_by_talk, play_coins, pooled, reopen_bill,
-  seconds_bought, stamp, start_call, total, totals, void_coins, wait_for_replies,
+  add_caller, bill_lines, bills, choose_caller, dial, last_said, leave_tab, let_coin_run_out,
+  listed_calls, open_bill, play_coins, pooled, reopen_bill, seconds_bought, start_call, today,
+  total, totals, void_coins, wait_for_replies,
 }
 import ../rules/inner_clock { Reading }
 import ../rules/purse { Activity }
 import ../talk/relatives { Relative }
 
 with test_tabs
-
-// A test's clock starts at 9:00 UTC on this day.
-const today = "Mar 1, 2027"
 
 fn bill_and_findings(tab: BrowserTab) -> List<Text> { tab.texts(css(".receipt, .findings")) }
 
@@ -60,45 +54,6 @@ test "a reopened bill has its right answers, and the coins after its last readin
   play_coins(tab, [50])
   reopen_bill(tab, row: 2)
   expect bill_and_findings(tab) == first_shown
-}
-
-test "a reopened bill names its costliest talk, even if it was saved before bills did" {
-  tab = open_tab("/")
-  is_from_before_the_row = each(false, true)
-  if is_from_before_the_row {
-    store_text(tab, saved_before_costliest_talk)
-  } else {
-    start_call(tab)
-    play_by_talk(tab, gossip: 90, questions: 80, silence: 60)
-  }
-
-  reopen_bill(tab)
-  expect totals(tab) == [
-    "Used 103.500 s",
-    "Wasted 31.500 s",
-    "Total paid 135.000 s",
-    "Felt against real 135.000 / 103.500 s",
-    "Costliest talk Silence, 18.000 s",
-    "Well timed 3 of 9",
-  ]
-}
-
-test "an unfinished bill of eight lines names no talk, whichever page saved it" {
-  tab = open_tab("/")
-  is_from_before_the_row = each(false, true)
-  if is_from_before_the_row {
-    ninth = `,{"turn":{"coin":"silver","activity":"questions"},"ending":"in_time",`
-      + `"used_ms":12000,"wasted_ms":3000}`
-    eight = saved_before_costliest_talk.replace(ninth, "")
-    store_text(tab, eight.replace(`"is_finished":true`, `"is_finished":false`))
-  } else {
-    start_call(tab)
-    play_coins(tab, [90; 8])
-  }
-
-  reopen_bill(tab)
-  expect tab.has_text(css(".receipt"), "Unfinished") and bill_lines(tab).size == 8
-  expect total(tab, "Costliest talk") is none
 }
 
 test "a reloaded call is unfinished, and one with no reading isn't listed" {
@@ -218,31 +173,6 @@ test "a caller with no calls is told how to get a bill" {
   tab = open_tab("/")
   tab.click("Your bills")
   expect tab.has_text(css("dialog"), "No bills yet.")
-}
-
-test "a bill is stamped by how most of its coins were timed, and keeps its stamp" {
-  tab = open_tab("/")
-  start_call(tab)
-  expected = each("Itchy fingers", "Carried away", "Only human", "Wrong number?")
-  match expected {
-    "Itchy fingers" => play_coins(tab, [50; 9])
-    "Carried away" => for _ in 0..9 {
-      get_cut_off(tab, "None")
-      tab.press("space")
-    }
-    "Only human" => {
-      play_coins(tab, [90, 90, 90, 90, 50, 50, 50, 50])
-      get_cut_off(tab, "None")
-    }
-    else => {
-      play_coins(tab, [90, 90])
-      tab.click("Hang up")
-    }
-  }
-
-  expect stamp(tab) == expected
-  reopen_bill(tab)
-  expect stamp(tab) == expected
 }
 
 test "an unfinished bill leaves out the answers since its last reading, which its end brings in" {

@@ -1,9 +1,12 @@
+// What the page says and draws of the player's inner clock.
 import test_tabs { css, open_tab }
-import ../page_tests/past_saves { as_saved_before_phone_book, store_text }
-import ../page_tests/player {
+import ./past_saves { as_saved_before_phone_book, store_text }
+import ./player {
   activity_now, felt_minutes, get_cut_off, let_coin_run_out, play_coins, seconds_bought, stamp,
   start_call, uneven_call,
 }
+import ../rules/inner_clock { Reading }
+import ../rules/purse { Activity }
 
 with test_tabs
 
@@ -17,31 +20,6 @@ test "the bill says what stretched time and what shrank it" {
   expect tab.has_text(css(".method"), "average minute of 79 s")
   expect tab.texts(css(".findings li"))
     == ["75 s Gossip shrank 5%", "63 s Questions shrank 21%", "100 s Silence stretched 26%"]
-}
-
-// Gossip is pressed at 95%, questions at 80% and silence at 60%. For 2.72, the second call's
-// ten-second coins of gossip and silence are pressed at 70% and 75%.
-test "two calls show a pattern with a score of 2.88, and only a hint with 2.72" {
-  (short_coins, alone, pooled) = each(
-    ([95, 80, 60], "only a hint", "unlikely to be chance"),
-    ([70, 80, 75], "your coins disagree", "only a hint"),
-  )
-  tab = open_tab("/")
-  start_call(tab)
-  play_coins(tab, [95, 80, 60, 95, 60, 80, 60, 95, 80])
-  start_call(tab)
-  for _ in 0..9 {
-    percents = if seconds_bought(tab) == 10 { short_coins } else { [95, 80, 60] }
-    play_coins(tab, [percents[Int(activity_now(tab))]])
-  }
-
-  expect tab.has_text(css(".caveat"), alone)
-
-  tab.click("All your calls")
-  expect felt_minutes(tab) == ["63 s", "75 s", "100 s"]
-  expect tab.texts(css(".findings h2"))
-    == ["Time passed more slowly during silence than during gossip."]
-  expect tab.has_text(css(".caveat"), pooled)
 }
 
 test "the charts draw each coin, and each median" {
@@ -70,16 +48,6 @@ test "a steady player is told of no effect, despite one fumble" {
   expect stamp(tab).lower_ascii() == "speaking clock"
 }
 
-test "nothing is compared if the player hangs up with the ninth coin still on the shelf" {
-  tab = open_tab("/")
-  start_call(tab)
-  play_coins(tab, uneven_call[..7])
-  get_cut_off(tab, "None")
-  tab.click("Hang up")
-  expect tab.texts(css(".findings li")) == ["Gossip 3 of 3", "Questions 2 of 3", "Silence 3 of 3"]
-  expect tab.count(css(".findings svg")) == 0
-}
-
 test "a player who is always cut off has minutes that fall short of a lap" {
   tab = open_tab("/")
   start_call(tab)
@@ -93,6 +61,41 @@ test "a player who is always cut off has minutes that fall short of a lap" {
 
   expect felt_minutes(tab) == ["48 s", "48 s", "48 s"]
   expect tab.attribute(css(".during-gossip .lap"), "stroke-dasharray") == "48000 60000"
+}
+
+test "nothing is compared if the player hangs up with the ninth coin still on the shelf" {
+  tab = open_tab("/")
+  start_call(tab)
+  play_coins(tab, uneven_call[..7])
+  get_cut_off(tab, "None")
+  tab.click("Hang up")
+  expect tab.texts(css(".findings li")) == ["Gossip 3 of 3", "Questions 2 of 3", "Silence 3 of 3"]
+  expect tab.count(css(".findings svg")) == 0
+}
+
+// Gossip is pressed at 95%, questions at 80% and silence at 60%. For 2.72, the second call's
+// ten-second coins of gossip and silence are pressed at 70% and 75%.
+test "two calls show a pattern with a score of 2.88, and only a hint with 2.72" {
+  (short_coins, alone, pooled) = each(
+    ([95, 80, 60], "only a hint", "unlikely to be chance"),
+    ([70, 80, 75], "your coins disagree", "only a hint"),
+  )
+  tab = open_tab("/")
+  start_call(tab)
+  play_coins(tab, [95, 80, 60, 95, 60, 80, 60, 95, 80])
+  start_call(tab)
+  for _ in 0..9 {
+    percents = if seconds_bought(tab) == 10 { short_coins } else { [95, 80, 60] }
+    play_coins(tab, [percents[Int(activity_now(tab))]])
+  }
+
+  expect tab.has_text(css(".caveat"), alone)
+
+  tab.click("All your calls")
+  expect felt_minutes(tab) == ["63 s", "75 s", "100 s"]
+  expect tab.texts(css(".findings h2"))
+    == ["Time passed more slowly during silence than during gossip."]
+  expect tab.has_text(css(".caveat"), pooled)
 }
 
 // Activities with the same level have readings that interleave, so only chance orders them.

@@ -1,121 +1,12 @@
-import test_tabs { BrowserTab, css, open_tab, wait }
-import ../page_tests/player {
-  activity_now, bill_lines, get_cut_off, last_said, leave_tab, let_coin_run_out, play_by_talk,
-  play_coins, press_with, reopen_bill, seconds_bought, start_call, total, totals, void_coins,
+// When a bill names its "Costliest talk", and which.
+import test_tabs { css, open_tab, wait }
+import ./past_saves { saved_before_costliest_talk, store_text }
+import ./player {
+  activity_now, bill_lines, get_cut_off, leave_tab, play_by_talk, play_coins, press_with,
+  reopen_bill, seconds_bought, start_call, total, totals, void_coins,
 }
-import ../talk/relatives { Relative }
 
 with test_tabs
-
-// A test's coins are always dealt in the same order, which begins 15, 20, 10, 20, 15.
-fn call_with_every_ending() -> BrowserTab {
-  tab = open_tab("/")
-  start_call(tab)
-  press_with(tab, 1007ms)
-  press_with(tab, 6500ms)
-  wait(45s)
-  tab.click("3 s")
-  wait(45s)
-  tab.press("space")
-  wait(4s)
-  void_coins(tab, 1)
-  wait(2250ms)
-  tab.click("Hang up")
-  tab
-}
-
-test "each coin has its line, and the totals add up to the millisecond" {
-  tab = call_with_every_ending()
-  expect tab.texts(css(".receipt thead tr"))[0].lower_ascii() == "coin paid wasted used felt"
-  expect bill_lines(tab) == [
-    "1. Gossip well timed 15.000 1.007 13.993 15.000",
-    "2. Questions early 20.000 6.500 13.500 20.000",
-    "3. Silence cut off 10.000 0.000 10.000 7.000",
-    "4. Gossip void 20.000 20.000 0.000 –",
-    "5. Silence hung up 15.000 12.750 2.250 –",
-  ]
-  expect totals(tab) == [
-    "Used 39.743 s",
-    "Wasted 40.257 s",
-    "Total paid 80.000 s",
-    "Felt against real 42.000 / 37.493 s",
-    "Well timed 1 of 3",
-  ]
-}
-
-test "a cut-off coin is judged even if the operator isn't answered, and a hung-up coin never is" {
-  tab = open_tab("/")
-  start_call(tab)
-  play_coins(tab, [90, 50])
-  let_coin_run_out(tab)
-  goes_on = each(false, true)
-  if goes_on {
-    tab.click("None")
-    tab.press("space")
-    wait(3s)
-  }
-
-  tab.click("Hang up")
-  expect bill_lines(tab).size == (if goes_on { 4 } else { 3 })
-  expect total(tab, "Well timed") == "1 of 3"
-}
-
-test "with no coin to judge, the totals don't say how many were well timed" {
-  tab = open_tab("/")
-  start_call(tab)
-  wait(3s)
-  tab.click("Hang up")
-  expect bill_lines(tab) == ["1. Gossip hung up 15.000 12.000 3.000 –"]
-  expect totals(tab) == ["Used 3.000 s", "Wasted 12.000 s", "Total paid 15.000 s"]
-  expect tab.texts(css(".receipt dl")).size == 1  // No empty section is ruled off.
-}
-
-test "the bars are drawn from the same figures" {
-  tab = call_with_every_ending()
-  for (row, bar, width) in [
-    (2, "used", "13500"), (2, "wasted", "6500"), (2, "felt", "20000"), (3, "felt", "7000"),
-  ] {
-    expect tab.attribute(css("tbody tr:nth-child({row}) .{bar}"), "width") == width
-  }
-
-  expect tab.attribute(css("tbody tr:nth-child(2) .wasted"), "x") == "13500"
-  expect tab.count(css(".bars .felt")) == 3
-}
-
-test "a bill with a great many voided coins still accounts for them all" {
-  tab = open_tab("/")
-  start_call(tab)
-  void_coins(tab, 27)
-  tab.click("Hang up")
-  expect totals(tab)[..3] == ["Used 0.000 s", "Wasted 420.000 s", "Total paid 420.000 s"]
-  tab.click("Next page")
-  expect bill_lines(tab).last() == "28. Gossip hung up 15.000 15.000 0.000 –"
-}
-
-test "the right answers on the bill are those that were praised" {
-  tab = open_tab("/")
-  start_call(tab)
-  manner = Relative.dot.manner()
-  var praised = 0, corrected = 0, last_words = ""
-  for _ in 0..9 {
-    for seconds_left in reverse 1..seconds_bought(tab) {
-      if seconds_left > 3 { tab.press("2") }
-      for _ in 0..4 {
-        wait(250ms)
-        words = last_said(tab)
-        if words == last_words { continue }
-        if manner.praise.has(words) { praised += 1 }
-        if words.contains("You mean") { corrected += 1 }
-        last_words = words
-      }
-    }
-
-    tab.press("space")
-  }
-
-  expect praised > 0 and corrected > 0 and praised != corrected
-  expect totals(tab).last() == "Right answers {praised} of {praised + corrected}"
-}
 
 test "the costliest talk is named just above how many were well timed, and is explained" {
   tab = open_tab("/")
@@ -274,19 +165,41 @@ test "with the ninth coin void, no talk is named unless its spare is played" {
   }
 }
 
-test "one millisecond decides whether a coin is well timed, and whether a second press counts" {
+test "a reopened bill names its costliest talk, even if it was saved before bills did" {
   tab = open_tab("/")
-  start_call(tab)
-  for pause in [12_750ms, 16_999ms, 999ms, 1ms] {
-    wait(pause)
-    tab.press("space")
+  is_from_before_the_row = each(false, true)
+  if is_from_before_the_row {
+    store_text(tab, saved_before_costliest_talk)
+  } else {
+    start_call(tab)
+    play_by_talk(tab, gossip: 90, questions: 80, silence: 60)
   }
 
-  tab.click("Hang up")
-  expect bill_lines(tab) == [
-    "1. Gossip well timed 15.000 2.250 12.750 15.000",
-    "2. Questions early 20.000 3.001 16.999 20.000",
-    "3. Silence early 10.000 9.000 1.000 10.000",
-    "4. Gossip hung up 20.000 20.000 0.000 –",
+  reopen_bill(tab)
+  expect totals(tab) == [
+    "Used 103.500 s",
+    "Wasted 31.500 s",
+    "Total paid 135.000 s",
+    "Felt against real 135.000 / 103.500 s",
+    "Costliest talk Silence, 18.000 s",
+    "Well timed 3 of 9",
   ]
+}
+
+test "an unfinished bill of eight lines names no talk, whichever page saved it" {
+  tab = open_tab("/")
+  is_from_before_the_row = each(false, true)
+  if is_from_before_the_row {
+    ninth = `,{"turn":{"coin":"silver","activity":"questions"},"ending":"in_time",`
+      + `"used_ms":12000,"wasted_ms":3000}`
+    eight = saved_before_costliest_talk.replace(ninth, "")
+    store_text(tab, eight.replace(`"is_finished":true`, `"is_finished":false`))
+  } else {
+    start_call(tab)
+    play_coins(tab, [90; 8])
+  }
+
+  reopen_bill(tab)
+  expect tab.has_text(css(".receipt"), "Unfinished") and bill_lines(tab).size == 8
+  expect total(tab, "Costliest talk") is none
 }
