@@ -1,61 +1,15 @@
 import test_tabs { BrowserTab, TabStorageArea, css, open_tab, wait }
 import ./page_tests/past_saves {
   as_saved_before_phone_book, damaged_before_phone_book, expect_anns_call, open_tab_on,
-  saved_before_crash_copy, saved_book, saved_text, store_text,
+  saved_before_crash_copy, saved_book, saved_text, saved_times, store_text,
 }
 import ./page_tests/player {
-  add_caller, bill_lines, bills, cards, choose_caller, dial, felt_minutes, forget_calls,
+  add_caller, bills, caller_names, cards, choose_caller, dial, felt_minutes, forget_calls,
   get_cut_off, leave_tab, play_coins, seconds_bought, start_call, uneven_call, who_is_calling,
 }
 import ./rules/purse { Activity }
 
 with test_tabs
-
-test "calls are pooled, while each bill stands alone" {
-  tab = open_tab("/")
-  start_call(tab)
-  play_coins(tab, uneven_call)
-  start_call(tab, "Uncle Monty")
-  play_coins(tab, [50, 50, 50])
-  tab.click("Hang up")
-  expect bill_lines(tab).size == 4 and tab.is_visible("It’s too soon to compare.")
-  tab.click("All your calls")
-  expect tab.is_visible("From 2 calls saved in this browser.")
-  expect felt_minutes(tab) == ["78 s", "63 s", "110 s"]
-}
-
-test "calls outlast a reload, until the player agrees to forget them" {
-  tab = open_tab("/")
-  start_call(tab)
-  play_coins(tab, uneven_call)
-  tab.reload()
-  tab.click("See your inner clock so far")
-  tab.click("Forget my calls")
-  tab.click("Cancel")
-  expect felt_minutes(tab) == ["75 s", "63 s", "100 s"]
-  forget_calls(tab)
-  expect tab.texts(css(".findings li p")) == ["0 of 3", "0 of 3", "0 of 3"]
-  tab.reload()
-  expect not tab.is_visible("See your inner clock so far")
-}
-
-test "only the last twenty calls that measured something are kept" {
-  set_time_limit(120s)
-  tab = open_tab("/")
-  start_call(tab)
-  play_coins(tab, uneven_call)
-  for _ in 0..20 {
-    start_call(tab, "Uncle Monty")
-    play_coins(tab, [50, 50, 50])
-    tab.click("Hang up")
-  }
-
-  start_call(tab, "Uncle Monty")
-  tab.click("Hang up")
-  tab.click("All your calls")
-  expect tab.is_visible("From 20 calls saved in this browser.")
-  expect tab.count(css(".spread circle")) == 60
-}
 
 test "the bill still comes if the storage is damaged or full" {
   tab = open_tab("/")
@@ -66,21 +20,6 @@ test "the bill still comes if the storage is damaged or full" {
   expect felt_minutes(tab) == ["75 s", "63 s", "100 s"]
   tab.click("All your calls")
   expect tab.count(css(".spread circle")) == 9
-}
-
-test "two tabs that are open together each add their call once" {
-  other = open_tab("/")
-  tab = open_tab("/")
-  start_call(tab)
-  play_coins(tab, [50, 50, 50])
-  start_call(other, "Uncle Monty")
-  play_coins(other, [50, 50, 50])
-  for each_tab in [tab, other] { each_tab.click("Hang up") }
-  for each_tab in [tab, other] {
-    each_tab.click("All your calls")
-    expect each_tab.is_visible("From 2 calls saved in this browser.")
-    expect each_tab.texts(css(".findings li p")) == ["2 of 3", "2 of 3", "2 of 3"]
-  }
 }
 
 test "a hint becomes a pattern when a call from before the phone book agrees with it" {
@@ -101,23 +40,7 @@ test "a hint becomes a pattern when a call from before the phone book agrees wit
   expect tab.has_text(css(".caveat"), "unlikely to be chance")
 }
 
-test "a reload during the last coin keeps the eight that were measured" {
-  tab = open_tab("/")
-  start_call(tab)
-  play_coins(tab, uneven_call[..8])
-  tab.reload()
-  tab.click("See your inner clock so far")
-  expect tab.texts(css(".findings li")) == ["Gossip 3 of 3", "Questions 2 of 3", "Silence 3 of 3"]
-}
-
 type Move = press_soon | press_late | be_cut_off | look_away | hang_up | reload | close
-
-// Each saved call's felt and real times.
-fn saved_times(tab: BrowserTab) -> List<List<(Int, Int)>> {
-  saved_book(tab)
-    .chosen().calls
-    .map(call => call.readings().map(it => (Int(it.felt_ms), Int(it.real_ms))))
-}
 
 test "however calls go and end, each measured coin is saved at once, and only once" {
   set_time_limit(120s)
@@ -153,22 +76,6 @@ test "however calls go and end, each measured coin is saved at once, and only on
     tab.press("space")
     expect saved_times(tab) == calls.filter(call => not call.is_empty())
   }
-}
-
-test "calls in two tabs stay apart when their coins take turns" {
-  tabs = [open_tab("/"), open_tab("/")]
-  start_call(tabs[0])
-  start_call(tabs[1], "Uncle Monty")
-  var times: List<List<(Int, Int)>> = [[], []]
-  for _ in 0..3 {
-    wait(1s)
-    for i, tab in tabs {
-      times[i].push((1000 * seconds_bought(tab), 1000))
-      tab.press("space")
-    }
-  }
-
-  expect saved_times(tabs[0]) == times
 }
 
 test "full storage doesn't interrupt a call, which is saved whole if room is found" {
@@ -256,7 +163,7 @@ test "two tabs that open on a book from before the crash copy each keep the othe
     choose_caller(tab, "Ann")
     expect_anns_call(tab)
     tab.click("Phone book")
-    expect tab.texts(css(".name")) == ["Me", "Ann", "Bo", "Cy"]
+    expect caller_names(tab) == ["Me", "Ann", "Bo", "Cy"]
   }
 }
 

@@ -124,3 +124,10 @@ pub fn saved_text(tab: BrowserTab) -> Text {
 pub fn saved_book(tab: BrowserTab) -> PhoneBook {
   json.parse(saved_text(tab)).at("book").decode<PhoneBook>()
 }
+
+// Each saved call's felt and real times.
+pub fn saved_times(tab: BrowserTab) -> List<List<(Int, Int)>> {
+  saved_book(tab)
+    .chosen().calls
+    .map(call => call.readings().map(it => (Int(it.felt_ms), Int(it.real_ms))))
+}

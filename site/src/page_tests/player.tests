@@ -203,9 +203,14 @@ pub const today = "Mar 1, 2027"
 // The rows of "Your bills", which has to be showing.
 pub fn listed_calls(tab: BrowserTab) -> List<Text> { tab.texts(css(".calls tbody tr")) }
 
+// The names in the phone book, which has to be showing.
+pub fn caller_names(tab: BrowserTab) -> List<Text> { tab.texts(css(".entry .name")) }
+
 // What they see on the first screen, or in a dialog that's opened from it and closed again.
 
 pub fn who_is_calling(tab: BrowserTab) -> Text { tab.texts(css(".calling strong")).join("") }
+
+pub const one_call = "From 1 call saved in this browser."
 
 // The caller's name, how many calls are pooled and their felt minutes.
 pub fn pooled(tab: BrowserTab) -> List<Text> {

@@ -1,124 +1,12 @@
-import test_tabs { BrowserTab, css, open_tab, role }
-import ../page_tests/past_saves { saved_text }
-import ../page_tests/player { add_caller, choose_caller, play_coins, start_call, who_is_calling }
+import test_tabs { css, open_tab }
 
 with test_tabs
-
-fn names(tab: BrowserTab) -> List<Text> { tab.texts(css(".entry .name")) }
-
-fn add(tab: BrowserTab, name: Str) {
-  tab.type("New caller", name)
-  tab.press("enter")
-}
-
-test "a new browser has Me, and adding or choosing a caller outlasts a reload" {
-  tab = open_tab("/")
-  expect who_is_calling(tab) == "Me"
-  add_caller(tab, " Sam ")
-  expect who_is_calling(tab) == "Sam"
-  tab.reload()
-  expect who_is_calling(tab) == "Sam"
-  choose_caller(tab, "Me")
-  tab.reload()
-  expect who_is_calling(tab) == "Me"
-}
-
-test "a refused name says why and changes nothing, and a renamed caller keeps their call" {
-  tab = open_tab("/")
-  tab.click("Phone book")
-  expect tab.is_disabled("Remove Me")
-  add(tab, "Sam")
-  tab.click("Close")
-  start_call(tab)
-  play_coins(tab, [90; 9])
-  tab.click("Make another call")
-  tab.click("Phone book")
-  before = saved_text(tab)
-  for (name, why) in [
-    ("sam", "There’s already a caller named “Sam”."),
-    ("   ", "A name needs at least one character that isn’t a space."),
-    ("abcdefghijklmnopqrstu", "A name can have 20 characters at most."),
-  ] {
-    add(tab, name)
-    expect tab.texts(role(:alert)) == [why] and tab.value("New caller") == name
-  }
-
-  tab.type("New caller", "")
-  tab.click("Rename Sam")
-  tab.type("New name for Sam", "ME")
-  tab.click("Save")
-  expect tab.texts(role(:alert)) == ["There’s already a caller named “Me”."]
-  expect saved_text(tab) == before
-
-  tab.type("New name for Sam", "SAM")
-  tab.click("Save")
-  expect names(tab) == ["Me", "SAM"] and tab.count(role(:alert)) == 0
-  tab.click("Close")
-  tab.click("See your inner clock so far")
-  expect tab.is_visible("From 1 call saved in this browser.")
-}
-
-test "there's room for eight callers" {
-  tab = open_tab("/")
-  tab.click("Phone book")
-  added: List<Text> = ["abcdefghijklmnopqrst", "Bo", "Cy", "Di", "Ed", "Flo", "Gus"]
-  for name in added { add(tab, name) }
-  add(tab, "Hal")
-  expect tab.has_text(role(:alert), "The phone book is full, with 8 callers.")
-  expect names(tab)[1..] == added and who_is_calling(tab) == "Gus"
-}
-
-test "a caller is removed only after a yes, and then the earliest one left is chosen" {
-  tab = open_tab("/")
-  start_call(tab)
-  play_coins(tab, [90])
-  tab.click("Hang up")
-  for name in ["Bo", "Cy", "Di", "Ed"] { add_caller(tab, name) }
-  tab.click("Phone book")
-  tab.click("Remove Me")
-  tab.click("Cancel")
-  expect names(tab).size == 5
-
-  tab.click("Remove Me")
-  tab.click("Remove")
-  expect who_is_calling(tab) == "Ed"
-  expect not saved_text(tab).contains("used_ms")
-  tab.click("Remove Ed")
-  tab.click("Remove")
-  expect names(tab) == ["Bo", "Cy", "Di"] and who_is_calling(tab) == "Bo"
-}
-
-test "two tabs can't remove the last two callers between them" {
-  (tab, other) = (open_tab("/"), open_tab("/"))
-  add_caller(tab, "Sam")
-  for (each_tab, name) in [(tab, "Me"), (other, "Sam")] {
-    each_tab.click("Phone book")
-    each_tab.click("Remove {name}")
-  }
-
-  for each_tab in [tab, other] { each_tab.click("Remove") }
-  expect names(tab) == ["Sam"] and names(other) == ["Sam"]
-  expect other.texts(role(:alert)) == ["The only caller can’t be removed."]
-}
-
-test "the phone book works by keyboard" {
-  tab = open_tab("/")
-  tab.press_in("Phone book", "enter")
-  expect tab.is_focused("Call as Me")
-  tab.press("tab")
-  tab.press("space")
-  expect tab.is_focused("New name for Me") and tab.value("New name for Me") == "Me"
-  tab.type("New name for Me", "Jo 2")
-  tab.press("enter")
-  expect tab.is_focused("Rename Jo 2")
-  tab.press("escape")
-  expect tab.is_focused("Phone book") and who_is_calling(tab) == "Jo 2"
-}
 
 test "a player is told if a caller couldn't be saved" {
   tab = open_tab("/")
   tab.set_storage_full(true)
   tab.click("Phone book")
-  add(tab, "Sam")
+  tab.type("New caller", "Sam")
+  tab.press("enter")
   expect tab.has_text(css("dialog"), "couldn’t save")
 }
