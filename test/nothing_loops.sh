@@ -23,7 +23,7 @@ done
 
 for file in site/index.html site/style.css $(find site/src site/public -type f ! -name '*.tests'); do
   text=$(cat "$file") || exit 1
-  # The phone book has a field for names. callers.tests checks that it's out of reach during a call.
+  # The phone book has a field for names. no_clock.tests checks that it's out of reach during a call.
   [ "$file" = site/src/views/callers.stet ] && text=$(printf '%s' "$text" | sed 's/<input//')
   find_clocks "$text" && { echo "That's in $file."; status=1; }
   [ "$file" != site/src/call.stet ] && grep -HnE "$timers" "$file" && status=1

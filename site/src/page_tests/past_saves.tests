@@ -1,14 +1,12 @@
 // What past pages saved, oldest first, and ways to put it in a browser and read it back. Players
-// still have such texts, so never edit one to suit the code, or make one with the page's own
-// encoder.
+// still have such texts, so never edit one to suit the code, or make one with the page's encoder.
 import json
 import test_tabs { BrowserTab, open_blank_tab }
 import ./player { bills, cards, who_is_calling }
 import ../rules/inner_clock { Reading }
 import ../rules/phone_book { PhoneBook }
 
-// Before there was a phone book, the page kept only each call's readings. This is one call of
-// three.
+// From the page that had no phone book, and kept only readings. It has one call of three coins.
 pub const saved_before_phone_book = concat([
   `{"calls":[[{"activity":"gossip","felt_ms":15000,"real_ms":13500},`,
   `{"activity":"questions","felt_ms":20000,"real_ms":16000},`,
@@ -23,12 +21,7 @@ pub fn as_saved_before_phone_book(calls: [List<Reading>]) -> Text {
 
 fn as_saved_reading(reading: Reading) -> Text {
   name = ["gossip", "questions", "silence"][Int(reading.activity)]
-  `{"activity":"`
-    + name
-    + `","felt_ms":`
-    + "{reading.felt_ms}"
-    + `,"real_ms":`
-    + "{reading.real_ms}}"
+  "\{\"activity\":\"{name}\",\"felt_ms\":{reading.felt_ms},\"real_ms\":{reading.real_ms}}"
 }
 
 test "made-up calls are written just as the page before the phone book wrote them" {

@@ -208,6 +208,8 @@ pub fn caller_names(tab: BrowserTab) -> List<Text> { tab.texts(css(".entry .name
 
 // What they see on the first screen, or in a dialog that's opened from it and closed again.
 
+pub const fresh_start = "The saved phone book couldn't be read, so this is a new one."
+
 pub fn who_is_calling(tab: BrowserTab) -> Text { tab.texts(css(".calling strong")).join("") }
 
 pub const one_call = "From 1 call saved in this browser."
