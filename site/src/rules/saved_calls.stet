@@ -1,7 +1,9 @@
 // Which of a caller's calls are kept, oldest first.
 import json { Json }
 import ./bill { Bill }
+import ./bill_lines
 import ./inner_clock { Reading }
+import ./well_timed
 
 const calls_kept = 20
 
@@ -57,6 +59,6 @@ pub fn record(edit calls: List<SavedCall>, call: BilledCall) {
 pub fn well_timed_shares(calls: [SavedCall]) -> List<Int> {
   calls.filter_map(call => {
     :billed(billed) = call else return none
-    bill.well_timed_share(bill.itemize(billed.bill.charges))
+    well_timed.well_timed_share(bill_lines.itemize(billed.bill.charges))
   })
 }

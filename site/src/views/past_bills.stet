@@ -4,9 +4,10 @@ import icons { Icon }
 import locale
 import extra/data_table
 import widgets/dialog
-import ../rules/bill { itemize, judged_count, tally }
+import ../rules/bill_lines { itemize, tally }
 import ../rules/phone_book { Caller }
 import ../rules/saved_calls { SavedCall }
+import ../rules/well_timed { judged_count }
 import ./charts { Shares }
 import ./findings { Findings }
 import ./history { SaveWarning, Whose }

@@ -1,11 +1,12 @@
 // The itemized bill.
 import extra/data_table
-import ../rules/bill {
-  Bill, Item, costliest_talk, itemize, judged_count, seconds_text, tally, verdict,
-  well_timed_percent,
-}
+import ../rules/bill { Bill }
+import ../rules/bill_lines { Item, itemize, tally, well_timed_percent }
+import ../rules/costliest_talk { costliest_talk }
 import ../rules/inner_clock
 import ../rules/purse { Coin }
+import ../rules/stamp { verdict }
+import ../rules/well_timed { judged_count }
 
 pub view Receipt(bill: Bill, has_lost_its_caller: Bool = false) {
   live items = itemize(bill.charges)
@@ -117,3 +118,8 @@ view Summary(item: Item) {
     if item.felt_ms is some(ms) { <rect class="felt" y="5.5" width={ms} height="4.5"/> }
   </svg>
 }
+
+// Nothing is rounded, so the printed columns add up exactly.
+fn seconds_text(ms: Size) -> Text { "{ms / 1000}.{(ms % 1000).zero_pad(3)}" }
+
+expect seconds_text(0) == "0.000" and seconds_text(12_045) == "12.045"

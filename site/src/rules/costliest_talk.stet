@@ -1,0 +1,119 @@
+// The kind of talk on which a bill's time was most wasted.
+import ./bill { Bill }
+import ./bill_lines { Item, itemize }
+import ./charge { Charge }
+import ./inner_clock { reading_of }
+import ./purse { Activity }
+
+// One kind of talk, or two that tie, and the time that was wasted on each.
+pub data CostliestTalk { activities: List<Activity>, wasted_ms: Int }
+
+// The sum of "Wasted" on a talk's lines that are marked "well timed" or "early".
+spec fn cost_of(items: [Item], talk: Activity) -> Int {
+  items.sum(it => {
+    is_counted = it.activity == talk and (it.timing == :well_timed or it.timing == :early)
+    if is_counted { it.wasted_ms } else { 0 }
+  })
+}
+
+spec fn has_three_readings_each(charges: [Charge]) -> Bool {
+  every talk: Activity {
+    charges.count(it => it.turn.activity == talk and reading_of(it) is not none) >= 3
+  }
+}
+
+// The talk on which the player's own timing wasted the most. There's none if it's too soon to
+// compare them, or if all three tie.
+pub fn costliest_talk(charges: [Charge]) -> CostliestTalk? {
+  spec lines = itemize(charges)
+  spec is_tied = cost_of(lines, :gossip) == cost_of(lines, :questions)
+    and cost_of(lines, :questions) == cost_of(lines, :silence)
+  claim (result is not none) == (has_three_readings_each(charges) and not is_tied)
+  claim if result is some(talk) {
+    every activity: Activity {
+      cost_of(lines, activity) <= talk.wasted_ms
+        and talk.activities.has(activity) == (cost_of(lines, activity) == talk.wasted_ms)
+    }
+  }
+
+  claim if result is some(talk) {
+    talk.activities is [_] | [:gossip, :questions] | [:gossip, :silence] | [:questions, :silence]
+  }
+
+  if not inner_clock.can_compare(inner_clock.readings_of(charges)) { return none }
+
+  items = itemize(charges)
+  most_ms = try Activity.all.map(activity => wasted_on(items, activity)).max()
+  activities = Activity.all.filter(activity => wasted_on(items, activity) == most_ms)
+  if activities.size == Activity.all.size { return none }
+  CostliestTalk { activities, wasted_ms: most_ms }
+}
+
+fn wasted_on(items: [Item], activity: Activity) -> Int {
+  claim result == cost_of(items, activity)
+
+  items
+    .filter(item => item.activity == activity and item.timing is :well_timed | :early)
+    .sum(item => item.wasted_ms)
+}
+
+// The same sum, from the coins that the lines were made of.
+spec fn cost_in(charges: [Charge], talk: Activity) -> Int {
+  charges.sum(it => {
+    is_counted = it.turn.activity == talk and it.ending == :in_time
+    if is_counted { it.wasted_ms } else { 0 }
+  })
+}
+
+proof fn lines_cost_what_their_coins_did(charges: [Charge], talk: Activity) {
+  claim cost_of(itemize(charges), talk) == cost_in(charges, talk) >= 0
+}
+
+// No talk is blamed until each has three coins that were pressed in time or told to the operator,
+// and so never beside "It's too soon to compare".
+pub proof fn no_talk_is_blamed_too_soon(charges: [Charge]) {
+  require costliest_talk(charges) is not none
+  claim every talk: Activity {
+    charges.count(it => it.turn.activity == talk and it.ending is :in_time | :cut_off(_)) >= 3
+  }
+
+  claim inner_clock.compare(inner_clock.readings_of(charges)) is not none
+}
+
+// No talk is blamed for nothing, or for more than the bill says was wasted in all.
+pub proof fn the_costliest_talk_is_part_of_the_waste(bill: Bill) {
+  claim if costliest_talk(bill.charges) is some(talk) {
+    0 < talk.wasted_ms and talk.activities.size * talk.wasted_ms <= bill.wasted_ms()
+  }
+
+  charges = bill.charges
+
+  // No talk costs less than nothing, and no coin counts toward two of them.
+  prove every talk: Activity {
+    cost_of(itemize(charges), talk) == cost_in(charges, talk) >= 0
+  } by {
+    lines_cost_what_their_coins_did(charges, talk)
+  }
+
+  prove cost_in(charges, :gossip) + cost_in(charges, :questions) + cost_in(charges, :silence)
+    <= bill.wasted_ms()
+}
+
+// A cut-off coin can help to make up the readings, but has no other say.
+pub proof fn only_coins_pressed_in_time_decide_the_costliest_talk(
+  charges: [Charge],
+  others: [Charge],
+) {
+  require charges.filter(it => it.ending == :in_time) == others.filter(it => it.ending == :in_time)
+  require has_three_readings_each(charges) == has_three_readings_each(others)
+  claim costliest_talk(charges) == costliest_talk(others)
+
+  prove every talk: Activity {
+    cost_of(itemize(charges), talk) == cost_of(itemize(others), talk)
+  } by {
+    lines_cost_what_their_coins_did(charges, talk)
+    lines_cost_what_their_coins_did(others, talk)
+    prove cost_in(charges, talk) == cost_in(charges.filter(it => it.ending == :in_time), talk)
+    prove cost_in(others, talk) == cost_in(others.filter(it => it.ending == :in_time), talk)
+  }
+}
