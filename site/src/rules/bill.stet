@@ -3,7 +3,7 @@
 import json { Json }
 import ../talk/relatives { Relative }
 import ./charge { Charge }
-import ./inner_clock { reading_of }
+import ./inner_clock { Reading, reading_of }
 import ./meter { Meter }
 
 // All that a bill is drawn from.
@@ -37,6 +37,8 @@ pub fn Bill.new(meter: Meter, relative: Relative, right_answers: Int, wrong_answ
   size = if is_finished { meter.charges.size } else { last_reading.map(at => at + 1) else 0 }
   Bill { relative, charges: meter.charges[..size], right_answers, wrong_answers, is_finished }
 }
+
+pub fn Bill.readings(self) -> List<Reading> { inner_clock.readings_of(@charges) }
 
 pub fn Bill.used_ms(self) -> Int { @charges.sum(charge => charge.used_ms) }
 pub fn Bill.wasted_ms(self) -> Int { @charges.sum(charge => charge.wasted_ms) }

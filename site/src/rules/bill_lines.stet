@@ -1,5 +1,6 @@
 // A bill has a line for each coin, with its figures and how it was timed.
 import fields
+import ./bill { Bill }
 import ./charge { Charge }
 import ./purse { Activity }
 
@@ -42,9 +43,9 @@ pub data Item {
 
 pub Item is fields.Fields
 
-pub fn itemize(charges: [Charge]) -> List<Item> {
-  claim result.size == charges.size
-  claim every i, charge in charges {
+pub fn itemize(bill: Bill) -> List<Item> {
+  claim result.size == bill.charges.size
+  claim every i, charge in bill.charges {
     item = result[i]
     item.number == i + 1
       and item.activity == charge.turn.activity
@@ -55,7 +56,7 @@ pub fn itemize(charges: [Charge]) -> List<Item> {
       and item.felt_ms == charge.felt_ms()
   }
 
-  List.filled_by(charges.size, i => item_for(charges[i], i + 1))
+  List.filled_by(bill.charges.size, i => item_for(bill.charges[i], i + 1))
 }
 
 fn item_for(charge: Charge, number: Int) -> Item {
@@ -72,4 +73,9 @@ fn item_for(charge: Charge, number: Int) -> Item {
   }
 }
 
-pub fn tally(items: [Item], timing: Timing) -> Int { items.count(item => item.timing == timing) }
+// How many of the bill's lines are marked with this timing.
+pub fn tally(bill: Bill, timing: Timing) -> Int {
+  claim result == itemize(bill).count(item => item.timing == timing)
+
+  bill.charges.count(charge => timing_of(charge) == timing)
+}

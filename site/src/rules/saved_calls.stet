@@ -1,9 +1,8 @@
 // Which of a caller's calls are kept, oldest first.
 import json { Json }
 import ./bill { Bill }
-import ./bill_lines
 import ./inner_clock { Reading }
-import ./well_timed
+import ./well_timed { WellTimed }
 
 const calls_kept = 20
 
@@ -17,7 +16,7 @@ pub SavedCall is Json
 pub fn SavedCall.readings(self) -> List<Reading> {
   match self {
     :earlier(readings) => readings
-    :billed(call) => inner_clock.readings_of(call.bill.charges)
+    :billed(call) => call.bill.readings()
   }
 }
 
@@ -59,6 +58,6 @@ pub fn record(edit calls: List<SavedCall>, call: BilledCall) {
 pub fn well_timed_shares(calls: [SavedCall]) -> List<Int> {
   calls.filter_map(call => {
     :billed(billed) = call else return none
-    well_timed.well_timed_share(bill_lines.itemize(billed.bill.charges))
+    WellTimed(billed.bill).percent()
   })
 }

@@ -1,13 +1,13 @@
-import ./bill_lines { Item, tally }
-import ./well_timed { judged_count }
+// What the exchange stamps across a bill, which goes by a majority of the coins that were judged.
+import ./bill { Bill }
+import ./bill_lines { tally }
+import ./well_timed { WellTimed }
 
-// What the exchange stamps across the bill.
-pub fn verdict(items: [Item]) -> Text {
-  (good, early, late) = (tally(items, :well_timed), tally(items, :early), tally(items, :cut_off))
-  judged = judged_count(items)
+pub fn stamp_for(bill: Bill) -> Text {
+  judged = WellTimed(bill).judged
   if judged < 3 { return "Wrong number?" }
-  if 2 * good > judged { return "Speaking clock" }
-  if 2 * early > judged { return "Itchy fingers" }
-  if 2 * late > judged { return "Carried away" }
+  if 2 * tally(bill, :well_timed) > judged { return "Speaking clock" }
+  if 2 * tally(bill, :early) > judged { return "Itchy fingers" }
+  if 2 * tally(bill, :cut_off) > judged { return "Carried away" }
   "Only human"
 }

@@ -4,10 +4,9 @@ import icons { Icon }
 import locale
 import extra/data_table
 import widgets/dialog
-import ../rules/bill_lines { itemize, tally }
 import ../rules/phone_book { Caller }
 import ../rules/saved_calls { SavedCall }
-import ../rules/well_timed { judged_count }
+import ../rules/well_timed { WellTimed }
 import ./charts { Shares }
 import ./findings { Findings }
 import ./history { SaveWarning, Whose }
@@ -57,15 +56,12 @@ Row is fields.Fields
 fn row_for(call: SavedCall, place: Int) -> Row {
   match call {
     :earlier(_) => Row { place, title: "Earlier call", date: "–", timing: "No bill" }
-    :billed(billed) => {
-      items = itemize(billed.bill.charges)
-      Row {
-        place,
-        title: billed.bill.relative.title,
-        date: locale.moment_date(billed.at),
-        timing: "Well timed {tally(items, :well_timed)} of {judged_count(items)}",
-        is_unfinished: not billed.bill.is_finished,
-      }
+    :billed(billed) => Row {
+      place,
+      title: billed.bill.relative.title,
+      date: locale.moment_date(billed.at),
+      timing: "Well timed {WellTimed(billed.bill).text()}",
+      is_unfinished: not billed.bill.is_finished,
     }
   }
 }

@@ -1,23 +1,20 @@
 // The itemized bill.
 import extra/data_table
 import ../rules/bill { Bill }
-import ../rules/bill_lines { Item, itemize, tally, well_timed_percent }
+import ../rules/bill_lines { Item, itemize, well_timed_percent }
 import ../rules/costliest_talk { costliest_talk }
-import ../rules/inner_clock
 import ../rules/purse { Coin }
-import ../rules/stamp { verdict }
-import ../rules/well_timed { judged_count }
+import ../rules/stamp { stamp_for }
+import ../rules/well_timed { WellTimed }
 
 pub view Receipt(bill: Bill, has_lost_its_caller: Bool = false) {
-  live items = itemize(bill.charges)
-
   <article class="receipt">
     <header>
       <hgroup>
         <h1 tabindex="-1" autofocus>"Your bill"</h1>
         <p>"One call to {bill.relative.title}, in seconds"</p>
       </hgroup>
-      <strong class="stamp">{verdict(@items)}</strong>
+      <strong class="stamp">{stamp_for(bill)}</strong>
     </header>
     if not bill.is_finished {
       <p class="notice">"Unfinished. These are the coins up to the last one that was measured."</p>
@@ -27,7 +24,7 @@ pub view Receipt(bill: Bill, has_lost_its_caller: Bool = false) {
         "This call wasn’t saved, since its caller has been removed from the phone book."
       </p>
     }
-    <Items items={@items}/>
+    <Items bill={bill}/>
     <p class="key" aria-hidden="true">
       <span class="used">"real time used"</span>
       <span class="wasted">"wasted"</span>
@@ -39,26 +36,24 @@ pub view Receipt(bill: Bill, has_lost_its_caller: Bool = false) {
       <Total label="Total paid"><b>"{seconds_text(bill.paid_ms())} s"</b></Total>
     </dl>
     <dl>
-      readings = inner_clock.readings_of(bill.charges)
+      readings = bill.readings()
       if not readings.is_empty() {
         <Total label="Felt against real">
           "{seconds_text(readings.sum(reading => reading.felt_ms))} / "
           "{seconds_text(readings.sum(reading => reading.real_ms))} s"
         </Total>
       }
-      if costliest_talk(bill.charges) is some(talk) {
+      if costliest_talk(bill) is some(costliest) {
         <Total label="Costliest talk">
-          "{talk.activities.map(activity => activity.title).join(" and ")}, "
+          "{costliest.activities.map(activity => activity.title).join(" and ")}, "
           <span class="amount">
-            "{seconds_text(talk.wasted_ms)} s"
-            if talk.activities.size > 1 { " each" }
+            "{seconds_text(costliest.wasted_ms)} s"
+            if costliest.activities.size > 1 { " each" }
           </span>
         </Total>
       }
-      judged = judged_count(@items)
-      if judged > 0 {
-        <Total label="Well timed">"{tally(@items, :well_timed)} of {judged}"</Total>
-      }
+      well_timed = WellTimed(bill)
+      if well_timed.judged > 0 { <Total label="Well timed">{well_timed.text()}</Total> }
       answers = bill.right_answers + bill.wrong_answers
       if answers > 0 {
         <Total label="Right answers">"{bill.right_answers} of {answers}"</Total>
@@ -76,7 +71,8 @@ view Total(label: Str, children: view()) {
   <div><dt>{label}</dt><dd>children()</dd></div>
 }
 
-view Items(items: List<Item>) {
+view Items(bill: Bill) {
+  live items = itemize(bill)
   live columns = [
     data_table.column("activity", "Coin", sortable: false),
     data_table.column("paid_ms", "Paid", sortable: false, numeric: true),
@@ -84,7 +80,7 @@ view Items(items: List<Item>) {
     data_table.column("used_ms", "Used", sortable: false, numeric: true),
     data_table.column("felt_ms", "Felt", sortable: false, numeric: true),
   ]
-  live table = data_table.table(items, item => "{item.number}", @columns)
+  live table = data_table.table(@items, item => "{item.number}", @columns)
 
   <data_table.Table table={@table} label="Each coin" cards={false} class="items">
     view cell(item, field) {
