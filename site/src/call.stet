@@ -16,7 +16,7 @@ import ./window_events { WindowEvents }
 pub type Stage = welcome | calling | billed
 
 pub var meter = Meter([])
-pub var talk = Conversation(:dot, 0)
+pub var conversation = Conversation(:dot, 0)
 
 var caller_id: CallerId = 0
 var call_id = 0
@@ -34,16 +34,18 @@ pub live stage: Stage = if @meter.line != :ended {
 }
 
 pub live is_open = @meter.line is :open(_, _)
-pub live replies: List<Reply> = if @is_open { @talk.replies } else { [] }
+pub live replies: List<Reply> = if @is_open { @conversation.replies } else { [] }
 pub live readings: List<Reading> = inner_clock.readings_of(@meter.charges)
-pub live bill = Bill(@meter, @talk.relative, @talk.right_answers, @talk.wrong_answers)
+
+pub live bill =
+  Bill(@meter, @conversation.relative, @conversation.right_answers, @conversation.wrong_answers)
 
 fn now_ms() -> Size { Clock.monotonic_micros() / 1000 }
 
 pub fn dial(relative: Relative) {
   var rng = random.new(Random.below(1 << 40))
   @meter = Meter(purse.deal(edit rng))
-  @talk = Conversation(relative, rng.below(1 << 40))
+  @conversation = Conversation(relative, rng.below(1 << 40))
   @caller_id = account.book.chosen_id
   @call_id = rng.below(1 << 50)
   @first_read_at = none
@@ -55,14 +57,14 @@ pub fn press() {
   if @meter.paid_ms > paid_before_ms and @meter.line is :open(turn, _) {
     sound.coin()
     catch_up()
-    @talk.turn_to(turn.activity)
+    @conversation.turn_to(turn.activity)
     keep_talking()
   }
 }
 
 pub fn reply(index: Int) {
   if index >= @replies.size { return }
-  @talk.reply(index)
+  @conversation.reply(index)
   keep_talking()
 }
 
@@ -74,15 +76,17 @@ pub fn put_bill_away() { @meter = Meter([]) }
 
 // Another tab may have told the caller more, or forgotten what they'd heard.
 fn catch_up() {
-  if @caller is some(caller) { @talk.catch_up(caller.progress(@talk.relative)) }
+  if @caller is some(caller) {
+    @conversation.catch_up(caller.progress(@conversation.relative))
+  }
 }
 
 fn go_on() {
   catch_up()
-  before = @talk.progress
-  @talk.go_on()
-  if @talk.progress != before {
-    account.save_gossip(@caller_id, @talk.relative, @talk.progress)
+  before = @conversation.progress
+  @conversation.go_on()
+  if @conversation.progress != before {
+    account.save_gossip(@caller_id, @conversation.relative, @conversation.progress)
   }
 }
 
@@ -90,11 +94,13 @@ action keep_talking() {
   restart if running
 
   loop {
-    await sleep(Duration.from_ms(@talk.pause_ms))
+    await sleep(Duration.from_ms(@conversation.pause_ms))
     if not @is_open { return }
-    said_before = @talk.transcript.size
+    said_before = @conversation.transcript.size
     go_on()
-    if @talk.transcript.get(said_before)?.voice == :relative { sound.murmur(@talk.relative.hertz) }
+    if @conversation.transcript.get(said_before)?.voice == :relative {
+      sound.murmur(@conversation.relative.hertz)
+    }
   }
 }
 

@@ -20,9 +20,9 @@ pub view CallScreen() {
       />
     </div>
     <header>
-      <Portrait relative={call.talk.relative}/>
+      <Portrait relative={call.conversation.relative}/>
       <hgroup>
-        <h1>{call.talk.relative.title}</h1>
+        <h1>{call.conversation.relative.title}</h1>
         <p>"{call.meter.purse.size.with_noun("coin", "coins")} left"</p>
       </hgroup>
       <div class="row">

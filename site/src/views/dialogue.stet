@@ -5,7 +5,7 @@ const lines_shown = 8
 // The children cover the transcript and never the replies, so a click that was meant for a reply
 // can't land on them.
 pub view Dialogue(children: view()) {
-  transcript = call.talk.transcript
+  transcript = call.conversation.transcript
 
   <div class="dialogue">
     <div class="heard">
