@@ -2,9 +2,10 @@ import widgets/tabs
 import ../call
 import ../rules/phone_book { Caller }
 import ./findings { Findings }
-import ./history { History, SaveWarning }
+import ./history { History }
 import ./past_bills { PastBills }
 import ./receipt { Receipt }
+import ./save_warning { SaveWarning }
 
 table Scope | label: Str {
   this_call | "This call"

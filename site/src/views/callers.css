@@ -1,7 +1,7 @@
 .calling { display: flex; gap: 0.7rem; align-items: center; justify-content: space-between; margin-bottom: 0.8rem }
-.calling p { min-width: 0; margin: 0; color: var(--mist) }
-.calling strong { font: 1.4rem var(--serif); color: var(--lamp) }
-.calling button { flex: none; border: 1px solid var(--edge); color: var(--paper); background: none }
+.calling > p { min-width: 0; margin: 0; color: var(--mist) }
+.calling > p strong { font: 1.4rem var(--serif); color: var(--lamp) }
+.open-book { flex: none; border: 1px solid var(--edge); color: var(--paper); background: none }
 
 strong, .name span, label, .refusal { white-space: pre-wrap; overflow-wrap: anywhere }
 

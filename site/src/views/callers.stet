@@ -3,23 +3,19 @@ import icons { Icon }
 import widgets/dialog
 import ../account
 import ../rules/phone_book { Caller, CallerId, Refusal, longest_name, most_callers }
-import ./history { SaveWarning }
+import ./dialog_button { DialogButton }
 
 pub view WhoIsCalling(caller: Caller) {
-  var is_open = false
-
   <div class="calling">
     <p>"Who’s calling: " <strong>{caller.name}</strong></p>
-    <button on.click={@is_open = true}><Icon name={icons.book_user}/>"Phone book"</button>
-  </div>
-
-  if @is_open {
-    <dialog.Dialog aria-label="Phone book" on.close={@is_open = false}>
+    <DialogButton class="open-book" dialog_name="Phone book">
+      view label() {
+        <Icon name={icons.book_user}/>
+        "Phone book"
+      }
       <Callers/>
-      <SaveWarning/>
-      <footer><button on.click={@is_open = false}>"Close"</button></footer>
-    </dialog.Dialog>
-  }
+    </DialogButton>
+  </div>
 }
 
 view Callers() {

@@ -1,7 +1,9 @@
 import widgets/dialog
 import ../account
 import ../rules/phone_book { Caller }
+import ./dialog_button { DialogButton }
 import ./findings { Findings }
+import ./whose { Whose }
 
 // The findings from all of a caller's saved calls together.
 pub view History(caller: Caller) {
@@ -17,16 +19,6 @@ pub view History(caller: Caller) {
   </div>
 }
 
-pub view Whose(caller: Caller) {
-  <p class="whose">"Caller: " <strong>{caller.name}</strong></p>
-}
-
-pub view SaveWarning() {
-  if account.has_failed_to_save {
-    <p role="alert">"This browser couldn’t save the latest change to the phone book."</p>
-  }
-}
-
 fn ask_to_forget(caller: Caller) {
   is_sure = await dialog.confirm(
     "Forget all the calls made by “{caller.name}”?",
@@ -38,17 +30,12 @@ fn ask_to_forget(caller: Caller) {
 }
 
 pub view HistoryButton(caller: Caller) {
-  var is_open = false
-
-  if caller.has_anything_to_forget() {
-    <button class="link" on.click={@is_open = true}>"See your inner clock so far"</button>
-  }
-
-  if @is_open {
-    <dialog.Dialog aria-label="Your inner clock so far" on.close={@is_open = false}>
-      <div tabindex="-1" autofocus><History caller={caller}/></div>
-      <SaveWarning/>
-      <footer><button on.click={@is_open = false}>"Close"</button></footer>
-    </dialog.Dialog>
-  }
+  <DialogButton
+    class="link"
+    dialog_name="Your inner clock so far"
+    is_offered={caller.has_anything_to_forget()}
+  >
+    view label() { "See your inner clock so far" }
+    <div tabindex="-1" autofocus><History caller={caller}/></div>
+  </DialogButton>
 }

@@ -1,5 +1,4 @@
 h2 { font: 1.7rem var(--serif) }
-.listing { padding: clamp(0.6rem, 3vw, 1.5rem) }
 .past-bills { display: grid; grid-template-columns: minmax(0, 1fr); gap: 0.8rem }
 .no-bills { margin: 0; padding: 1.2rem; border: 1px dashed var(--edge); border-radius: 0.6rem; color: var(--mist) }
 

@@ -8,23 +8,17 @@ import ../rules/phone_book { Caller }
 import ../rules/saved_calls { SavedCall }
 import ../rules/well_timed { WellTimed }
 import ./charts { Shares }
+import ./dialog_button { DialogButton }
 import ./findings { Findings }
-import ./history { SaveWarning, Whose }
 import ./receipt { Receipt }
+import ./whose { Whose }
 
 pub view PastBillsButton(caller: Caller) {
-  var is_open = false
-
-  <button class="link" on.click={@is_open = true}>"Your bills"</button>
-
-  if @is_open {
-    <dialog.Dialog aria-label="Your bills" class="listing" on.close={@is_open = false}>
-      <h2 tabindex="-1" autofocus>"Your bills"</h2>
-      <PastBills caller={caller} key={caller.id}/>
-      <SaveWarning/>
-      <footer><button on.click={@is_open = false}>"Close"</button></footer>
-    </dialog.Dialog>
-  }
+  <DialogButton class="link" dialog_name="Your bills" is_snug={true}>
+    view label() { "Your bills" }
+    <h2 tabindex="-1" autofocus>"Your bills"</h2>
+    <PastBills caller={caller} key={caller.id}/>
+  </DialogButton>
 }
 
 pub view PastBills(caller: Caller) {
