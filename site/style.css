@@ -29,8 +29,8 @@ body {
 :focus-visible { outline: 2px solid var(--lamp); outline-offset: 2px }
 [tabindex="-1"]:focus-visible { outline: none }
 
-/* Stet shows its notices at the foot of the window, over the coin's button. They can wait. */
-.on-a-call ~ #notices { display: none !important }
+/* Stet shows its notices at the foot of the window, over the coin's button. They can wait for the bill. */
+.hides-notices ~ #notices { display: none !important }
 
 dialog { overflow-wrap: break-word; background: var(--dusk) }
 

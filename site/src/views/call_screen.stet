@@ -54,19 +54,6 @@ pub view CallScreen() {
   </div>
 }
 
-// Goes to the next of the call's available controls, or the one before, and round at the ends.
-pub fn move_focus(is_back: Bool) {
-  // Once a reply has been given, the focus is on the group of replies, which isn't a control.
-  selector = ".call button:enabled, .call [tabindex]:focus"
-  stops = Window.find(selector, "")
-  next = match stops.find_where(((_, has_focus)) => has_focus) {
-    some(at) => if is_back { at - 1 } else { at + 1 }
-    none => if is_back { -1 } else { 0 }
-  }
-
-  Window.focus_match(selector, next.floor_mod(stops.size))
-}
-
 fn press_label(meter: Meter) -> Str {
   if meter.purse.is_empty() { return "Say goodbye" }
   if meter.line == :wants_coin { "Drop the coin" } else { "Drop the next coin" }
