@@ -8,7 +8,8 @@ import zlib
 
 def run_steps(steps):
     """Runs a page test's steps, and returns the lists and numbers that they end with."""
-    command = ["stet", "eval", "site/src/app.stet", "--json", steps.replace("\n", " ")]
+    helpers = "site/src/page_tests/player.tests"
+    command = ["stet", "eval", helpers, "--json", steps.replace("\n", " ")]
     report = json.loads(subprocess.check_output(command))
     return ast.literal_eval(report["lines"][0]["cases"][0]["results"][0])
 
