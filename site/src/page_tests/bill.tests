@@ -1,7 +1,7 @@
 // A bill's lines, its totals, "Well timed" and its stamp.
 import test_tabs { BrowserTab, css, open_tab, wait }
 import ./player {
-  bill_lines, get_cut_off, last_said, let_coin_run_out, play_coins, press_with, reopen_bill,
+  bill_lines, dial, get_cut_off, last_said, let_coin_run_out, play_coins, press_with, reopen_bill,
   seconds_bought, stamp, start_call, total, totals, void_coins,
 }
 import ../talk/relatives { Relative }
@@ -158,4 +158,24 @@ test "the right answers on the bill are those that were praised" {
 
   expect praised > 0 and corrected > 0 and praised != corrected
   expect totals(tab).last() == "Right answers {praised} of {praised + corrected}"
+}
+
+test "the call in README.md ends in the bill that it shows there" {
+  tab = open_tab("/")
+  dial(tab)
+  for _ in 0..9 {
+    tab.press("space")
+    get_cut_off(tab, "None")
+  }
+
+  expect stamp(tab) == "Carried away" and bill_lines(tab).size == 9
+  expect bill_lines(tab).all(line => line.contains("cut off"))
+  expect totals(tab) == [
+    "Used 135.000 s",
+    "Wasted 0.000 s",
+    "Total paid 135.000 s",
+    "Felt against real 135.000 / 135.000 s",
+    "Well timed 0 of 9",
+  ]
+  expect tab.is_visible("No kind of talk clearly moved your inner clock.")
 }
