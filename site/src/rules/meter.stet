@@ -4,7 +4,7 @@ import ./inner_clock { reading_of }
 import ./purse { Turn }
 
 // A second press this soon after a coin is a slip of the finger, so the slot ignores it.
-pub const slot_busy_ms = 1000
+const slot_busy_ms = 1000
 
 pub type Line =
   | wants_coin
