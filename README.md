@@ -303,7 +303,7 @@ All of it is in site/src.
 - call.stet joins those to the clock, call_keys.stet hears a call's keys, and window_events.stet
   listens to the window.
 - account.stet changes the phone book, and its parts in account/ save and recover it.
-- app.stet chooses the screen, and views/ draws it.
+- app.stet chooses the screen, and views/ draws it. app.tests clicks about the whole page at random.
 - page_tests/ has a file for each topic. The tests share the steps in player.tests, and the texts
   that past pages saved in past_saves.tests.
 

@@ -1,6 +1,6 @@
-// Nothing that a player does makes the page panic or hang.
+// Nothing that a player does makes the page panic or hang. page_tests/ has the tests of each rule.
 import test_tabs { open_tab }
-import ./player { add_caller, choose_caller, play_coins, start_call }
+import ./page_tests/player { add_caller, choose_caller, play_coins, start_call }
 
 with test_tabs
 
